@@ -1,0 +1,98 @@
+// A reference animal, as a dental formula, a tooth list or both describe it.
+import arrays
+import ./tooth { Jaw, Kind, Number, Tooth, mistake }
+
+// What's known of an animal's teeth of one kind, on one side of one jaw.
+pub type Row =
+  | counted(Size)         // The formula gives this many at most, and doesn't say which.
+  | listed(List<Number>)  // The tooth list gives these, and no others.
+  | unknown
+
+// The rows are in the order of `Kind`.
+pub data Animal { name: Text, upper: [Row; 4], lower: [Row; 4] }
+
+pub fn Animal.row(self, jaw: Jaw, kind: Kind) -> read Row {
+  if jaw == :upper { @upper[Int(kind)] } else { @lower[Int(kind)] }
+}
+
+// Names teeth of one kind, as in "3 lower premolars".
+pub fn count_text(count: Int, jaw: Jaw, kind: Kind) -> Text {
+  count.with_noun("{jaw.name} {kind.name}")
+}
+
+type Formula { upper: [Size; 4], lower: [Size; 4] }
+
+fn parse_size(text: Str) -> Size? { Size.of(try text.trim().parse_digits(10)) }
+
+// A count may vary within a species, as in a horse's 3-4. Only the most can exclude an animal.
+fn parse_count(text: Str) -> Size? {
+  (start, end) = text.cut('-')
+  fewest = try parse_size(start)
+  most = try parse_size(end else start)
+  if fewest <= most { most } else { none }
+}
+
+fn parse_counts(text: Str) -> [Size; 4]? {
+  [incisors, canines, premolars, molars] = text.split('.').list() else return none
+  [
+    try parse_count(incisors),
+    try parse_count(canines),
+    try parse_count(premolars),
+    try parse_count(molars),
+  ]
+}
+
+fn parse_formula(text: Str) -> Formula? {
+  hyphenated = text.replace("–", "-")
+  (upper, lower) = hyphenated.cut('/')
+  Formula { upper: try parse_counts(upper), lower: try parse_counts(try lower) }
+}
+
+fn parse_tooth_list(text: Str) -> List<Tooth> {
+  var teeth = List<Tooth>()
+  for word in tooth.words_of(text) {
+    for each in tooth.parse_span(word).teeth() {
+      if teeth.has(each) { fail mistake("{each} is listed twice") }
+      teeth.push(each)
+    }
+  }
+
+  teeth
+}
+
+// Beside a formula, a list need only name the kinds whose numbers are known. By itself, it's all of
+// each jaw that it mentions.
+fn row_of(formula: Formula?, teeth: [Tooth], jaw: Jaw, kind: Kind) -> Row {
+  in_jaw = teeth.filter(each => each.jaw == jaw)
+  numbers = in_jaw.filter(each => each.kind == kind).map(each => each.number).sorted()
+  counts = formula else return if in_jaw.is_empty() { :unknown } else { :listed(numbers) }
+  count = if jaw == :upper { counts.upper[Int(kind)] } else { counts.lower[Int(kind)] }
+  if numbers.is_empty() { return :counted(count) }
+  if numbers.size != count {
+    listed = count_text(numbers.size, jaw, kind)
+    fail mistake("the tooth list has {listed}, but the formula has {count}")
+  }
+
+  :listed(numbers)
+}
+
+// Reads a formula, a tooth list, or a formula and then a list, as in `3.1.3.1/3.1.2.1 P2-4 p3-4`.
+pub fn parse(name: Str, text: Str) -> Animal {
+  list_start = text.bytes.find_where(byte => byte.is_letter()) else text.size
+  formula_text = text[..list_start].trim().trim_suffix(",")
+  formula = parse_formula(formula_text)
+  if formula is none and not formula_text.is_empty() {
+    fail mistake("\"{formula_text}\" isn't a dental formula such as 3.1.4.2/3.1.4.3")
+  }
+
+  teeth = parse_tooth_list(text[list_start..])
+  if formula is none and teeth.is_empty() {
+    fail mistake("an animal needs a dental formula or a tooth list")
+  }
+
+  Animal {
+    name,
+    upper: arrays.map(Kind.all, kind => row_of(formula, teeth, :upper, kind)),
+    lower: arrays.map(Kind.all, kind => row_of(formula, teeth, :lower, kind)),
+  }
+}

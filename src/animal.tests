@@ -1,0 +1,60 @@
+fn refusal(text: Str) -> Text {
+  _ = parse("animal", text) catch e { return e.message }
+  "accepted"
+}
+
+test "a formula counts each kind, above and then below" {
+  text = each("3.1.4.2/3.1.4.3", " 3.1.4.2 / 3.1.4.3 ", "3. 1. 4. 2/3. 1. 4. 3")
+  expect parse("dog", text) == Animal {
+    name: "dog",
+    upper: [:counted(3), :counted(1), :counted(4), :counted(2)],
+    lower: [:counted(3), :counted(1), :counted(4), :counted(3)],
+  }
+}
+
+test "a count that varies stands for its most" {
+  horse = parse("horse", each("3.0-1.3-4.3/3.0-1.3.3", "3.0–1.3–4.3/3.0–1.3.3"))
+  expect horse == parse("horse", "3.1.4.3/3.1.3.3")
+}
+
+test "a list beside a formula says which teeth it counts" {
+  cat = parse("cat", each("3.1.3.1/3.1.2.1 P2-4 p3-4", "3.1.3.1/3.1.2.1, p4, p3, P2-4"))
+  expect cat.row(:upper, :premolar) == :listed([2, 3, 4])
+  expect cat.row(:lower, :premolar) == :listed([3, 4])
+  expect cat.row(:lower, :incisor) == :counted(3)
+}
+
+test "a list by itself is all of each jaw that it mentions" {
+  beaver = parse("beaver", "i1 p4-m3")
+  expect beaver.lower == [:listed([1]), :listed([]), :listed([4]), :listed([1, 2, 3])]
+  expect beaver.upper == [:unknown, :unknown, :unknown, :unknown]
+}
+
+test "what isn't a formula is refused" {
+  text = each(
+    "3.1.4.2",
+    "3.1.4/3.1.4",
+    "3.1.4.2.1/3.1.4.3",
+    "3.1..2/3.1.4.3",
+    "3.1.4.2/3.1.4.-3",
+    "3.1.4-3.2/3.1.4.3",
+    "3.1.4.2/3.1.4.3/1.1.1.1",
+    "3.1.4.2/3.1.4.3 4",
+    "３.1.4.2/3.1.4.3",
+    "3.1.4.2/3.1.4.99999999999999999999",
+  )
+  expect refusal(text) == "\"{text}\" isn't a dental formula such as 3.1.4.2/3.1.4.3"
+}
+
+test "a list that disagrees with its formula is refused" {
+  expect refusal("3.1.3.1/3.1.2.1 p2-4")
+    == "the tooth list has 3 lower premolars, but the formula has 2"
+  expect refusal("3.1.3.1/3.1.2.1 P4")
+    == "the tooth list has 1 upper premolar, but the formula has 3"
+}
+
+test "a list that can't be understood is refused" {
+  expect refusal(" ") == "an animal needs a dental formula or a tooth list"
+  expect refusal("p3-m1 p4") == "p4 is listed twice"
+  expect refusal(each("p3 [p4]", "p3 3.1.3.1/3.1.2.1")).contains("isn't a tooth")
+}
