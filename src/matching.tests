@@ -1,0 +1,89 @@
+import ./tooth { Jaw, Kind, Tooth }
+
+const dog = "3.1.4.2/3.1.4.3"
+const cat = "3.1.3.1/3.1.2.1"
+const human = "2.1.2.3/2.1.2.3"
+const opossum = "5.1.3.4/4.1.3.4"
+
+fn evidence(reference: Str, shorthand: Str) -> Text {
+  candidate = animal.parse("animal", reference)
+  seen = note.parse(shorthand).observed()
+  places = evidence_against(candidate, seen)
+  expect fits(candidate, seen) == places.is_empty()
+  places.map(place => "{place}").join(", ")
+}
+
+test "a formula excludes by how many teeth were seen, and not by their numbers" {
+  expect evidence(cat, each("L p4", "L p3-4", "L p1")) == ""
+  expect evidence(cat, "L c p2-4 m1") == "L p2, L p3, L p4"
+  expect evidence(human, "R i2-3") == ""
+  expect evidence(human, "R i1-3") == "R i1, R i2, R i3"
+  expect evidence("1.0.1.3/1.0.1.3", "L i1 c") == "L c"
+}
+
+test "a molar's number says how many molars there were" {
+  expect evidence(dog, "L m3") == ""
+  expect evidence(dog, "L M1-3") == "L M3"
+}
+
+test "a tooth list excludes by number, even for molars" {
+  expect evidence("{cat} p3-4", "L p2 p4") == "L p2"
+  expect evidence("{opossum} m2-5", "L m5") == ""
+  expect evidence("{opossum} m2-5", "L m1") == "L m1"
+}
+
+test "a jaw that the reference doesn't describe excludes nothing" {
+  expect evidence("i1 p4-m3", "L I1-3 C") == ""
+  expect evidence("i1 p4-m3", "L c") == "L c"
+}
+
+test "an empty socket counts as a tooth" {
+  expect evidence(cat, each("L [p2] p3-4", "L [p2-4]")) == "L p2, L p3, L p4"
+  expect evidence(cat, "L [m2]") == "L m2"
+}
+
+test "what's broken off or left out is unknown" {
+  expect evidence(each(dog, cat, human), each("L ...", "L c ... m1", "L c m1")) == ""
+}
+
+test "the two sides and the two jaws are counted apart" {
+  expect evidence(cat, each("L p3-4 R p3-4", "L p3-4 R p1-2", "L p3-4 P2-4")) == ""
+}
+
+test "a whole row written as one range doesn't exclude its own animal" {
+  expect evidence(each(human, "{human} i1-2 p3-4"), "L i1-m3") == ""
+  expect evidence(each(cat, "{cat} p3-4"), "L c-m1") == ""
+  expect evidence(each(opossum, "{opossum} p1-3"), "L p1-m4") == ""
+}
+
+// The reference is written from a made-up mouth, so nothing here depends on the matching rules.
+test "no piece of a mouth excludes the animal that it came from" (
+  drawn: List<Tooth>,
+  kept: List<Bool>,
+  has_list: Bool,
+) {
+  var mouth = List<Tooth>()
+  for each in drawn {
+    molars = mouth.count(other => other.jaw == each.jaw and other.kind == :molar)
+    number = match each.kind {
+      :canine => 1
+      :molar => min(molars + 1, 9)
+      :incisor | :premolar => each.number
+    }
+
+    mouth.push_unique(Tooth { ..each, number })
+  }
+
+  formula = Jaw.all
+    .map(jaw => {
+      Kind.all.map(kind => "{mouth.count(each => each.jaw == jaw and each.kind == kind)}").join(".")
+    })
+    .join("/")
+  list = if has_list { mouth.map(each => "{each}").join(" ") } else { "" }
+  var piece = "..."
+  for at, each in mouth {
+    if kept.get(at) else true { piece += " {each}" }
+  }
+
+  expect evidence("{formula} {list}", "L {piece} R {piece}") == ""
+}
