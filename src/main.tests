@@ -1,0 +1,60 @@
+// These tests run the real main on a simulated machine.
+import server/scenarios { CommandResult, run_command }
+
+const animals = """
+  dog: 3.1.4.2/3.1.4.3
+  cat: 3.1.3.1/3.1.2.1 P2-4 p3-4
+  human: 2.1.2.3/2.1.2.3
+  """
+
+const finds = "J1: L i2-3 c [p2] p3-m1\nJ2: R ... m1 [m2]\n"
+
+fn with_tool(scene: fn()) {
+  files = [("animals", animals), ("finds", finds), ("bad", "ox: 0.0.3.3\n\nelk\n")]
+  scenarios.run(main, autostart: false, files: files.map(x => (x.0, x.1.bytes)), scene)
+}
+
+test "fragments come from a file or from standard input" with scenarios {
+  expected = """
+    J1: L i2 i3 c [p2] p3 p4 m1
+      implied by a range: L p4
+      possible: dog, human
+      caution: if the implied teeth are there, human is excluded by L [p2] p3 p4 (it has at most 2 lower premolars)
+      excluded: cat, by L [p2] (its lower premolars are p3 p4)
+
+    J2: R ... m1 [m2]
+      possible: dog, human
+      excluded: cat, by R [m2] (it has at most 1 lower molar)
+
+
+    """
+  with_tool(() => {
+    expect run_command("animals finds") == CommandResult { stdout: expected }
+    expect run_command("animals", input: finds) == CommandResult { stdout: expected }
+    expect run_command("animals -", input: finds) == CommandResult { stdout: expected }
+  })
+}
+
+test "bad lines are named, and there is no report" with scenarios {
+  with_tool(() => {
+    expect run_command("animals", input: "A: L p3\nB: L p3 p3\n")
+      == CommandResult { exit_code: 1, stderr: "dental-match: -:2: L p3 is noted twice\n" }
+    expect run_command("bad finds") == CommandResult {
+      exit_code: 1,
+      stderr: """
+        dental-match: bad:1: "0.0.3.3" isn't a dental formula such as 3.1.4.2/3.1.4.3
+        dental-match: bad:3: an animal starts with its name and a colon, as in dog: 3.1.4.2/3.1.4.3
+
+        """,
+    }
+  })
+}
+
+test "a missing file or a wrong command line exits with 2" with scenarios {
+  with_tool(() => {
+    expect run_command(each("x finds", "animals x"))
+      == CommandResult { exit_code: 2, stderr: "dental-match: \"x\": no such file or folder\n" }
+    expect run_command("").exit_code == 2
+    expect run_command("--help").stdout.contains("L i2-3 c [p2] p3-m1")
+  })
+}

@@ -1,0 +1,72 @@
+// Puts the findings into words.
+import ./animal { Animal }
+import ./input { Fragment }
+import ./matching
+import ./note { Note, Place }
+import ./tooth { Jaw, Kind, Tooth }
+
+// Writes places as the note has them, as in "L [p2] p3 R p3".
+fn shorthand(places: [Place], written: Note) -> Text {
+  sightings = written.sightings().filter(sighting => places.has(sighting.place))
+  var marks = List<note.Mark>()
+  for run in sightings.chunks_by(sighting => sighting.place.side) {
+    marks.push(:side(run[0].place.side))
+    for sighting in run { marks.push(:tooth(sighting)) }
+  }
+
+  "{Note { marks }}"
+}
+
+fn what_it_has(candidate: Animal, jaw: Jaw, kind: Kind) -> Text {
+  teeth = "{jaw.name} {kind.name}"
+  match candidate.row(jaw, kind) {
+    :counted(0) | :listed([]) => "it has no {teeth}s"
+    :counted(most) => "it has at most {animal.count_text(most, jaw, kind)}"
+    :listed([number]) => "its only {teeth} is {Tooth { jaw, kind, number }}"
+    :listed(numbers) => {
+      codes = numbers.map(number => "{Tooth { jaw, kind, number }}")
+      "its {teeth}s are {codes.join(" ")}"
+    }
+    :unknown => panic("an unknown row is never evidence against an animal")
+  }
+}
+
+// Gives one reason for each kind of tooth in `evidence`.
+fn reasons(candidate: Animal, evidence: [Place], written: Note) -> Text {
+  rows = evidence.group_by(place => (place.tooth.jaw, place.tooth.kind))
+  rows
+    .map((row, places) => {
+      "{shorthand(places, written)} ({what_it_has(candidate, row.0, row.1)})"
+    })
+    .join(" and ")
+}
+
+pub fn on_fragment(fragment: Fragment, animals: [Animal]) -> Text {
+  written = fragment.note
+  observed = written.observed()
+  covered = written.covered()
+  var possible = List<Text>(), cautions = "", exclusions = ""
+  for candidate in animals {
+    evidence = matching.evidence_against(candidate, observed)
+    if not evidence.is_empty() {
+      exclusions += "  excluded: {candidate.name}, by {reasons(candidate, evidence, written)}\n"
+      continue
+    }
+
+    possible.push(candidate.name)
+    doubts = matching.evidence_against(candidate, covered)
+    if not doubts.is_empty() {
+      cautions += "  caution: if the implied teeth are there, {candidate.name} is excluded"
+      cautions += " by {reasons(candidate, doubts, written)}\n"
+    }
+  }
+
+  var text = "{fragment.label}: {written}\n"
+  implied = written.implied()
+  if not implied.is_empty() {
+    text += "  implied by a range: {shorthand(implied, written)}\n"
+  }
+
+  names = if possible.is_empty() { "none of the reference animals" } else { possible.join(", ") }
+  text + "  possible: {names}\n" + cautions + exclusions
+}

@@ -1,0 +1,44 @@
+fn lines_on(shorthand: Str, references: Str) -> List<Text> {
+  fragment = Fragment { label: "A", note: note.parse(shorthand) }
+  on_fragment(fragment, input.read_animals(references)).lines().map(line => "{line}")
+}
+
+test "each exclusion names the teeth, and what the animal has instead" {
+  references = """
+    dog: 3.1.4.2/3.1.4.3
+    lynx: 3.1.2.1/3.1.2.1
+    cat: 3.1.3.1/3.1.2.1 p3-4
+    beaver: i1 p4-m3
+    mouse: 1.0.0.3/1.0.0.3
+    """
+  expect lines_on("L [p2] p3-4 ... m2 R c", references) == [
+    "A: L [p2] p3 p4 ... m2 R c",
+    "  possible: dog",
+    "  excluded: lynx, by L [p2] p3 p4 (it has at most 2 lower premolars)"
+      + " and L m2 (it has at most 1 lower molar)",
+    "  excluded: cat, by L [p2] (its lower premolars are p3 p4)"
+      + " and L m2 (it has at most 1 lower molar)",
+    "  excluded: beaver, by L [p2] p3 (its only lower premolar is p4)"
+      + " and R c (it has no lower canines)",
+    "  excluded: mouse, by L [p2] p3 p4 (it has no lower premolars)"
+      + " and R c (it has no lower canines)",
+  ]
+}
+
+test "an implied tooth gives a caution, and never an exclusion" {
+  expect lines_on("R p3-m1", "dog: 3.1.4.2/3.1.4.3\nopossum: 5.1.3.4/4.1.3.4 p1-3") == [
+    "A: R p3 p4 m1",
+    "  implied by a range: R p4",
+    "  possible: dog, opossum",
+    "  caution: if the implied teeth are there, opossum is excluded"
+      + " by R p4 (its lower premolars are p1 p2 p3)",
+  ]
+}
+
+test "a fragment may match nothing" {
+  expect lines_on("L M3 R [M3]", "dog: 3.1.4.2/3.1.4.3") == [
+    "A: L M3 R [M3]",
+    "  possible: none of the reference animals",
+    "  excluded: dog, by L M3 R [M3] (it has at most 2 upper molars)",
+  ]
+}
