@@ -11,7 +11,8 @@ const bad_line_code: u8 = 1
 const unreadable_code: u8 = 2
 const lost_output_code: u8 = 3
 
-// Says which reference animals each jaw fragment could still belong to.
+// Says which reference animals each jaw fragment could still belong to, and the minimum number of
+// animals that the fragments came from.
 data Options {
   animals: cli.File,           // lines such as "cat: 3.1.3.1/3.1.2.1 P2-4 p3-4"
   fragments: cli.FileOrDash?,  // lines such as "J1: L i2-3 c [p2] p3-m1" (default: standard input)
@@ -45,6 +46,7 @@ fn run(options: Options) -> u8 {
 
   io.with_stdout(print => {
     for fragment in fragments { print(report.on_fragment(fragment, animals) + "\n") }
+    print(report.on_count(fragments))
   }) catch e {
     return complain(lost_output_code, "the report is incomplete: {e}")
   }

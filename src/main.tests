@@ -26,6 +26,8 @@ test "fragments come from a file or from standard input" with scenarios {
       possible: dog, human
       excluded: cat, by R [m2] (it has at most 1 lower molar)
 
+    Minimum number of animals: 1
+      no tooth is repeated on the same side
 
     """
   with_tool(() => {

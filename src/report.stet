@@ -3,6 +3,7 @@ import ./animal { Animal }
 import ./input { Fragment }
 import ./matching
 import ./note { Note, Place }
+import ./repeats { Repeat }
 import ./tooth { Jaw, Kind, Tooth }
 
 // Writes places as the note has them, as in "L [p2] p3 R p3".
@@ -69,4 +70,18 @@ pub fn on_fragment(fragment: Fragment, animals: [Animal]) -> Text {
 
   names = if possible.is_empty() { "none of the reference animals" } else { possible.join(", ") }
   text + "  possible: {names}\n" + cautions + exclusions
+}
+
+fn repeat_text(repeat: Repeat, fragments: [Fragment]) -> Text {
+  "{repeat.place} in {repeat.holders.map(at => fragments[at].label).join(", ")}"
+}
+
+pub fn on_count(fragments: [Fragment]) -> Text {
+  most = repeats.most_repeated(fragments.map(fragment => fragment.note.covered()))
+  if most is some(repeat) and repeat.holders.size > 1 {
+    return "Minimum number of animals: {repeat.holders.size}\n"
+      + "  most repeated tooth: {repeat_text(repeat, fragments)}\n"
+  }
+
+  "Minimum number of animals: {min(fragments.size, 1)}\n  no tooth is repeated on the same side\n"
 }

@@ -42,3 +42,16 @@ test "a fragment may match nothing" {
     "  excluded: dog, by L M3 R [M3] (it has at most 2 upper molars)",
   ]
 }
+
+fn count_of(notes: Str) -> Text { on_count(input.read_fragments(notes)) }
+
+test "the count names the tooth that it rests on" {
+  expect count_of("A: L p4-m1\nB: R m1\nC: L [m1] m2")
+    == "Minimum number of animals: 2\n  most repeated tooth: L m1 in A, C\n"
+}
+
+test "any bone at all is one animal, and no bone is none" {
+  expect count_of(each("L ...", "L m1\nR m1"))
+    == "Minimum number of animals: 1\n  no tooth is repeated on the same side\n"
+  expect count_of("").starts_with("Minimum number of animals: 0\n")
+}

@@ -1,0 +1,25 @@
+fn most_in(notes: [Str]) -> Text {
+  repeat = most_repeated(notes.map(text => note.parse(text).covered())) else return "none"
+  "{repeat.place} in {repeat.holders}"
+}
+
+test "the most repeated tooth is found, and a socket counts" {
+  expect most_in(["L p3-4", "L c p3", "R p4", "L [p4] m1", "L p4"]) == "L p4 in [0, 3, 4]"
+}
+
+test "left and right copies aren't repeats, and nor are upper and lower ones" {
+  expect most_in(["L m1", "R m1", "L M1", "R M1"]) == "L M1 in [2]"
+  expect most_in(["L i1 R i1", "R i1"]) == "R i1 in [0, 1]"
+}
+
+test "a range takes up the places that it passes over, and a break doesn't" {
+  expect most_in(["L p3-m1", "L p4"]) == "L p4 in [0, 1]"
+  expect most_in(["L p3 ... m1", "L p4"]) == "L p3 in [0]"
+}
+
+test "a tie goes to a tooth that was seen" {
+  expect most_in(["L i1-m1", "L c-m2"]) == "L c in [0, 1]"
+}
+
+expect most_in([]) == "none"
+expect most_in(["L ...", "R ..."]) == "none"
