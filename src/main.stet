@@ -4,6 +4,7 @@
 import cli
 import io
 import system
+import ./census
 import ./input
 import ./report
 
@@ -44,9 +45,10 @@ fn run(options: Options) -> u8 {
     return refuse_lines(options.fragments?.text() else "-", bad)
   }
 
+  count = census.of(fragments.map(fragment => fragment.note), animals)
   io.with_stdout(print => {
     for fragment in fragments { print(report.on_fragment(fragment, animals) + "\n") }
-    print(report.on_count(fragments))
+    print(report.on_count(count, fragments))
   }) catch e {
     return complain(lost_output_code, "the report is incomplete: {e}")
   }

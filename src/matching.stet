@@ -28,3 +28,13 @@ pub fn evidence_against(animal: Animal, seen: [Place]) -> List<Place> {
 pub fn fits(animal: Animal, seen: [Place]) -> Bool {
   not seen.any(place => contradicts(place, animal, seen))
 }
+
+// The positions of the animals that fit, in rising order.
+pub fn possible_matches(animals: [Animal], seen: [Place]) -> List<Int> {
+  var matches = List<Int>()
+  for at, animal in animals {
+    if fits(animal, seen) { matches.push(at) }
+  }
+
+  matches
+}

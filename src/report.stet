@@ -1,5 +1,6 @@
 // Puts the findings into words.
 import ./animal { Animal }
+import ./census { Census }
 import ./input { Fragment }
 import ./matching
 import ./note { Note, Place }
@@ -76,12 +77,21 @@ fn repeat_text(repeat: Repeat, fragments: [Fragment]) -> Text {
   "{repeat.place} in {repeat.holders.map(at => fragments[at].label).join(", ")}"
 }
 
-pub fn on_count(fragments: [Fragment]) -> Text {
-  most = repeats.most_repeated(fragments.map(fragment => fragment.note.covered()))
-  if most is some(repeat) and repeat.holders.size > 1 {
-    return "Minimum number of animals: {repeat.holders.size}\n"
-      + "  most repeated tooth: {repeat_text(repeat, fragments)}\n"
+pub fn on_count(count: Census, fragments: [Fragment]) -> Text {
+  var text = "Minimum number of animals: {count.at_least}\n"
+  if count.most_repeated is some(repeat) and repeat.holders.size > 1 {
+    text += "  most repeated tooth: {repeat_text(repeat, fragments)}\n"
+  } else {
+    text += "  no tooth is repeated on the same side\n"
   }
 
-  "Minimum number of animals: {min(fragments.size, 1)}\n  no tooth is repeated on the same side\n"
+  if not count.by_species.is_empty() {
+    text += "  these have no possible match in common, so they add up:\n"
+  }
+
+  for repeat in count.by_species {
+    text += "    {repeat.holders.size} for {repeat_text(repeat, fragments)}\n"
+  }
+
+  text
 }

@@ -43,7 +43,11 @@ test "a fragment may match nothing" {
   ]
 }
 
-fn count_of(notes: Str) -> Text { on_count(input.read_fragments(notes)) }
+fn count_of(notes: Str, references: Str = "") -> Text {
+  fragments = input.read_fragments(notes)
+  count = census.of(fragments.map(fragment => fragment.note), input.read_animals(references))
+  on_count(count, fragments)
+}
 
 test "the count names the tooth that it rests on" {
   expect count_of("A: L p4-m1\nB: R m1\nC: L [m1] m2")
@@ -54,4 +58,16 @@ test "any bone at all is one animal, and no bone is none" {
   expect count_of(each("L ...", "L m1\nR m1"))
     == "Minimum number of animals: 1\n  no tooth is repeated on the same side\n"
   expect count_of("").starts_with("Minimum number of animals: 0\n")
+}
+
+const dog_and_human = "dog: 3.1.4.2/3.1.4.3\nhuman: 2.1.2.3/2.1.2.3"
+
+test "the count says when different species raise it" {
+  expect count_of("A: L p1-3\nB: L p2-4\nC: R M3", dog_and_human).lines() == [
+    "Minimum number of animals: 3",
+    "  most repeated tooth: L p2 in A, B",
+    "  these have no possible match in common, so they add up:",
+    "    2 for L p2 in A, B",
+    "    1 for R M3 in C",
+  ]
 }
