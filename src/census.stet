@@ -3,24 +3,45 @@ import ./animal { Animal }
 import ./matching
 import ./note { Note }
 import ./repeats { Repeat }
+import ./sharing { Bounds, Remains }
 import ./species
 
+// About a second of searching. Counting tries and not time gives the same report on every machine.
+const usual_max_tries = 20_000_000
+
 pub data Census {
-  at_least: Int,
+  bounds: Bounds,
   most_repeated: Repeat?,
   // Repeats in different species. It's empty unless they add up to more than `most_repeated`.
   by_species: List<Repeat>,
+  // Whether it took the search to raise `bounds.at_least` above what the repeats show.
+  is_raised_by_search: Bool,
 }
 
-pub fn of(notes: [Note], animals: [Animal]) -> Census {
+pub fn of(notes: [Note], animals: [Animal], max_tries: Int = usual_max_tries) -> Census {
   covered = notes.map(each => each.covered())
   matches = notes.map(each => matching.possible_matches(animals, each.observed()))
   most_repeated = repeats.most_repeated(covered)
-  by_teeth = most_repeated?.holders.size else min(notes.size, 1)
+  by_teeth = most_repeated?.holders else []
   separate = species.separate_repeats(repeats.by_place(covered), matches)
+  by_species: List<Repeat> = if species.holder_count(separate) > by_teeth.size {
+    separate
+  } else {
+    []
+  }
+
+  apart = if by_species.is_empty() {
+    copy by_teeth
+  } else {
+    by_species.flat_map(each => each.holders)
+  }
+
+  remains = List.filled_by(notes.size, at => Remains(notes[at], matches[at]))
+  bounds = sharing.fewest(remains, animals, apart, max_tries)
   Census {
-    at_least: max(by_teeth, species.holder_count(separate)),
+    bounds,
     most_repeated,
-    by_species: if species.holder_count(separate) > by_teeth { separate } else { [] },
+    by_species,
+    is_raised_by_search: bounds.at_least > max(apart.size, 1),
   }
 }

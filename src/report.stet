@@ -78,7 +78,9 @@ fn repeat_text(repeat: Repeat, fragments: [Fragment]) -> Text {
 }
 
 pub fn on_count(count: Census, fragments: [Fragment]) -> Text {
-  var text = "Minimum number of animals: {count.at_least}\n"
+  (at_least, at_most) = (count.bounds.at_least, count.bounds.at_most)
+  hedge = if at_least < at_most { "at least " } else { "" }
+  var text = "Minimum number of animals: {hedge}{at_least}\n"
   if count.most_repeated is some(repeat) and repeat.holders.size > 1 {
     text += "  most repeated tooth: {repeat_text(repeat, fragments)}\n"
   } else {
@@ -91,6 +93,14 @@ pub fn on_count(count: Census, fragments: [Fragment]) -> Text {
 
   for repeat in count.by_species {
     text += "    {repeat.holders.size} for {repeat_text(repeat, fragments)}\n"
+  }
+
+  if count.is_raised_by_search {
+    text += "  any fewer would give an animal the same tooth twice, or teeth that exclude its species\n"
+  }
+
+  if at_least < at_most {
+    text += "  {at_most} would be enough, and there are too many ways to try with fewer\n"
   }
 
   text

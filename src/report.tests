@@ -71,3 +71,23 @@ test "the count says when different species raise it" {
     "    1 for R M3 in C",
   ]
 }
+
+const triangle = "L p2-3\nL p3-4\nL p2 ... p4"
+
+test "the count says when the search raises it" {
+  expect count_of(triangle).lines() == [
+    "Minimum number of animals: 3",
+    "  most repeated tooth: L p2 in line 1, line 3",
+    "  any fewer would give an animal the same tooth twice, or teeth that exclude its species",
+  ]
+}
+
+test "the count says when the search gave up" {
+  fragments = input.read_fragments(triangle)
+  count = census.of(fragments.map(fragment => fragment.note), [], max_tries: 0)
+  expect on_count(count, fragments).lines() == [
+    "Minimum number of animals: at least 2",
+    "  most repeated tooth: L p2 in line 1, line 3",
+    "  3 would be enough, and there are too many ways to try with fewer",
+  ]
+}

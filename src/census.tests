@@ -1,0 +1,111 @@
+import random
+import ./tooth { Tooth }
+
+fn bounds_of(notes: [Str], references: [Str], max_tries: Int = usual_max_tries) -> Bounds {
+  animals = references.map(text => animal.parse("animal", text))
+  of(notes.map(text => note.parse(text)), animals, max_tries).bounds
+}
+
+fn exactly(count: Int) -> Bounds { Bounds { at_least: count, at_most: count } }
+
+const dog = "3.1.4.2/3.1.4.3"
+const cat = "3.1.3.1/3.1.2.1"
+const human = "2.1.2.3/2.1.2.3"
+
+test "two halves that each fit a formula may be too much for one animal" {
+  expect bounds_of(["L p1-2", "L p3-4"], [cat]) == exactly(2)
+  expect bounds_of(["L p1-2", "L p3-4"], [cat, dog]) == exactly(1)
+}
+
+test "a fragment that matches nothing doesn't join two species into one" {
+  expect bounds_of(["L p1-4", "R m4"], [dog, human]) == exactly(1)
+  expect bounds_of(["L p1-4", "R m4", "L M3"], [dog, human]) == exactly(2)
+}
+
+test "a ring of five takes three animals" {
+  expect bounds_of(["L i1 R i1", "L i1-2", "L i2-3", "L i3 R i3", "R i1-3"], [dog]) == exactly(3)
+}
+
+test "left and right copies never count as two animals" (teeth: List<Tooth>, has_references: Bool) {
+  var codes: List<Text> = ["..."]
+  for each in teeth { codes.push_unique("{each}") }
+  references: List<Str> = if has_references { [dog, cat, human, "{human} p3-4"] } else { [] }
+  expect bounds_of(["L {codes.join(" ")}", "R {codes.join(" ")}"], references) == exactly(1)
+}
+
+// The rest is a slow model of a small world, which calls none of the program's rules. A piece is
+// the teeth that it has, each written with its side, as in "L p1".
+const places: List<Text> = ["L p1", "L p2", "L p3", "L p4", "L m1", "L m2", "R p1", "R p4", "R m2"]
+
+table Species | reference: Str {
+  two_and_one | "0.0.0.0/0.0.2.1"
+  one_and_two | "0.0.0.0/0.0.1.2"
+  front_teeth | "p1-2 m1-2"
+  back_teeth  | "p3-4 m1"
+  no_molars   | "p1-4"
+}
+
+fn Species.could_have(self, teeth: [Text]) -> Bool {
+  premolars =
+    max(teeth.count(code => code.starts_with("L p")), teeth.count(code => code.starts_with("R p")))
+  lacks: List<Str> = match self {
+    :two_and_one => ["m2"]
+    :one_and_two => []
+    :front_teeth => ["p3", "p4"]
+    :back_teeth => ["p1", "p2", "m2"]
+    :no_molars => ["m1", "m2"]
+  }
+
+  most = match self {
+    :two_and_one => 2
+    :one_and_two => 1
+    else => 4
+  }
+
+  premolars <= most and not teeth.any(code => lacks.has(code[2..]))
+}
+
+fn could_be_one_animal(group: [List<Text>], known: [Species]) -> Bool {
+  identified = group.filter(piece => known.any(each => each.could_have(piece))).flatten()
+  Set.of(group.flatten()).size == group.flatten().size
+    and (identified.is_empty() or known.any(each => each.could_have(identified)))
+}
+
+// Tries every set of the other pieces as the rest of the first piece's animal.
+fn fewest_by_model(pieces: [List<Text>], known: [Species]) -> Int {
+  if pieces.is_empty() { return 0 }
+  var fewest = pieces.size
+  for chosen in 0..(1 << (pieces.size - 1)) {
+    var group: List<List<Text>> = [pieces[0]], rest = List<List<Text>>()
+    for at, piece in pieces[1..] {
+      if ((chosen >> at) & 1) == 1 { group.push(piece) } else { rest.push(piece) }
+    }
+
+    if could_be_one_animal(group, known) { fewest = min(fewest, 1 + fewest_by_model(rest, known)) }
+  }
+
+  fewest
+}
+
+test "the count agrees with trying every way to group the fragments" {
+  var rng = random.new(1), raised_by_species = 0, raised_by_search = 0, gave_up = 0
+  for _ in 0..1500 {
+    known = Species.all.filter(_ => rng.below(2) == 0)
+    pieces = List.filled_by(rng.below(8), _ => places.filter(_ => rng.below(4) == 0))
+    notes = pieces.map(piece => note.parse("L ... {piece.join(" ")}"))
+    animals = known.map(each => animal.parse(each.name, each.reference))
+    fewest = fewest_by_model(pieces, known)
+
+    count = of(notes, animals)
+    expect count.bounds == exactly(fewest)
+    if not count.by_species.is_empty() { raised_by_species += 1 }
+    if count.is_raised_by_search { raised_by_search += 1 }
+
+    // A search that is cut short still has the answer between its bounds.
+    hurried = of(notes, animals, max_tries: rng.below(30)).bounds
+    expect hurried.at_least <= fewest <= hurried.at_most
+    if hurried.at_least < hurried.at_most { gave_up += 1 }
+  }
+
+  expect raised_by_species > 20 and raised_by_search > 20 and gave_up > 20
+}

@@ -1,0 +1,155 @@
+// Searches for the fewest animals that the fragments can be shared among. Repeats alone can fall
+// short: p2-3, p3-4 and p2 ... p4 have no tooth three times, but no two of them fit together.
+import random
+import ./animal { Animal }
+import ./matching
+import ./note { Note, Place }
+
+// One fragment, or several that could all be from one animal.
+pub type Remains {
+  covered: PlaceBits,
+  observed: List<Place>,
+  // The positions of the animals that `observed` fits. A fragment that matches nothing says nothing
+  // about species, so it has none, and adds nothing to the `observed` of what it's joined to.
+  matches: List<Int>,
+}
+
+// A bit for each place, with a word for each side of each jaw. Most tries end at this test.
+type PlaceBits = [u64; 4]
+
+pub fn Remains.new(fragment: Note, take matches: List<Int>) -> Remains {
+  var covered: PlaceBits = [0; 4]
+  for place in fragment.covered() {
+    word = 2 * Int(place.side) + Int(place.tooth.jaw)
+    covered[word] |= u64(1) << (16 * Int(place.tooth.kind) + place.tooth.number)
+  }
+
+  Remains { covered, observed: fragment.observed(), matches }
+}
+
+fn Remains.overlaps(self, other: Remains) -> Bool {
+  for word in 0..4 {
+    if (@covered[word] & other.covered[word]) != 0 { return true }
+  }
+
+  false
+}
+
+// Both lists are in rising order.
+fn in_both(a: [Int], b: [Int]) -> List<Int> {
+  var both = List<Int>(), at = 0
+  for item in a {
+    while at < b.size and b[at] < item { at += 1 }
+    if b.get(at) == item { both.push(item) }
+  }
+
+  both
+}
+
+// Returns none if the two can't be from one animal.
+fn Remains.joined(self, other: Remains, animals: [Animal]) -> Remains? {
+  if @overlaps(other) { return none }
+  var covered = @covered
+  for word in 0..4 { covered[word] |= other.covered[word] }
+  if other.matches.is_empty() { return Remains { ..self, covered } }
+  if @matches.is_empty() { return Remains { ..other, covered } }
+
+  common = in_both(@matches, other.matches)
+  if common.is_empty() { return none }
+
+  // Each may fit a formula by itself, and yet they have too many teeth together.
+  observed = @observed + other.observed
+  matches = common.filter(at => matching.fits(animals[at], observed))
+  if matches.is_empty() { none } else { Remains { covered, observed, matches } }
+}
+
+// A fragment was given to `owner`, which had `before`, or none if the fragment was its first.
+type Move { owner: Int, before: Remains? }
+
+// `:shared` has each owner's fragments.
+type Outcome = shared(List<List<Int>>) | impossible | gave_up
+
+// Fragments are named by their positions. Each try at placing one uses up one of `tries_left`, and
+// one more for each species that it may have to look at.
+type Search { fragments: [Remains], animals: [Animal], tries_left: Int }
+
+// Gives each fragment in turn to the first owner that can take it, and backs up when that would
+// need more than `limit` owners. It won't back up once it's out of tries.
+fn Search.share(edit self, order: [Int], limit: Int) -> Outcome {
+  var owners = List<Remains>(), moves = List<Move>(), owner = 0
+  while moves.size < order.size {
+    @tries_left -= 1
+    fragment = @fragments[order[moves.size]]
+    if owner < owners.size {
+      if not owners[owner].overlaps(fragment) { @tries_left -= fragment.matches.size }
+      joined = owners[owner].joined(fragment, @animals) else {
+        owner += 1
+        continue
+      }
+
+      moves.push(Move { owner, before: replace(edit owners[owner], joined) })
+      owner = 0
+    } else if owner == owners.size and owner < limit {
+      owners.push(fragment)
+      moves.push(Move { owner, before: none })
+      owner = 0
+    } else {
+      move = moves.pop() else return :impossible
+      if @tries_left <= 0 { return :gave_up }
+      if move.before is some(before) { owners[move.owner] = before } else { _ = owners.pop() }
+      owner = move.owner + 1
+    }
+  }
+
+  var groups = List.filled(owners.size, List<Int>())
+  for at, move in moves { groups[move.owner].push(order[at]) }
+  :shared(groups)
+}
+
+fn Search.first_fit(edit self, order: [Int]) -> List<List<Int>> {
+  :shared(groups) = @share(order, order.size) else panic("each fragment can have its own owner")
+  groups
+}
+
+// The goal may be out of reach, and a few fragments shouldn't use up all the tries on it.
+const deals_per_fragment = 5
+
+// Returns a number of owners that is enough, aiming for `goal`. Dealing the fragments again a group
+// at a time never takes more owners than before, and in a new order it often takes fewer.
+fn Search.enough_owners(edit self, order: [Int], goal: Int) -> Int {
+  var groups = @first_fit(order), rng = random.new(0)  // A fixed seed keeps reports repeatable.
+  for _ in 0..order.size * deals_per_fragment {
+    if groups.size <= goal or @tries_left <= 0 { break }
+    rng.shuffle(edit groups)
+    groups = @first_fit(groups.flatten())
+  }
+
+  groups.size
+}
+
+// The fewest animals is from `at_least` to `at_most`. They're equal unless the search gave up.
+pub data Bounds { at_least: Int, at_most: Int }
+
+// `apart` has the positions of fragments that are known to be from different animals. The search
+// may take exponential time, so each of its two stages gives up after about `max_tries`.
+pub fn fewest(fragments: [Remains], animals: [Animal], apart: [Int], max_tries: Int) -> Bounds {
+  // A dead end shows soonest if the fragments with the least choice go first.
+  is_apart = Set.of(apart)
+  var order = List.filled_by(fragments.size, at => at)
+  order.sort_by(
+    at => (not is_apart.has(at), fragments[at].matches.size, -fragments[at].observed.size)
+  )
+
+  var search = Search { fragments, animals, tries_left: max_tries }
+  var at_least = apart.size, at_most = search.enough_owners(order, at_least)
+  search.tries_left = max_tries
+  while at_least < at_most {
+    match search.share(order, at_least) {
+      :shared(groups) => at_most = groups.size
+      :impossible => at_least += 1
+      :gave_up => break
+    }
+  }
+
+  Bounds { at_least, at_most }
+}
