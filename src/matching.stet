@@ -9,7 +9,7 @@ pub fn in_same_row(a: Place, b: Place) -> Bool {
 }
 
 // Says whether the animal can't have the tooth at `place` along with the rest of `seen`.
-fn contradicts(place: Place, animal: Animal, seen: [Place]) -> Bool {
+pub fn contradicts(place: Place, animal: Animal, seen: [Place]) -> Bool {
   tooth = place.tooth
   match animal.row(tooth.jaw, tooth.kind) {
     :unknown => false
@@ -22,6 +22,9 @@ fn contradicts(place: Place, animal: Animal, seen: [Place]) -> Bool {
 
 // The observed teeth that exclude the animal.
 pub fn evidence_against(animal: Animal, seen: [Place]) -> List<Place> {
+  claim every place in result { seen.has(place) }
+  claim result.is_empty() == fits(animal, seen)
+
   seen.filter(place => contradicts(place, animal, seen))
 }
 
@@ -31,6 +34,9 @@ pub fn fits(animal: Animal, seen: [Place]) -> Bool {
 
 // The positions of the animals that fit, in rising order.
 pub fn possible_matches(animals: [Animal], seen: [Place]) -> List<Int> {
+  claim every at in 0..animals.size { result.has(at) == fits(animals[at], seen) }
+  claim every at in result { 0 <= at < animals.size }
+
   var matches = List<Int>()
   for at, animal in animals {
     if fits(animal, seen) { matches.push(at) }

@@ -27,6 +27,13 @@ pub fn Note.sightings(self) -> List<Sighting> {
 
 // The places where a tooth or its socket was really seen. Only these may exclude an animal.
 pub fn Note.observed(self) -> List<Place> {
+  // An empty socket counts just as a tooth does, and a broken-off region adds nothing.
+  claim every place: Place {
+    result.has(place) == any mark in @marks {
+      mark is :tooth(seen) and seen.place == place and not seen.is_implied
+    }
+  }
+
   @sightings().filter(sighting => not sighting.is_implied).map(sighting => sighting.place)
 }
 
