@@ -5,9 +5,20 @@ import ./note { Place }
 // `holders` are the positions of the fragments that cover `place`.
 pub data Repeat { place: Place, holders: List<Int> }
 
+// Says that `holders` names each fragment that covers the place, once, and no others.
+spec fn are_holders(holders: [Int], place: Place, fragments: [List<Place>]) -> Bool {
+  holders.all_distinct(at => at)
+    and holders.size == fragments.count(covered => covered.has(place))
+    and every at in holders { 0 <= at < fragments.size and fragments[at].has(place) }
+}
+
 fn holders_of(place: Place, fragments: [List<Place>]) -> List<Int> {
+  claim are_holders(result, place, fragments)
+
   var holders = List<Int>()
   for at, covered in fragments {
+    invariant are_holders(holders, place, fragments[..at])
+
     if covered.has(place) { holders.push(at) }
   }
 
@@ -17,6 +28,13 @@ fn holders_of(place: Place, fragments: [List<Place>]) -> List<Int> {
 // Each fragment is given as the places that it covers. The result goes from the front of the mouth
 // to the back, so that in a tie the start of a range comes before the teeth that it only implies.
 pub fn by_place(fragments: [List<Place>]) -> List<Repeat> {
+  claim every repeat in result { are_holders(repeat.holders, repeat.place, fragments) }
+  claim every covered in fragments {
+    every place in covered {
+      any repeat in result { repeat.place == place }
+    }
+  }
+
   var places = Set.of(fragments.flatten()).keys()
   places.sort_by(place => (place.tooth.position(), Int(place.tooth.jaw), Int(place.side)))
   places.map(place => Repeat { place, holders: holders_of(place, fragments) })
@@ -24,5 +42,45 @@ pub fn by_place(fragments: [List<Place>]) -> List<Repeat> {
 
 // Returns none if no fragment has a tooth.
 pub fn most_repeated(fragments: [List<Place>]) -> Repeat? {
+  claim if result is some(most) { are_holders(most.holders, most.place, fragments) }
+  claim every place: Place {
+    fragments.count(covered => covered.has(place)) <= (result?.holders.size else 0)
+  }
+
   by_place(fragments).max_by(repeat => repeat.holders.size)
+}
+
+// Say that there really were `animals` animals, and that `owners` says whose each fragment was.
+pub proof fn repeats_never_overcount(fragments: [List<Place>], owners: [Int], animals: Size) {
+  require owners.size == fragments.size, every owner in owners { 0 <= owner < animals }
+  require every a in 0..owners.size {
+    every b in 0..owners.size {
+      if a != b and owners[a] == owners[b] {
+        every place in fragments[a] { not fragments[b].has(place) }
+      }
+    }
+  }
+
+  claim if most_repeated(fragments) is some(most) { most.holders.size <= animals }
+
+  if most_repeated(fragments) is some(most) {
+    theirs = most.holders.map(at => owners[at])
+    prove every i in 0..theirs.size {
+      every j in 0..i {
+        most.holders[i] != most.holders[j]
+          and fragments[most.holders[i]].has(most.place)
+          and fragments[most.holders[j]].has(most.place)
+          and theirs[i] != theirs[j]
+      }
+    }
+
+    pigeonhole_in_range(theirs, owner => owner, 0, animals)
+  }
+}
+
+pub proof fn left_and_right_are_no_repeat(fragments: [List<Place>]) {
+  require fragments.size == 2
+  require every place in fragments[0] { place.side == :left }
+  require every place in fragments[1] { place.side == :right }
+  claim if most_repeated(fragments) is some(most) { most.holders.size <= 1 }
 }
