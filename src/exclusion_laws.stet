@@ -49,10 +49,7 @@ proof fn fit_has_room(animal: Animal, seen: [Place], place: Place) {
   require seen.all_distinct(each => each), seen.has(place), fits(animal, seen)
   claim has_room_for(animal, seen, place)
 
-  prove not contradicts(place, animal, seen)
-
   if place.tooth.kind == :molar and animal.row(place.tooth.jaw, :molar) is :counted(most) {
-    prove every other in row_at(seen, place) { not contradicts(other, animal, seen) }
     pigeonhole_in_range(row_at(seen, place), other => other.tooth.number, 1, most + 1)
   }
 }

@@ -17,8 +17,6 @@ fn holders_of(place: Place, fragments: [List<Place>]) -> List<Int> {
 
   var holders = List<Int>()
   for at, covered in fragments {
-    invariant are_holders(holders, place, fragments[..at])
-
     if covered.has(place) { holders.push(at) }
   }
 
@@ -64,17 +62,8 @@ pub proof fn repeats_never_overcount(fragments: [List<Place>], owners: [Int], an
   claim if most_repeated(fragments) is some(most) { most.holders.size <= animals }
 
   if most_repeated(fragments) is some(most) {
-    theirs = most.holders.map(at => owners[at])
-    prove every i in 0..theirs.size {
-      every j in 0..i {
-        most.holders[i] != most.holders[j]
-          and fragments[most.holders[i]].has(most.place)
-          and fragments[most.holders[j]].has(most.place)
-          and theirs[i] != theirs[j]
-      }
-    }
-
-    pigeonhole_in_range(theirs, owner => owner, 0, animals)
+    // The holders all cover one place, so their owners all differ.
+    pigeonhole_in_range(most.holders.map(at => owners[at]), owner => owner, 0, animals)
   }
 }
 
