@@ -1,5 +1,4 @@
 // A reference animal, as a dental formula, a tooth list or both describe it.
-import arrays
 import ./tooth { Jaw, Kind, Number, Tooth, mistake }
 
 // What's known of an animal's teeth of one kind, on one side of one jaw.
@@ -76,6 +75,12 @@ fn row_of(formula: Formula?, teeth: [Tooth], jaw: Jaw, kind: Kind) -> Row {
   :listed(numbers)
 }
 
+fn rows_of(formula: Formula?, teeth: [Tooth], jaw: Jaw) -> [Row; 4] {
+  var rows: [Row; 4] = [:unknown, :unknown, :unknown, :unknown]
+  for kind in Kind.all { rows[Int(kind)] = row_of(formula, teeth, jaw, kind) }
+  rows
+}
+
 // Reads a formula, a tooth list, or a formula and then a list, as in `3.1.3.1/3.1.2.1 P2-4 p3-4`.
 pub fn parse(name: Str, text: Str) -> Animal {
   list_start = text.bytes.find_where(byte => byte.is_letter()) else text.size
@@ -90,9 +95,5 @@ pub fn parse(name: Str, text: Str) -> Animal {
     fail mistake("an animal needs a dental formula or a tooth list")
   }
 
-  Animal {
-    name,
-    upper: arrays.map(Kind.all, kind => row_of(formula, teeth, :upper, kind)),
-    lower: arrays.map(Kind.all, kind => row_of(formula, teeth, :lower, kind)),
-  }
+  Animal { name, upper: rows_of(formula, teeth, :upper), lower: rows_of(formula, teeth, :lower) }
 }
