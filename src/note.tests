@@ -43,3 +43,27 @@ test "a tooth can't be noted twice, even as a socket or inside a range" {
   text = each("L p4 p4", "L p4 [p4]", "L p2-4 p4", "L p3-m1 [p4]", "L p4 R p4 L p4")
   expect refusal(text) == "L p4 is noted twice"
 }
+
+table Piece | text: Str {
+  left      | " L "
+  right     | " R "
+  open      | "["
+  close     | "]"
+  gap       | "..."
+  dash      | "-"
+  canine    | " c"
+  premolar  | " p3"
+  molar     | " m1"
+  upper     | " P3"
+  range     | " p2-4"
+  long      | " i3-m2"
+}
+
+// The matching rules count teeth, so they rely on a note having no place twice.
+test "a note that's accepted has no place twice, and its expansion reads back" (
+  pieces: List<Piece>,
+) {
+  note = parse("L ..." + pieces.map(piece => piece.text).join("")) catch _ { return }
+  expect Set.of(note.covered()).size == note.covered().size
+  expect parse("{note}").observed() == note.covered()
+}

@@ -1,0 +1,33 @@
+#!/bin/sh
+# Runs $PROGRAM on far more fragments than a dig is likely to have. It runs in an empty folder.
+set -eu
+
+cat > animals <<END
+dog: 3.1.4.2/3.1.4.3
+cat: 3.1.3.1/3.1.2.1 P2-4 p3-4
+human: 2.1.2.3/2.1.2.3 P3-4 p3-4
+END
+
+# Each of 4,000 dogs is in four pieces, and each of 3,000 people in two.
+awk 'BEGIN {
+  for (n = 0; n < 4000; n++) print "L c p1-2\nL [p3] p4-m3\nR p1-4\nR m1 ... m3"
+  for (n = 0; n < 3000; n++) print "L M1-3\nR [M3]"
+}' > finds
+"$PROGRAM" animals finds > out
+test "$(grep -c '^  possible: ' out)" = 22000
+grep -qxF 'Minimum number of animals: 7000' out
+
+# Each of these 45 fragments has a different pair from ten teeth. An animal can take five of them
+# at most, so the answer is 9. With one tooth fewer, 36 fragments still take 9, since an animal can
+# only take four, but the search can't try every way with 8. It has to stop, and say so.
+pairs() {
+  awk -v count="$1" 'BEGIN {
+    split("i1 i2 i3 c p1 p2 p3 p4 m1 m2", tooth, " ")
+    for (a = 1; a <= count; a++) for (b = a + 1; b <= count; b++) print "L", tooth[a], "...", tooth[b]
+  }'
+}
+pairs 10 | "$PROGRAM" animals > out
+grep -qxF 'Minimum number of animals: 9' out
+pairs 9 | "$PROGRAM" animals > out
+grep -qxF 'Minimum number of animals: at least 8' out
+grep -qF '  9 would be enough' out
