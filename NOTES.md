@@ -12,5 +12,19 @@
 3. An empty socket counts as a tooth.
 4. A broken-off region is unknown, so breaking more off a jaw never excludes another animal.
 5. Left and right copies of the same tooth never count as two animals.
-6. The minimum number of animals is never more than there really were.
+6. The minimum number of animals is never more than there really were, as long as each fragment with possible matches is one of them.
 7. A line that can't be understood is refused, and never guessed at or skipped.
+
+## Other rules
+- A tooth's number is one digit from 1 to 9, so a slip such as `p34` is refused. There is one canine, `c` or `c1`.
+- Milk teeth such as `dp4` are refused, since formulas count adult teeth.
+- A tooth that's noted or listed twice is refused, even if one mention is a socket or inside a range.
+- Commas may separate codes, and `–` and `…` may stand for `-` and `...`.
+- A tooth list that names a kind has to name as many as its formula's count, or the most if that varies. Every tooth in a list's ranges counts as listed.
+- In the count of animals, a range takes up the teeth that it implies, so `L p3-m1` and `L p4` are two animals.
+- A fragment with no teeth, `L ...`, matches every animal and counts as one animal at least.
+- A name or a label ends at the first colon, and can't be used twice in a file. Case matters. A fragment without one is called `line N`.
+- `#12: L p3` is a fragment, since a comment's `#` stands by itself. A comment takes a whole line.
+- Files are UTF-8, with LF or CR LF line ends, and no control characters but tabs.
+- If a file has bad lines, all of them are reported, and there is no report. The fragments are read only if the animals are good.
+- An empty file is accepted. With no reference animals, nothing matches, and the animals are still counted.
