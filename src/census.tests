@@ -1,4 +1,5 @@
 import random
+import ./digs
 import ./tooth { Tooth }
 
 fn bounds_of(notes: [Str], references: [Str], max_tries: Int = usual_max_tries) -> Bounds {
@@ -108,4 +109,36 @@ test "the count agrees with trying every way to group the fragments" {
   }
 
   expect raised_by_species > 20 and raised_by_search > 20 and gave_up > 20
+}
+
+test "two teeth are two animals only if they're the same tooth on the same side" {
+  notes = digs.every_spot().map(spot => note.parse("{spot.side} {spot.code()}"))
+  expect notes.size == 112
+  for at, one in notes {
+    for other_at, other in notes {
+      expect of([one, other], []).bounds == exactly(if at == other_at { 2 } else { 1 })
+    }
+  }
+}
+
+test "the count agrees with trying every grouping, over the whole mouth" {
+  var rng = random.new(2), raised_by_species = 0, raised_by_search = 0, gave_up = 0, implied = 0
+  for _ in 0..4000 {
+    dig = digs.draw(edit rng)
+    notes = dig.pieces.map(piece => note.parse(piece.text))
+    animals = dig.species.map(each => animal.parse("animal", each.text))
+    fewest = digs.fewest_animals(dig.pieces, dig.species)
+
+    count = of(notes, animals)
+    expect count.bounds == exactly(fewest)
+    if not count.by_species.is_empty() { raised_by_species += 1 }
+    if count.is_raised_by_search { raised_by_search += 1 }
+    if dig.pieces.any(piece => not piece.implied.is_empty()) { implied += 1 }
+
+    hurried = of(notes, animals, max_tries: rng.below(30)).bounds
+    expect hurried.at_least <= fewest <= hurried.at_most
+    if hurried.at_least < hurried.at_most { gave_up += 1 }
+  }
+
+  expect raised_by_species > 20 and raised_by_search > 20 and gave_up > 20 and implied > 200
 }

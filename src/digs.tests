@@ -1,0 +1,143 @@
+// Made-up digs over the whole mouth, and a slow model of the rules that calls none of the program.
+import random { Rng }
+
+// The letter is the tooth's own, so a capital is in the upper jaw.
+pub data Spot { side: Text, letter: Text, number: Int }
+
+const letters: List<Text> = ["I", "C", "P", "M", "i", "c", "p", "m"]
+
+fn numbers_of(letter: Str) -> List<Int> {
+  if letter == "c" or letter == "C" { [1] } else { [1, 2, 3, 4, 5, 6, 7, 8, 9] }
+}
+
+// Each side of each jaw has 28 of these, from the front to the back.
+pub fn every_spot() -> List<Spot> {
+  var spots = List<Spot>()
+  for side in ["L", "R"] {
+    for letter in letters {
+      for number in numbers_of(letter) { spots.push(Spot { side, letter, number }) }
+    }
+  }
+
+  spots
+}
+
+pub fn Spot.code(self) -> Text {
+  if @letter == "c" or @letter == "C" { @letter } else { "{@letter}{@number}" }
+}
+
+// A letter that's in neither Map is unknown.
+pub data Species { text: Text, most: Map<Text, Int>, listed: Map<Text, List<Int>> }
+
+fn draw_species(edit rng: Rng) -> Species {
+  has_formula = rng.below(3) > 0
+  described = if has_formula { letters[..] } else { letters[4 * rng.below(2)..][..4] }
+  var most = Map<Text, Int>(), listed = Map<Text, List<Int>>()
+  var counts = List<Text>(), codes = List<Text>()
+  for letter in described {
+    if has_formula and rng.below(3) > 0 {
+      count = [0, 1, 1, 2, 2, 3, 6, 9][rng.below(8)]
+      most[letter] = count
+      counts.push("{count}")
+      continue
+    }
+
+    numbers = numbers_of(letter).filter(_ => rng.below(3) > 0)
+    codes += numbers.map(number => "{letter}{number}")
+    counts.push("{numbers.size}")
+    listed[letter] = numbers
+  }
+
+  formula = if has_formula { counts[..4].join(".") + "/" + counts[4..].join(".") } else { "" }
+  Species { text: "{formula} {codes.join(" ")}", most, listed }
+}
+
+// Says whether the tooth at `spot` is one that the species can't have along with `seen`.
+pub fn Species.objects_to(self, spot: Spot, seen: [Spot]) -> Bool {
+  if @listed.get(spot.letter) is some(numbers) { return not numbers.has(spot.number) }
+  most = @most.get(spot.letter) else return false
+  if spot.letter == "m" or spot.letter == "M" { return spot.number > most }
+  seen.count(other => other.side == spot.side and other.letter == spot.letter) > most
+}
+
+pub fn Species.could_have(self, seen: [Spot]) -> Bool {
+  not seen.any(spot => @objects_to(spot, seen))
+}
+
+pub data Piece { text: Text, seen: List<Spot>, implied: List<Spot> }
+
+// The spots of `row` after `first` and before `last` that a range passes over.
+fn passed_over(row: [Spot], first: Int, last: Int) -> List<Spot> {
+  usual = ["i1", "i2", "i3", "c", "p1", "p2", "p3", "p4", "m1", "m2", "m3"]
+  row[first + 1..last].filter(spot => {
+    spot.letter == row[last].letter or usual.has(spot.code().lower_ascii())
+  })
+}
+
+// Writes teeth, sockets and ranges that start and end at the positions in `pool`, which rise.
+fn draw_piece(edit rng: Rng, spots: [Spot], pool: [Int]) -> Piece {
+  var piece = Piece { text: "L ...", seen: [], implied: [] }, at = 0
+  while at < pool.size {
+    first = pool[at]
+    at += 1
+    if rng.below(4) > 0 { continue }
+    var code = spots[first].code()
+    piece.seen.push(spots[first])
+    if pool.get(at) is some(last) and last / 28 == first / 28 and rng.below(3) == 0 {
+      at += 1
+      code += "-" + spots[last].code()
+      between = passed_over(spots, first, last)
+      is_one_kind = spots[first].letter == spots[last].letter
+      if is_one_kind { piece.seen += between } else { piece.implied += between }
+      piece.seen.push(spots[last])
+    }
+
+    piece.text += " {spots[first].side} " + if rng.below(3) == 0 { "[{code}]" } else { code }
+  }
+
+  piece
+}
+
+pub data Dig { species: List<Species>, pieces: List<Piece> }
+
+// Each dig keeps to a few spots around three points in the mouth, so that its pieces often clash.
+pub fn draw(edit rng: Rng) -> Dig {
+  spots = every_spot()
+  var pool = List<Int>()
+  for _ in 0..3 {
+    center = rng.below(spots.size)
+    for _ in 0..3 { pool.push_unique((center + rng.below(8)) % spots.size) }
+  }
+
+  pool.sort()
+  Dig {
+    species: List.filled_by(rng.below(7), _ => draw_species(edit rng)),
+    pieces: List.filled_by(rng.below(8), _ => draw_piece(edit rng, spots, pool)),
+  }
+}
+
+fn could_be_one_animal(group: [Piece], species: [Species]) -> Bool {
+  taken = group.flat_map(piece => piece.seen + piece.implied)
+  if Set.of(taken).size < taken.size { return false }
+  identified = group.filter(piece => species.any(each => each.could_have(piece.seen)))
+  seen = identified.flat_map(piece => piece.seen)
+  identified.is_empty() or species.any(each => each.could_have(seen))
+}
+
+// Tries every set of the other pieces as the rest of the first piece's animal.
+pub fn fewest_animals(pieces: [Piece], species: [Species]) -> Int {
+  if pieces.is_empty() { return 0 }
+  var fewest = pieces.size
+  for chosen in 0..(1 << (pieces.size - 1)) {
+    var group: List<Piece> = [pieces[0]], rest = List<Piece>()
+    for at, piece in pieces[1..] {
+      if ((chosen >> at) & 1) == 1 { group.push(piece) } else { rest.push(piece) }
+    }
+
+    if could_be_one_animal(group, species) {
+      fewest = min(fewest, 1 + fewest_animals(rest, species))
+    }
+  }
+
+  fewest
+}
