@@ -17,7 +17,8 @@ pub type Number = Int where 1 <= it <= 9
 pub data Tooth { jaw: Jaw, kind: Kind, number: Number }
 
 // A tooth, or a range of teeth in one jaw, from the front to the back.
-pub type Span { first: Tooth, last: Tooth }
+pub type Span { pub readonly first: Tooth, pub readonly last: Tooth }
+  claim @first == @last or is_in_front_of(@first, @last)
 
 // Says what's wrong with a line of input, in words for the person who wrote it.
 pub data Mistake { message: Text }
@@ -98,7 +99,48 @@ pub fn parse_span(word: Str) -> Span {
   Span { first, last }
 }
 
+// The order of a jaw and the usual row are written again here, so that a slip in `Kind` is caught.
+spec fn rank(kind: Kind) -> Int {
+  match kind {
+    :incisor => 1
+    :canine => 2
+    :premolar => 3
+    :molar => 4
+  }
+}
+
+pub spec fn is_in_front_of(a: Tooth, b: Tooth) -> Bool {
+  a.jaw == b.jaw and (rank(a.kind) < rank(b.kind) or (a.kind == b.kind and a.number < b.number))
+}
+
+spec fn is_usual(tooth: Tooth) -> Bool {
+  match tooth.kind {
+    :incisor | :molar => tooth.number <= 3
+    :canine => tooth.number == 1
+    :premolar => tooth.number <= 4
+  }
+}
+
+pub spec fn Span.surrounds(self, tooth: Tooth) -> Bool {
+  is_in_front_of(@first, tooth) and is_in_front_of(tooth, @last)
+}
+
+// A range has its ends, and the usual teeth between them. The last kind is counted up to its end,
+// so p4-m5 has an m4.
+pub spec fn Span.has(self, tooth: Tooth) -> Bool {
+  tooth == @first
+    or tooth == @last
+    or (@surrounds(tooth) and (is_usual(tooth) or tooth.kind == @last.kind))
+}
+
 pub fn Span.teeth(self) -> List<Tooth> {
+  claim every tooth: Tooth { result.has(tooth) == @has(tooth) }
+
+  // They go from the front to the back, so none comes twice.
+  claim every j in 0..result.size {
+    every i in 0..j { is_in_front_of(result[i], result[j]) }
+  }
+
   var teeth = List<Tooth>()
   for kind in Kind.all[Int(@first.kind)..Int(@last.kind) + 1] {
     from = if kind == @first.kind { @first.number } else { 1 }
@@ -112,5 +154,12 @@ pub fn Span.teeth(self) -> List<Tooth> {
 // Says whether one of `teeth()` is only a guess. What lies between teeth of different kinds depends
 // on the animal: p3-m1 has a p4 in a dog, and none in an opossum.
 pub fn Span.only_implies(self, tooth: Tooth) -> Bool {
+  claim if @has(tooth) { result == (@surrounds(tooth) and @first.kind != @last.kind) }
+
+  // A tooth that counts as observed was written out, or is between two of its own kind that were.
+  claim if @has(tooth) and not result {
+    tooth == @first or tooth == @last or (@first.kind == tooth.kind and tooth.kind == @last.kind)
+  }
+
   @first.kind != @last.kind and tooth != @first and tooth != @last
 }
