@@ -1,5 +1,5 @@
 // The shorthand for one jaw fragment, such as `L i2-3 c [p2] p3-m1`.
-import ./tooth { Tooth, mistake }
+import ./tooth { Span, Tooth, mistake }
 
 pub table Side | letter: Str {
   left         | "L"
@@ -19,9 +19,26 @@ pub data Sighting { place: Place, is_socket: Bool, is_implied: Bool }
 pub type Mark = side(Side) | tooth(Sighting) | broken_off
 
 // A note's marks in the order that they were written, with every range expanded.
-pub data Note { marks: List<Mark> }
+pub type Note { pub readonly marks: List<Mark> }
+  // No place is noted twice. The matching rules count teeth, so they rely on this.
+  claim sightings_in(@marks).all_distinct(sighting => sighting.place)
+
+pub spec fn sightings_in(marks: [Mark]) -> [Sighting] {
+  marks.filter_map(mark => if mark is :tooth(sighting) { sighting } else { none })
+}
+
+// What `covered` and `observed` return, for claims to use.
+pub spec fn Note.covered_places(self) -> [Place] {
+  sightings_in(@marks).map(sighting => sighting.place)
+}
+
+pub spec fn Note.observed_places(self) -> [Place] {
+  sightings_in(@marks).filter(sighting => not sighting.is_implied).map(sighting => sighting.place)
+}
 
 pub fn Note.sightings(self) -> List<Sighting> {
+  claim result == sightings_in(@marks)
+
   @marks.filter_map(mark => if mark is :tooth(sighting) { sighting } else { none })
 }
 
@@ -34,6 +51,8 @@ pub fn Note.observed(self) -> List<Place> {
     }
   }
 
+  claim result == @observed_places(), result.all_distinct(place => place)
+
   @sightings().filter(sighting => not sighting.is_implied).map(sighting => sighting.place)
 }
 
@@ -42,18 +61,28 @@ pub fn Note.implied(self) -> List<Place> {
 }
 
 // The places that this piece of bone takes up, whether they were observed or implied.
-pub fn Note.covered(self) -> List<Place> { @sightings().map(sighting => sighting.place) }
+pub fn Note.covered(self) -> List<Place> {
+  claim every place: Place {
+    result.has(place) == any mark in @marks { mark is :tooth(seen) and seen.place == place }
+  }
+
+  claim result == @covered_places(), result.all_distinct(place => place)
+
+  @sightings().map(sighting => sighting.place)
+}
+
+pub fn text_of(marks: [Mark]) -> Text {
+  marks
+    .map(mark => match mark {
+      :side(side) => "{side.letter}"
+      :tooth(seen) => if seen.is_socket { "[{seen.place.tooth}]" } else { "{seen.place.tooth}" }
+      :broken_off => "..."
+    })
+    .join(" ")
+}
 
 pub Note is Shown {
-  fn text(self) -> Text {
-    @marks
-      .map(mark => match mark {
-        :side(side) => "{side.letter}"
-        :tooth(seen) => if seen.is_socket { "[{seen.place.tooth}]" } else { "{seen.place.tooth}" }
-        :broken_off => "..."
-      })
-      .join(" ")
-  }
+  fn text(self) -> Text { text_of(@marks) }
 }
 
 // Splits a note into words. A bracket or a break is a word even with no space around it.
@@ -64,8 +93,22 @@ fn tokens_of(text: Str) -> List<Text> {
 
 fn side_named(token: Str) -> Side? { Side.all.first_where(side => side.letter == token) }
 
-fn Note.add_teeth(edit self, side: Side, word: Str, is_socket: Bool) {
-  span = tooth.parse_span(word)
+spec fn is_mark_for(mark: Mark, side: Side, span: Span, is_socket: Bool) -> Bool {
+  :tooth(seen) = mark else return false
+  seen.place.side == side
+    and span.has(seen.place.tooth)
+    and seen.is_socket == is_socket
+    and seen.is_implied == (span.surrounds(seen.place.tooth) and span.first.kind != span.last.kind)
+}
+
+fn Note.add_teeth(edit self, side: Side, span: Span, is_socket: Bool) {
+  // The note gains the range's teeth and no others, whether or not they're sockets.
+  claim if succeeds {
+    every mark: Mark {
+      @marks.has(mark) == ((old @marks).has(mark) or is_mark_for(mark, side, span, is_socket))
+    }
+  }
+
   for each in span.teeth() {
     place = Place { side, tooth: each }
     if @covered().has(place) { fail mistake("{place} is noted twice") }
@@ -78,7 +121,7 @@ fn Note.add_teeth(edit self, side: Side, word: Str, is_socket: Bool) {
 fn Note.add_sockets(edit self, side: Side, tokens: [Text]) -> Int {
   end = tokens.find_where(token => token == "]") else fail mistake("a [ is never closed")
   if end == 0 { fail mistake("[] has to name a socket, as in [p2]") }
-  for token in tokens[..end] { @add_teeth(side, token, true) }
+  for token in tokens[..end] { @add_teeth(side, tooth.parse_span(token), true) }
   end + 1
 }
 
@@ -97,7 +140,7 @@ fn Note.add_side(edit self, side: Side, tokens: [Text]) {
       "..." => @marks.push(:broken_off)
       "[" => at += @add_sockets(side, tokens[at..])
       "]" => fail mistake("a ] has no [ before it")
-      else => @add_teeth(side, token, false)
+      else => @add_teeth(side, tooth.parse_span(token), false)
     }
   }
 }

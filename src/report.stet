@@ -16,7 +16,7 @@ fn shorthand(places: [Place], written: Note) -> Text {
     for sighting in run { marks.push(:tooth(sighting)) }
   }
 
-  "{Note { marks }}"
+  note.text_of(marks)
 }
 
 fn what_it_has(candidate: Animal, jaw: Jaw, kind: Kind) -> Text {
