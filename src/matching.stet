@@ -1,6 +1,6 @@
-// Decides whether observed teeth could belong to an animal. Every `seen` here is a list of places
-// with no repeats, as `Note.observed` returns.
+// Decides whether observed teeth could belong to an animal.
 import ./animal { Animal }
+import ./exclusion_laws { could_have, tells_against }
 import ./note { Place }
 
 // Says whether two teeth are of the same kind, in the same jaw and on the same side.
@@ -22,20 +22,42 @@ pub fn contradicts(place: Place, animal: Animal, seen: [Place]) -> Bool {
 
 // The observed teeth that exclude the animal.
 pub fn evidence_against(animal: Animal, seen: [Place]) -> List<Place> {
+  proved require seen.all_distinct(place => place)
   claim every place in result { seen.has(place) }
-  claim result.is_empty() == fits(animal, seen)
+  claim every place in seen { result.has(place) == tells_against(animal, seen, place) }
+  claim result.is_empty() == could_have(animal, seen)
 
+  proof exclusion_laws.contradictions_tell_against(animal, seen)
+  proof exclusion_laws.only_a_contradiction_excludes(animal, seen)
   seen.filter(place => contradicts(place, animal, seen))
 }
 
 pub fn fits(animal: Animal, seen: [Place]) -> Bool {
+  claim if seen.all_distinct(place => place) { result == could_have(animal, seen) }
+
+  proof if seen.all_distinct(place => place) {
+    exclusion_laws.only_a_contradiction_excludes(animal, seen)
+  }
+
   not seen.any(place => contradicts(place, animal, seen))
 }
 
-// The positions of the animals that fit, in rising order.
+pub spec fn is_rising(numbers: [Int]) -> Bool {
+  every j in 0..numbers.size {
+    every i in 0..j { numbers[i] < numbers[j] }
+  }
+}
+
+// Says that `matches` are the positions of the animals that could have `seen`, in rising order.
+pub spec fn are_matches(matches: [Int], animals: [Animal], seen: [Place]) -> Bool {
+  is_rising(matches)
+    and (every at in matches { 0 <= at < animals.size })
+    and every at in 0..animals.size { matches.has(at) == could_have(animals[at], seen) }
+}
+
 pub fn possible_matches(animals: [Animal], seen: [Place]) -> List<Int> {
-  claim every at in 0..animals.size { result.has(at) == fits(animals[at], seen) }
-  claim every at in result { 0 <= at < animals.size }
+  proved require seen.all_distinct(place => place)
+  claim are_matches(result, animals, seen)
 
   var matches = List<Int>()
   for at, animal in animals {
