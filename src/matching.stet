@@ -1,7 +1,7 @@
 // Decides whether observed teeth could belong to an animal.
 import ./animal { Animal }
 import ./exclusion_laws { could_have, tells_against }
-import ./note { Place }
+import ./note { Note, Place }
 
 // Says whether two teeth are of the same kind, in the same jaw and on the same side.
 pub fn in_same_row(a: Place, b: Place) -> Bool {
@@ -65,4 +65,45 @@ pub fn possible_matches(animals: [Animal], seen: [Place]) -> List<Int> {
   }
 
   matches
+}
+
+pub type Verdict =
+  | possible
+  // It's possible, but these would exclude it if the implied teeth are there.
+  | doubtful(List<Place>)
+  | excluded(List<Place>)
+
+pub spec fn is_evidence(places: [Place], animal: Animal, seen: [Place]) -> Bool {
+  not places.is_empty() and every place: Place {
+    places.has(place) == (seen.has(place) and tells_against(animal, seen, place))
+  }
+}
+
+pub spec fn is_verdict_on(verdict: Verdict, animal: Animal, fragment: Note) -> Bool {
+  observed = fragment.observed_places()
+  covered = fragment.covered_places()
+  match verdict {
+    :possible => could_have(animal, observed) and could_have(animal, covered)
+    :doubtful(places) => {
+      could_have(animal, observed)
+        and not could_have(animal, covered)
+        and is_evidence(places, animal, covered)
+    }
+    :excluded(places) => not could_have(animal, observed) and is_evidence(places, animal, observed)
+  }
+}
+
+// One verdict for each animal. Only observed teeth exclude it, and implied ones just cast doubt.
+pub fn verdicts(animals: [Animal], fragment: Note) -> List<Verdict> {
+  claim result.size == animals.size
+  claim every at, verdict in result { is_verdict_on(verdict, animals[at], fragment) }
+
+  observed = fragment.observed()
+  covered = fragment.covered()
+  animals.map(animal => {
+    evidence = evidence_against(animal, observed)
+    if not evidence.is_empty() { return Verdict.excluded(evidence) }
+    doubts = evidence_against(animal, covered)
+    if doubts.is_empty() { :possible } else { :doubtful(doubts) }
+  })
 }

@@ -45,21 +45,19 @@ fn reasons(candidate: Animal, evidence: [Place], written: Note) -> Text {
 
 pub fn on_fragment(fragment: Fragment, animals: [Animal]) -> Text {
   written = fragment.note
-  observed = written.observed()
-  covered = written.covered()
   var possible = List<Text>(), cautions = "", exclusions = ""
-  for candidate in animals {
-    evidence = matching.evidence_against(candidate, observed)
-    if not evidence.is_empty() {
-      exclusions += "  excluded: {candidate.name}, by {reasons(candidate, evidence, written)}\n"
-      continue
-    }
-
-    possible.push(candidate.name)
-    doubts = matching.evidence_against(candidate, covered)
-    if not doubts.is_empty() {
-      cautions += "  caution: if the implied teeth are there, {candidate.name} is excluded"
-      cautions += " by {reasons(candidate, doubts, written)}\n"
+  for at, verdict in matching.verdicts(animals, written) {
+    candidate = animals[at]
+    match verdict {
+      :possible => possible.push(candidate.name)
+      :doubtful(doubts) => {
+        possible.push(candidate.name)
+        cautions += "  caution: if the implied teeth are there, {candidate.name} is excluded"
+        cautions += " by {reasons(candidate, doubts, written)}\n"
+      }
+      :excluded(evidence) => {
+        exclusions += "  excluded: {candidate.name}, by {reasons(candidate, evidence, written)}\n"
+      }
     }
   }
 

@@ -1,3 +1,6 @@
+import random
+import ./digs { Spot }
+
 fn lines_on(shorthand: Str, references: Str) -> List<Text> {
   fragment = Fragment { label: "A", note: note.parse(shorthand) }
   on_fragment(fragment, input.read_animals(references)).lines().map(line => "{line}")
@@ -41,6 +44,65 @@ test "a fragment may match nothing" {
     "  possible: none of the reference animals",
     "  excluded: dog, by L M3 R [M3] (it has at most 2 upper molars)",
   ]
+}
+
+// The places that a line's reasons name, in any order. What's in parentheses is the animal's.
+fn named_in(line: Str) -> Set<Text> {
+  var named = Set<Text>(), side = "", is_aside = false
+  for word in (line.cut_text(" by ").1 else panic("a reason follows")).words() {
+    if word.starts_with("(") or is_aside {
+      is_aside = not word.ends_with(")")
+    } else if word == "L" or word == "R" {
+      side = word
+    } else if word != "and" {
+      named.add("{side} {word.trim_prefix("[").trim_suffix("]")}")
+    }
+  }
+
+  named
+}
+
+fn objections(species: digs.Species, seen: [Spot]) -> Set<Text> {
+  against = seen.filter(spot => species.objects_to(spot, seen))
+  Set.of(against.map(spot => "{spot.side} {spot.code()}"))
+}
+
+test "the printed matches, cautions and reasons agree with a model, over the whole mouth" {
+  var rng = random.new(3), exclusions = 0, cautions = 0
+  for _ in 0..500 {
+    dig = digs.draw(edit rng)
+    references = List.filled_by(dig.species.size, at => "s{at}: {dig.species[at].text}").join("\n")
+    for piece in dig.pieces {
+      lines = lines_on(piece.text, references)
+      var possible = List<Text>()
+      for at, species in dig.species {
+        evidence = objections(species, piece.seen)
+        excluded = lines.filter(line => line.starts_with("  excluded: s{at}, "))
+        cautioned = lines.filter(line => line.contains(" are there, s{at} is excluded "))
+        if not evidence.is_empty() {
+          expect excluded.map(line => named_in(line)) == [evidence] and cautioned.is_empty()
+          exclusions += 1
+          continue
+        }
+
+        possible.push("s{at}")
+        doubts = objections(species, piece.seen + piece.implied)
+        expect excluded.is_empty() and cautioned.is_empty() == doubts.is_empty()
+        expect cautioned.all(line => named_in(line) == doubts)
+        cautions += cautioned.size
+      }
+
+      names = if possible.is_empty() {
+        "none of the reference animals"
+      } else {
+        possible.join(", ")
+      }
+
+      expect lines.has("  possible: {names}")
+    }
+  }
+
+  expect exclusions > 500 and cautions > 50
 }
 
 fn count_of(notes: Str, references: Str = "") -> Text {
