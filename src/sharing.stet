@@ -4,36 +4,23 @@ import random
 import ./animal { Animal }
 import ./matching
 import ./note { Note, Place }
+import ./place_set { PlaceSet }
 
 // One fragment, or several that could all be from one animal.
 pub type Remains {
-  covered: PlaceBits,
+  covered: PlaceSet,
   observed: List<Place>,
   // The positions of the animals that `observed` fits. A fragment that matches nothing says nothing
   // about species, so it has none, and adds nothing to the `observed` of what it's joined to.
   matches: List<Int>,
 }
 
-// A bit for each place, with a word for each side of each jaw. Most tries end at this test.
-type PlaceBits = [u64; 4]
-
 pub fn Remains.new(fragment: Note, take matches: List<Int>) -> Remains {
-  var covered: PlaceBits = [0; 4]
-  for place in fragment.covered() {
-    word = 2 * Int(place.side) + Int(place.tooth.jaw)
-    covered[word] |= u64(1) << (16 * Int(place.tooth.kind) + place.tooth.number)
-  }
-
-  Remains { covered, observed: fragment.observed(), matches }
+  Remains { covered: PlaceSet.of(fragment.covered()), observed: fragment.observed(), matches }
 }
 
-fn Remains.overlaps(self, other: Remains) -> Bool {
-  for word in 0..4 {
-    if (@covered[word] & other.covered[word]) != 0 { return true }
-  }
-
-  false
-}
+// Most tries end at this test.
+fn Remains.overlaps(self, other: Remains) -> Bool { @covered.overlaps(other.covered) }
 
 // Both lists are in rising order.
 fn in_both(a: [Int], b: [Int]) -> List<Int> {
@@ -49,8 +36,7 @@ fn in_both(a: [Int], b: [Int]) -> List<Int> {
 // Returns none if the two can't be from one animal.
 fn Remains.joined(self, other: Remains, animals: [Animal]) -> Remains? {
   if @overlaps(other) { return none }
-  var covered = @covered
-  for word in 0..4 { covered[word] |= other.covered[word] }
+  covered = @covered.union(other.covered)
   if other.matches.is_empty() { return Remains { ..self, covered } }
   if @matches.is_empty() { return Remains { ..other, covered } }
 
