@@ -2,8 +2,9 @@
 import ./animal { Animal }
 import ./matching
 import ./note { Note }
+import ./remains { Remains }
 import ./repeats { Repeat }
-import ./sharing { Bounds, Remains }
+import ./sharing { Bounds }
 import ./species
 
 // About a second of searching. Counting tries and not time gives the same report on every machine.
@@ -36,8 +37,8 @@ pub fn of(notes: [Note], animals: [Animal], max_tries: Int = usual_max_tries) ->
     by_species.flat_map(each => each.holders)
   }
 
-  remains = List.filled_by(notes.size, at => Remains(notes[at], matches[at]))
-  bounds = sharing.fewest(remains, animals, apart, max_tries)
+  fragments = List.filled_by(notes.size, at => Remains(notes[at], matches[at]))
+  bounds = sharing.fewest(fragments, animals, apart, max_tries)
   Census {
     bounds,
     most_repeated,

@@ -2,52 +2,7 @@
 // short: p2-3, p3-4 and p2 ... p4 have no tooth three times, but no two of them fit together.
 import random
 import ./animal { Animal }
-import ./matching
-import ./note { Note, Place }
-import ./place_set { PlaceSet }
-
-// One fragment, or several that could all be from one animal.
-pub type Remains {
-  covered: PlaceSet,
-  observed: List<Place>,
-  // The positions of the animals that `observed` fits. A fragment that matches nothing says nothing
-  // about species, so it has none, and adds nothing to the `observed` of what it's joined to.
-  matches: List<Int>,
-}
-
-pub fn Remains.new(fragment: Note, take matches: List<Int>) -> Remains {
-  Remains { covered: PlaceSet.of(fragment.covered()), observed: fragment.observed(), matches }
-}
-
-// Most tries end at this test.
-fn Remains.overlaps(self, other: Remains) -> Bool { @covered.overlaps(other.covered) }
-
-// Both lists are in rising order.
-fn in_both(a: [Int], b: [Int]) -> List<Int> {
-  var both = List<Int>(), at = 0
-  for item in a {
-    while at < b.size and b[at] < item { at += 1 }
-    if b.get(at) == item { both.push(item) }
-  }
-
-  both
-}
-
-// Returns none if the two can't be from one animal.
-fn Remains.joined(self, other: Remains, animals: [Animal]) -> Remains? {
-  if @overlaps(other) { return none }
-  covered = @covered.union(other.covered)
-  if other.matches.is_empty() { return Remains { ..self, covered } }
-  if @matches.is_empty() { return Remains { ..other, covered } }
-
-  common = in_both(@matches, other.matches)
-  if common.is_empty() { return none }
-
-  // Each may fit a formula by itself, and yet they have too many teeth together.
-  observed = @observed + other.observed
-  matches = common.filter(at => matching.fits(animals[at], observed))
-  if matches.is_empty() { none } else { Remains { covered, observed, matches } }
-}
+import ./remains { Remains }
 
 // A fragment was given to `owner`, which had `before`, or none if the fragment was its first.
 type Move { owner: Int, before: Remains? }

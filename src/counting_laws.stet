@@ -1,0 +1,55 @@
+// What the minimum number of animals must mean, stated apart from the code that finds it. Fragments
+// are named by their positions in `notes`.
+import ./animal { Animal }
+import ./exclusion_laws { Teeth, could_have }
+import ./note { Note, Place }
+import ./place_set { share_a_place }
+
+// The places that a fragment takes up, and those where a tooth or a socket was seen.
+pub spec fn covered_by(notes: [Note], at: Int) -> [Place] {
+  if 0 <= at < notes.size { notes[at].covered_places() } else { [] }
+}
+
+pub spec fn observed_in(notes: [Note], at: Int) -> [Place] {
+  if 0 <= at < notes.size { notes[at].observed_places() } else { [] }
+}
+
+pub spec fn has_a_match(at: Int, notes: [Note], animals: [Animal]) -> Bool {
+  any animal in animals { could_have(animal, observed_in(notes, at)) }
+}
+
+// Says that the mouth has the observed teeth of each fragment in the group that has a match.
+pub spec fn accounts_for(mouth: [Place], group: [Int], notes: [Note], animals: [Animal]) -> Bool {
+  every at in group {
+    if has_a_match(at, notes, animals) {
+      every place in observed_in(notes, at) { mouth.has(place) }
+    }
+  }
+}
+
+pub spec fn take_different_places(group: [Int], notes: [Note]) -> Bool {
+  every a in group {
+    every b in group {
+      a == b or not share_a_place(covered_by(notes, a), covered_by(notes, b))
+    }
+  }
+}
+
+pub spec fn are_one_species(group: [Int], notes: [Note], animals: [Animal]) -> Bool {
+  (every at in group { not has_a_match(at, notes, animals) }) or any animal in animals {
+    any mouth: Teeth {
+      could_have(animal, mouth.places) and accounts_for(mouth.places, group, notes, animals)
+    }
+  }
+}
+
+// No two of the fragments take up the same place, and those with a possible match are all pieces of
+// one mouth that a reference animal could have.
+pub spec fn could_be_one_animal(group: [Int], notes: [Note], animals: [Animal]) -> Bool {
+  take_different_places(group, notes) and are_one_species(group, notes, animals)
+}
+
+pub proof fn fewer_could_be_one_animal(few: [Int], group: [Int], notes: [Note], animals: [Animal]) {
+  require could_be_one_animal(group, notes, animals), every at in few { group.has(at) }
+  claim could_be_one_animal(few, notes, animals)
+}

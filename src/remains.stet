@@ -1,0 +1,133 @@
+// Decides whether fragments could all be from one animal, a fragment at a time.
+import ./animal { Animal }
+import ./counting_laws {
+  accounts_for, are_one_species, could_be_one_animal, covered_by, has_a_match, observed_in,
+  take_different_places,
+}
+import ./exclusion_laws { Teeth, could_have }
+import ./matching { are_matches, is_rising }
+import ./note { Note, Place }
+import ./place_set { PlaceSet, share_a_place }
+
+part proofs/remains
+
+// One fragment, or several that could all be from one animal.
+pub type Remains {
+  covered: PlaceSet,
+  pub readonly observed: List<Place>,
+  // The positions of the animals that `observed` fits. A fragment that matches nothing says nothing
+  // about species, so it has none, and adds nothing to the `observed` of what it's joined to.
+  pub readonly matches: List<Int>,
+}
+  claim exclusion_laws.is_piece_of(@observed, @covered.places)
+
+// Says that these are the remains of just the fragments in `group`, which could be one animal.
+pub spec fn Remains.stands_for(self, group: [Int], notes: [Note], animals: [Animal]) -> Bool {
+  opaque
+  could_be_one_animal(group, notes, animals)
+    and are_matches(@matches, animals, @observed)
+    and @matches.is_empty() == (every at in group { not has_a_match(at, notes, animals) })
+    and are_all_covered(@covered.places, group, notes)
+    and (@matches.is_empty() or are_all_observed(@observed, group, notes, animals))
+}
+
+spec fn are_all_covered(places: [Place], group: [Int], notes: [Note]) -> Bool {
+  every place: Place {
+    places.has(place) == any at in group { covered_by(notes, at).has(place) }
+  }
+}
+
+spec fn are_all_observed(places: [Place], group: [Int], notes: [Note], animals: [Animal]) -> Bool {
+  every place: Place {
+    places.has(place) == any at in group {
+      has_a_match(at, notes, animals) and observed_in(notes, at).has(place)
+    }
+  }
+}
+
+pub fn Remains.new(fragment: Note, take matches: List<Int>) -> Remains {
+  claim result.is_made_of(fragment, matches)
+
+  Remains { covered: PlaceSet.of(fragment.covered()), observed: fragment.observed(), matches }
+}
+
+pub spec fn Remains.is_made_of(self, fragment: Note, matches: [Int]) -> Bool {
+  @covered.places == fragment.covered_places()
+    and @observed == fragment.observed_places()
+    and @matches == matches
+}
+
+// Most tries end at this test.
+pub fn Remains.overlaps(self, other: Remains) -> Bool { @covered.overlaps(other.covered) }
+
+fn in_both(a: [Int], b: [Int]) -> List<Int> {
+  claim if is_rising(a) and is_rising(b) { result == a.filter(item => b.has(item)) }
+
+  var both = List<Int>(), at = 0
+  for done, item in a {
+    invariant 0 <= at <= b.size
+    invariant if is_rising(a) and is_rising(b) {
+      both == a[..done].filter(each => b.has(each))
+        and (at == 0 or (done > 0 and b[at - 1] < a[done - 1]))
+    }
+
+    while at < b.size and b[at] < item { at += 1 }
+    if b.get(at) == item { both.push(item) }
+  }
+
+  both
+}
+
+pub spec fn Remains.has_its_matches(self, animals: [Animal]) -> Bool {
+  are_matches(@matches, animals, @observed)
+}
+
+// Says that `joined` is what the two make together, or none if they can't be from one animal.
+pub spec fn is_join(joined: Remains?, a: Remains, b: Remains, animals: [Animal]) -> Bool {
+  opaque
+  overlap = share_a_place(a.covered.places, b.covered.places)
+  both = joined
+    else return overlap
+      or (not a.matches.is_empty()
+        and not b.matches.is_empty()
+        and every animal in animals { not could_have(animal, a.observed + b.observed) })
+
+  not overlap
+    and both.covered.places == a.covered.places + b.covered.places
+    and both.has_its_matches(animals)
+    and both.matches.is_empty() == (a.matches.is_empty() and b.matches.is_empty())
+    and both.observed
+      == if b.matches.is_empty() {
+        a.observed
+      } else if a.matches.is_empty() {
+        b.observed
+      } else {
+        a.observed + b.observed
+      }
+}
+
+// Returns none if the two can't be from one animal.
+pub fn Remains.joined(self, other: Remains, animals: [Animal]) -> Remains? {
+  claim if @has_its_matches(animals) and other.has_its_matches(animals) {
+    is_join(result, self, other, animals)
+  }
+
+  if @overlaps(other) { return none }
+  covered = @covered.union(other.covered)
+  if other.matches.is_empty() { return Remains { ..self, covered } }
+  if @matches.is_empty() { return Remains { ..other, covered } }
+
+  proof a_match_for_both_is_one_for_each(self, other, animals)
+  common = in_both(@matches, other.matches)
+  if common.is_empty() { return none }
+
+  // Each may fit a formula by itself, and yet they have too many teeth together.
+  observed = @observed + other.observed
+  prove observed.all_distinct(place => place)
+  matches = common.filter(at => matching.fits(animals[at], observed))
+  prove if @has_its_matches(animals) and other.has_its_matches(animals) {
+    are_matches(matches, animals, observed)
+  }
+
+  if matches.is_empty() { none } else { Remains { covered, observed, matches } }
+}
