@@ -2,7 +2,7 @@
 import ./animal { Animal }
 import ./matching
 import ./note { Note }
-import ./remains { Remains }
+import ./counting_laws { are_enough }
 import ./repeats { Repeat }
 import ./sharing { Bounds }
 import ./species
@@ -20,6 +20,8 @@ pub data Census {
 }
 
 pub fn of(notes: [Note], animals: [Animal], max_tries: Int = usual_max_tries) -> Census {
+  claim are_enough(result.bounds.at_most, notes, animals)
+
   covered = notes.map(each => each.covered())
   matches = notes.map(each => matching.possible_matches(animals, each.observed()))
   most_repeated = repeats.most_repeated(covered)
@@ -37,8 +39,7 @@ pub fn of(notes: [Note], animals: [Animal], max_tries: Int = usual_max_tries) ->
     by_species.flat_map(each => each.holders)
   }
 
-  fragments = List.filled_by(notes.size, at => Remains(notes[at], matches[at]))
-  bounds = sharing.fewest(fragments, animals, apart, max_tries)
+  bounds = sharing.fewest(notes, animals, matches, apart, max_tries)
   Census {
     bounds,
     most_repeated,

@@ -2,6 +2,7 @@
 // are named by their positions in `notes`.
 import ./animal { Animal }
 import ./exclusion_laws { Teeth, could_have }
+import ./matching { are_matches }
 import ./note { Note, Place }
 import ./place_set { share_a_place }
 
@@ -46,10 +47,43 @@ pub spec fn are_one_species(group: [Int], notes: [Note], animals: [Animal]) -> B
 // No two of the fragments take up the same place, and those with a possible match are all pieces of
 // one mouth that a reference animal could have.
 pub spec fn could_be_one_animal(group: [Int], notes: [Note], animals: [Animal]) -> Bool {
+  opaque
   take_different_places(group, notes) and are_one_species(group, notes, animals)
 }
 
 pub proof fn fewer_could_be_one_animal(few: [Int], group: [Int], notes: [Note], animals: [Animal]) {
   require could_be_one_animal(group, notes, animals), every at in few { group.has(at) }
   claim could_be_one_animal(few, notes, animals)
+}
+
+// The fragments of each animal, for a claim to range over.
+pub spec data Sharing { groups: List<List<Int>> }
+
+pub spec fn is_in_a_group(at: Int, groups: [List<Int>]) -> Bool {
+  any group in groups { group.has(at) }
+}
+
+// Says that the dig could have come from animals whose fragments were these.
+pub spec fn is_sharing(groups: [List<Int>], notes: [Note], animals: [Animal]) -> Bool {
+  (every at in 0..notes.size { is_in_a_group(at, groups) })
+    and every group in groups { could_be_one_animal(group, notes, animals) }
+}
+
+pub spec fn are_enough(count: Int, notes: [Note], animals: [Animal]) -> Bool {
+  any way: Sharing {
+    is_sharing(way.groups, notes, animals) and way.groups.size == count
+  }
+}
+
+pub proof fn a_sharing_is_enough(groups: [List<Int>], notes: [Note], animals: [Animal]) {
+  require is_sharing(groups, notes, animals)
+  claim are_enough(groups.size, notes, animals)
+
+  way = Sharing { groups }
+  prove is_sharing(way.groups, notes, animals)
+}
+
+pub spec fn are_each_ones_matches(matches: [List<Int>], notes: [Note], animals: [Animal]) -> Bool {
+  matches.size == notes.size
+    and every at in 0..notes.size { are_matches(matches[at], animals, observed_in(notes, at)) }
 }

@@ -2,7 +2,11 @@
 // short: p2-3, p3-4 and p2 ... p4 have no tooth three times, but no two of them fit together.
 import random
 import ./animal { Animal }
+import ./counting_laws { are_enough, could_be_one_animal, is_in_a_group, is_sharing }
+import ./note { Note }
 import ./remains { Remains }
+
+part proofs/sharing
 
 // A fragment was given to `owner`, which had `before`, or none if the fragment was its first.
 type Move { owner: Int, before: Remains? }
@@ -12,13 +16,30 @@ type Outcome = shared(List<List<Int>>) | impossible | gave_up
 
 // Fragments are named by their positions. Each try at placing one uses up one of `tries_left`, and
 // one more for each species that it may have to look at.
-type Search { fragments: [Remains], animals: [Animal], tries_left: Int }
+type Search {
+  fragments: [Remains],
+  animals: [Animal],
+  tries_left: Int,
+  notes: ProofOnly<List<Note>>,
+}
+  claim @fragments.size == @notes.size
+  claim every at, fragment in @fragments { fragment.stands_for([at], @notes, @animals) }
+
+spec fn names_every_fragment(order: [Int], notes: [Note]) -> Bool {
+  every at in 0..notes.size { order.has(at) }
+}
 
 // Gives each fragment in turn to the first owner that can take it, and backs up when that would
 // need more than `limit` owners. It won't back up once it's out of tries.
 fn Search.share(edit self, order: [Int], limit: Int) -> Outcome {
+  proved require names_every_fragment(order, @notes)
+  claim if result is :shared(groups) { is_sharing(groups, @notes, @animals) }
+
+  spec task = Task { notes: @notes, animals: @animals, order, limit }
   var owners = List<Remains>(), moves = List<Move>(), owner = 0
   while moves.size < order.size {
+    invariant moves.size <= order.size, task.is_state(owners, moves)
+
     @tries_left -= 1
     fragment = @fragments[order[moves.size]]
     if owner < owners.size {
@@ -28,13 +49,16 @@ fn Search.share(edit self, order: [Int], limit: Int) -> Outcome {
         continue
       }
 
+      proof task.after_a_join(owners, moves, owner, fragment, joined)
       moves.push(Move { owner, before: replace(edit owners[owner], joined) })
       owner = 0
     } else if owner == owners.size and owner < limit {
+      proof task.after_a_new_owner(owners, moves, fragment)
       owners.push(fragment)
       moves.push(Move { owner, before: none })
       owner = 0
     } else {
+      proof task.after_backing_up(owners, moves)
       move = moves.pop() else return :impossible
       if @tries_left <= 0 { return :gave_up }
       if move.before is some(before) { owners[move.owner] = before } else { _ = owners.pop() }
@@ -43,11 +67,22 @@ fn Search.share(edit self, order: [Int], limit: Int) -> Outcome {
   }
 
   var groups = List.filled(owners.size, List<Int>())
-  for at, move in moves { groups[move.owner].push(order[at]) }
+  proof task.at_the_end(owners, moves)
+  for at, move in moves {
+    invariant groups.size == owners.size, is_padded(groups, task.groups_after(moves[..at]))
+
+    proof task.replaying(groups, moves, at)
+    groups[move.owner].push(order[at])
+  }
+
+  prove groups == task.groups_after(moves)
   :shared(groups)
 }
 
 fn Search.first_fit(edit self, order: [Int]) -> List<List<Int>> {
+  proved require names_every_fragment(order, @notes)
+  claim is_sharing(result, @notes, @animals)
+
   :shared(groups) = @share(order, order.size) else panic("each fragment can have its own owner")
   groups
 }
@@ -58,13 +93,19 @@ const deals_per_fragment = 5
 // Returns a number of owners that is enough, aiming for `goal`. Dealing the fragments again a group
 // at a time never takes more owners than before, and in a new order it often takes fewer.
 fn Search.enough_owners(edit self, order: [Int], goal: Int) -> Int {
+  proved require names_every_fragment(order, @notes)
+  claim are_enough(result, @notes, @animals)
+
   var groups = @first_fit(order), rng = random.new(0)  // A fixed seed keeps reports repeatable.
   for _ in 0..order.size * deals_per_fragment {
+    invariant is_sharing(groups, @notes, @animals)
+
     if groups.size <= goal or @tries_left <= 0 { break }
     rng.shuffle(edit groups)
     groups = @first_fit(groups.flatten())
   }
 
+  proof counting_laws.a_sharing_is_enough(groups, @notes, @animals)
   groups.size
 }
 
@@ -73,7 +114,21 @@ pub data Bounds { at_least: Int, at_most: Int }
 
 // `apart` has the positions of fragments that are known to be from different animals. The search
 // may take exponential time, so each of its two stages gives up after about `max_tries`.
-pub fn fewest(fragments: [Remains], animals: [Animal], apart: [Int], max_tries: Int) -> Bounds {
+pub fn fewest(
+  notes: [Note],
+  animals: [Animal],
+  matches: [List<Int>],
+  apart: [Int],
+  max_tries: Int,
+) -> Bounds {
+  proved require counting_laws.are_each_ones_matches(matches, notes, animals)
+  claim are_enough(result.at_most, notes, animals)
+
+  fragments = List.filled_by(notes.size, at => Remains(notes[at], matches[at]))
+  prove every at, fragment in fragments { fragment.stands_for([at], notes, animals) } by {
+    remains.one_fragment(fragment, matches[at], at, notes, animals)
+  }
+
   // A dead end shows soonest if the fragments with the least choice go first.
   is_apart = Set.of(apart)
   var order = List.filled_by(fragments.size, at => at)
@@ -81,12 +136,17 @@ pub fn fewest(fragments: [Remains], animals: [Animal], apart: [Int], max_tries: 
     at => (not is_apart.has(at), fragments[at].matches.size, -fragments[at].observed.size)
   )
 
-  var search = Search { fragments, animals, tries_left: max_tries }
+  var search = Search { fragments, animals, tries_left: max_tries, notes: proof_only(notes) }
   var at_least = apart.size, at_most = search.enough_owners(order, at_least)
   search.tries_left = max_tries
   while at_least < at_most {
+    invariant are_enough(at_most, notes, animals)
+
     match search.share(order, at_least) {
-      :shared(groups) => at_most = groups.size
+      :shared(groups) => {
+        proof counting_laws.a_sharing_is_enough(groups, notes, animals)
+        at_most = groups.size
+      }
       :impossible => at_least += 1
       :gave_up => break
     }
