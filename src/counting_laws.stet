@@ -87,3 +87,10 @@ pub spec fn are_each_ones_matches(matches: [List<Int>], notes: [Note], animals: 
   matches.size == notes.size
     and every at in 0..notes.size { are_matches(matches[at], animals, observed_in(notes, at)) }
 }
+
+// Says that the dig can't have come from fewer animals.
+pub spec fn are_needed(count: Int, notes: [Note], animals: [Animal]) -> Bool {
+  every way: Sharing {
+    if is_sharing(way.groups, notes, animals) { count <= way.groups.size }
+  }
+}

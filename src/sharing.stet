@@ -2,11 +2,13 @@
 // short: p2-3, p3-4 and p2 ... p4 have no tooth three times, but no two of them fit together.
 import random
 import ./animal { Animal }
-import ./counting_laws { are_enough, could_be_one_animal, is_in_a_group, is_sharing }
+import ./counting_laws {
+  Sharing, are_enough, are_needed, could_be_one_animal, is_in_a_group, is_sharing,
+}
 import ./note { Note }
 import ./remains { Remains }
 
-part proofs/sharing
+part proofs/sharing, proofs/dead_ends
 
 // A fragment was given to `owner`, which had `before`, or none if the fragment was its first.
 type Move { owner: Int, before: Remains? }
@@ -29,22 +31,32 @@ spec fn names_every_fragment(order: [Int], notes: [Note]) -> Bool {
   every at in 0..notes.size { order.has(at) }
 }
 
+spec fn names_none_twice(order: [Int], notes: [Note]) -> Bool {
+  opaque
+  order.all_distinct(at => at) and every at in order { 0 <= at < notes.size }
+}
+
 // Gives each fragment in turn to the first owner that can take it, and backs up when that would
 // need more than `limit` owners. It won't back up once it's out of tries.
 fn Search.share(edit self, order: [Int], limit: Int) -> Outcome {
   proved require names_every_fragment(order, @notes)
   claim if result is :shared(groups) { is_sharing(groups, @notes, @animals) }
+  claim if result is :impossible and names_none_twice(order, @notes) {
+    are_needed(limit + 1, @notes, @animals)
+  }
 
   spec task = Task { notes: @notes, animals: @animals, order, limit }
   var owners = List<Remains>(), moves = List<Move>(), owner = 0
   while moves.size < order.size {
     invariant moves.size <= order.size, task.is_state(owners, moves)
+    invariant if names_none_twice(order, @notes) { task.has_missed_nothing(moves, owner) }
 
     @tries_left -= 1
     fragment = @fragments[order[moves.size]]
     if owner < owners.size {
       if not owners[owner].overlaps(fragment) { @tries_left -= fragment.matches.size }
       joined = owners[owner].joined(fragment, @animals) else {
+        proof task.a_refusal_misses_nothing(owners, moves, owner, fragment)
         owner += 1
         continue
       }
@@ -59,6 +71,7 @@ fn Search.share(edit self, order: [Int], limit: Int) -> Outcome {
       owner = 0
     } else {
       proof task.after_backing_up(owners, moves)
+      proof task.backing_up_misses_nothing(owners, moves, owner)
       move = moves.pop() else return :impossible
       if @tries_left <= 0 { return :gave_up }
       if move.before is some(before) { owners[move.owner] = before } else { _ = owners.pop() }
@@ -123,6 +136,8 @@ pub fn fewest(
 ) -> Bounds {
   proved require counting_laws.are_each_ones_matches(matches, notes, animals)
   claim are_enough(result.at_most, notes, animals)
+  claim if are_needed(apart.size, notes, animals) { are_needed(result.at_least, notes, animals) }
+  claim result.at_least >= apart.size
 
   fragments = List.filled_by(notes.size, at => Remains(notes[at], matches[at]))
   prove every at, fragment in fragments { fragment.stands_for([at], notes, animals) } by {
@@ -136,11 +151,13 @@ pub fn fewest(
     at => (not is_apart.has(at), fragments[at].matches.size, -fragments[at].observed.size)
   )
 
+  prove names_none_twice(order, notes)
   var search = Search { fragments, animals, tries_left: max_tries, notes: proof_only(notes) }
   var at_least = apart.size, at_most = search.enough_owners(order, at_least)
   search.tries_left = max_tries
   while at_least < at_most {
     invariant are_enough(at_most, notes, animals)
+    invariant if are_needed(apart.size, notes, animals) { are_needed(at_least, notes, animals) }
 
     match search.share(order, at_least) {
       :shared(groups) => {
