@@ -5,28 +5,99 @@ import ./repeats { Repeat }
 // The most repeated tooth among the fragments whose possible matches are all in `animals`.
 type Tally { animals: Set<Int>, repeat: Repeat }
 
+// Says that the repeat is one of `by_place`, with only holders that have a possible match.
+spec fn is_among(repeat: Repeat, by_place: [Repeat], matches: [List<Int>]) -> Bool {
+  repeat.holders.all_distinct(at => at)
+    and (every at in repeat.holders { not matches_of(matches, at).is_empty() })
+    and any whole in by_place {
+      whole.place == repeat.place and every at in repeat.holders { whole.holders.has(at) }
+    }
+}
+
+pub spec fn matches_of(matches: [List<Int>], at: Int) -> [Int] { matches.get(at) else [] }
+
+spec fn can_only_be(animals: Set<Int>, repeat: Repeat, matches: [List<Int>]) -> Bool {
+  every at in repeat.holders {
+    every animal in matches_of(matches, at) { animals.has(animal) }
+  }
+}
+
+spec fn Tally.is_right(self, by_place: [Repeat], matches: [List<Int>]) -> Bool {
+  is_among(@repeat, by_place, matches) and can_only_be(@animals, @repeat, matches)
+}
+
+pub spec fn have_no_match_in_common(a: Repeat, b: Repeat, matches: [List<Int>]) -> Bool {
+  every one in a.holders {
+    every other in b.holders {
+      every animal in matches_of(matches, one) { not matches_of(matches, other).has(animal) }
+    }
+  }
+}
+
+pub spec fn are_separate(repeats: [Repeat], by_place: [Repeat], matches: [List<Int>]) -> Bool {
+  (every repeat in repeats { is_among(repeat, by_place, matches) }) and every j in 0..repeats.size {
+    every i in 0..j { have_no_match_in_common(repeats[i], repeats[j], matches) }
+  }
+}
+
+pub spec fn name_fragments_once(by_place: [Repeat], count: Int) -> Bool {
+  every repeat in by_place {
+    repeat.holders.all_distinct(at => at) and every at in repeat.holders { 0 <= at < count }
+  }
+}
+
 // Makes a tally for each different set of matches. A fragment that matches nothing is in none of
 // them, since nothing says what it isn't.
 fn tallies_of(by_place: [Repeat], matches: [List<Int>]) -> List<Tally> {
+  proved require name_fragments_once(by_place, matches.size)
+  claim every tally in result { tally.is_right(by_place, matches) }
+
   var number_of = Map<List<Int>, Int>(), set_numbers = List<Int>()
-  for animals in matches {
+  for done, animals in matches {
+    invariant set_numbers.size == done
+    invariant every number, entry in number_of.entry_list() { entry.value == number }
+    invariant every at, number in set_numbers {
+      0 <= number < number_of.size and number_of.entry_list()[number].key == matches[at]
+    }
+
     set_numbers.push(number_of.get_or_insert(animals, number_of.size))
   }
 
   sets = number_of.keys().map(animals => Set.of(animals))
+  prove every at, number in set_numbers {
+    0 <= number < sets.size
+      and every animal: Int { sets[number].has(animal) == matches[at].has(animal) }
+  }
+
   sets.filter_map(animals => {
     is_within = sets.map(other => not other.is_empty() and animals.has_all(other))
     most = try by_place.max_by(repeat => repeat.holders.count(at => is_within[set_numbers[at]]))
     holders = most.holders.filter(at => is_within[set_numbers[at]])
     if holders.is_empty() { return none }
-    Tally { animals, repeat: Repeat { place: most.place, holders } }
+    tally = Tally { animals, repeat: Repeat { place: most.place, holders } }
+    prove every at in tally.repeat.holders { not matches_of(matches, at).is_empty() }
+    prove is_among(tally.repeat, by_place, matches)
+    prove can_only_be(animals, tally.repeat, matches)
+    tally
   })
 }
 
 // Starts with `first`, and adds each tally that shares no animal with those before it.
-fn chosen_from(first: Tally, tallies: [Tally]) -> List<Repeat> {
+fn chosen_from(
+  first: Tally,
+  tallies: [Tally],
+  by_place: ProofOnly<List<Repeat>>,
+  matches: ProofOnly<List<List<Int>>>,
+) -> List<Repeat> {
+  proved require first.is_right(by_place, matches)
+  proved require every tally in tallies { tally.is_right(by_place, matches) }
+  claim are_separate(result, by_place, matches)
+
   var chosen: List<Repeat> = [first.repeat], taken = copy first.animals
   for tally in tallies {
+    invariant are_separate(chosen, by_place, matches)
+    invariant every repeat in chosen { can_only_be(taken, repeat, matches) }
+
     if taken.has_any(tally.animals) { continue }
     taken.add_all(tally.animals)
     chosen.push(tally.repeat)
@@ -41,12 +112,16 @@ pub fn holder_count(repeats: [Repeat]) -> Int { repeats.sum(repeat => repeat.hol
 // looks for many holders, but may miss the most. `matches` has the positions of each fragment's
 // possible matches, in rising order.
 pub fn separate_repeats(by_place: [Repeat], matches: [List<Int>]) -> List<Repeat> {
+  proved require name_fragments_once(by_place, matches.size)
+  claim are_separate(result, by_place, matches)
+
   tallies = tallies_of(by_place, matches)
   largest_first = tallies.sorted_by(tally => (-tally.repeat.holders.size, tally.animals.size))
   narrowest_first = largest_first.sorted_by(tally => tally.animals.size)
   var best = List<Repeat>()
   for first in largest_first {
-    for chosen in [chosen_from(first, largest_first), chosen_from(first, narrowest_first)] {
+    for order in [largest_first[..], narrowest_first[..]] {
+      chosen = chosen_from(first, order, proof_only(by_place), proof_only(matches))
       if holder_count(chosen) > holder_count(best) { best = chosen }
     }
   }
