@@ -1,11 +1,15 @@
 // The minimum number of animals that the fragments came from.
 import ./animal { Animal }
 import ./matching
-import ./note { Note }
-import ./counting_laws { are_enough }
+import ./note { Note, Place }
+import ./counting_laws { are_enough, are_needed, could_be_one_animal, covered_by, observed_in }
+import ./exclusion_laws { could_have }
+import ./place_set
 import ./repeats { Repeat }
 import ./sharing { Bounds }
-import ./species
+import ./species { matches_of }
+
+part proofs/census
 
 // About a second of searching. Counting tries and not time gives the same report on every machine.
 const usual_max_tries = 20_000_000
@@ -20,13 +24,22 @@ pub data Census {
 }
 
 pub fn of(notes: [Note], animals: [Animal], max_tries: Int = usual_max_tries) -> Census {
+  // The dig can't have come from fewer than `at_least` animals, and it could have from `at_most`.
+  claim are_needed(result.bounds.at_least, notes, animals)
   claim are_enough(result.bounds.at_most, notes, animals)
+  claim result.bounds.at_least <= result.bounds.at_most
+
+  // Even if the search gives up, each copy of a tooth on one side counts.
+  claim every place: Place {
+    notes.count(each => each.covered_places().has(place)) <= result.bounds.at_least
+  }
 
   covered = notes.map(each => each.covered())
   matches = notes.map(each => matching.possible_matches(animals, each.observed()))
   most_repeated = repeats.most_repeated(covered)
   by_teeth = most_repeated?.holders else []
-  separate = species.separate_repeats(repeats.by_place(covered), matches)
+  by_place = repeats.by_place(covered)
+  separate = species.separate_repeats(by_place, matches)
   by_species: List<Repeat> = if species.holder_count(separate) > by_teeth.size {
     separate
   } else {
@@ -39,6 +52,14 @@ pub fn of(notes: [Note], animals: [Animal], max_tries: Int = usual_max_tries) ->
     by_species.flat_map(each => each.holders)
   }
 
+  proof if by_species.is_empty() {
+    if most_repeated is some(most) { a_repeat_is_apart(most, notes, animals) }
+  } else {
+    separate_repeats_are_apart(by_species, by_place, matches, notes, animals)
+  }
+
+  proof each_needs_an_animal(apart, notes, animals)
+  prove apart.size >= by_teeth.size
   bounds = sharing.fewest(notes, animals, matches, apart, max_tries)
   Census {
     bounds,

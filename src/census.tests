@@ -66,7 +66,7 @@ fn Species.could_have(self, teeth: [Text]) -> Bool {
   premolars <= most and not teeth.any(code => lacks.has(code[2..]))
 }
 
-fn could_be_one_animal(group: [List<Text>], known: [Species]) -> Bool {
+fn is_one_animal_by_model(group: [List<Text>], known: [Species]) -> Bool {
   identified = group.filter(piece => known.any(each => each.could_have(piece))).flatten()
   Set.of(group.flatten()).size == group.flatten().size
     and (identified.is_empty() or known.any(each => each.could_have(identified)))
@@ -82,7 +82,9 @@ fn fewest_by_model(pieces: [List<Text>], known: [Species]) -> Int {
       if ((chosen >> at) & 1) == 1 { group.push(piece) } else { rest.push(piece) }
     }
 
-    if could_be_one_animal(group, known) { fewest = min(fewest, 1 + fewest_by_model(rest, known)) }
+    if is_one_animal_by_model(group, known) {
+      fewest = min(fewest, 1 + fewest_by_model(rest, known))
+    }
   }
 
   fewest
