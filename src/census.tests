@@ -144,3 +144,16 @@ test "the count agrees with trying every grouping, over the whole mouth" {
 
   expect raised_by_species > 20 and raised_by_search > 20 and gave_up > 20 and implied > 200
 }
+
+test "a dig has the same count as one with both sides of every fragment" {
+  var rng = random.new(4)
+  for _ in 0..500 {
+    dig = digs.draw(edit rng)
+    animals = dig.species.map(each => animal.parse("animal", each.text))
+    lefts = dig.pieces.map(piece => piece.text).filter(text => not text.contains("R"))
+    var both = lefts + lefts.map(text => text.replace("L", "R"))
+    rng.shuffle(edit both)
+    expect of(both.map(text => note.parse(text)), animals).bounds
+      == of(lefts.map(text => note.parse(text)), animals).bounds
+  }
+}

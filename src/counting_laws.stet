@@ -19,9 +19,9 @@ pub spec fn has_a_match(at: Int, notes: [Note], animals: [Animal]) -> Bool {
   any animal in animals { could_have(animal, observed_in(notes, at)) }
 }
 
-// Says that the mouth has the observed teeth of each fragment in the group that has a match.
+// Says that the mouth has, once, the observed teeth of each fragment in the group that has a match.
 pub spec fn accounts_for(mouth: [Place], group: [Int], notes: [Note], animals: [Animal]) -> Bool {
-  every at in group {
+  mouth.all_distinct(place => place) and every at in group {
     if has_a_match(at, notes, animals) {
       every place in observed_in(notes, at) { mouth.has(place) }
     }

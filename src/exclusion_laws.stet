@@ -1,7 +1,7 @@
 // What an exclusion must mean, stated apart from the code that decides it.
 import ./animal { Animal }
 import ./matching { contradicts, fits }
-import ./note { Place }
+import ./note { Place, Side }
 
 pub spec fn is_piece_of(piece: [Place], whole: [Place]) -> Bool {
   piece.all_distinct(place => place) and every place in piece { whole.has(place) }
@@ -91,6 +91,19 @@ pub proof fn could_have_any_piece(animal: Animal, mouth: [Place], piece: [Place]
 
   prove every place in piece { has_room_for(animal, piece, place) } by {
     piece_has_room(animal, mouth, piece, place)
+  }
+}
+
+// If an animal could have some teeth on one side, it could have them on either side, or on both.
+pub proof fn the_sides_are_alike(animal: Animal, mouth: [Place], side: Side, teeth: [Place]) {
+  require could_have(animal, mouth), teeth.all_distinct(place => place)
+  require every place in teeth { mouth.has(Place { side, tooth: place.tooth }) }
+  claim could_have(animal, teeth)
+
+  prove every place in teeth { has_room_for(animal, teeth, place) } by {
+    twin = Place { side, tooth: place.tooth }
+    prove has_room_for(animal, mouth, twin)
+    pigeonhole(row_at(teeth, place), each => Place { side, tooth: each.tooth }, row_at(mouth, twin))
   }
 }
 

@@ -1,0 +1,136 @@
+// Each copy goes to the animal that had its original, whose right side mirrors its left.
+part of side_laws
+
+// The left half of the mouth, and the same teeth on the right.
+spec fn symmetric(mouth: [Place]) -> [Place] {
+  left = mouth.filter(place => place.side == :left)
+  left + left.map(place => on(:right, place))
+}
+
+proof fn symmetric_has_both_sides(mouth: [Place]) {
+  require mouth.all_distinct(place => place)
+  claim symmetric(mouth).all_distinct(place => place)
+  claim every place: Place { symmetric(mouth).has(place) == mouth.has(on(:left, place)) }
+}
+
+spec fn copies_of(group: [Int], origins: [Origin]) -> [Int] {
+  range_list(0, origins.size).filter(at => origins.get(at) is some(origin) and group.has(origin.at))
+}
+
+proof fn a_copy_has_no_more_matches(
+  at: Int,
+  notes: [Note],
+  origins: [Origin],
+  lefts: [Note],
+  animals: [Animal],
+) {
+  require are_copies(notes, origins, lefts), 0 <= at < origins.size, has_a_match(at, notes, animals)
+  claim has_a_match(origins[at].at, lefts, animals)
+
+  origin = origins[at]
+  prove every animal in animals {
+    if could_have(animal, observed_in(notes, at)) {
+      could_have(animal, observed_in(lefts, origin.at))
+    }
+  } by {
+    exclusion_laws.the_sides_are_alike(
+      animal,
+      observed_in(notes, at),
+      origin.side,
+      observed_in(lefts, origin.at),
+    )
+  }
+}
+
+proof fn copies_take_different_places(
+  group: [Int],
+  notes: [Note],
+  origins: [Origin],
+  lefts: [Note],
+) {
+  require are_copies(notes, origins, lefts), counting_laws.take_different_places(group, lefts)
+  claim counting_laws.take_different_places(copies_of(group, origins), notes)
+
+  copies = copies_of(group, origins)
+  prove every a in copies {
+    every b in copies {
+      every place in covered_by(notes, a) { a == b or not covered_by(notes, b).has(place) }
+    }
+  } by {
+    if a != b and covered_by(notes, b).has(place) {
+      prove origins[a].side == origins[b].side
+      prove origins[a].at != origins[b].at
+      prove covered_by(lefts, origins[a].at).has(on(:left, place))
+      prove covered_by(lefts, origins[b].at).has(on(:left, place))
+    }
+  }
+}
+
+proof fn copies_could_be_one_animal(
+  group: [Int],
+  notes: [Note],
+  origins: [Origin],
+  lefts: [Note],
+  animals: [Animal],
+) {
+  require are_copies(notes, origins, lefts), could_be_one_animal(group, lefts, animals)
+  claim could_be_one_animal(copies_of(group, origins), notes, animals)
+
+  copies = copies_of(group, origins)
+  copies_take_different_places(group, notes, origins, lefts)
+  prove every at in copies {
+    if has_a_match(at, notes, animals) { has_a_match(origins[at].at, lefts, animals) }
+  } by {
+    a_copy_has_no_more_matches(at, notes, origins, lefts, animals)
+  }
+
+  prove every animal in animals {
+    every mouth: Teeth {
+      if could_have(animal, mouth.places) and accounts_for(mouth.places, group, lefts, animals) {
+        counting_laws.are_one_species(copies, notes, animals)
+      }
+    }
+  } by {
+    whole = Teeth { places: symmetric(mouth.places) }
+    symmetric_has_both_sides(mouth.places)
+    exclusion_laws.the_sides_are_alike(animal, mouth.places, :left, whole.places)
+    prove every at in copies {
+      if has_a_match(at, notes, animals) {
+        every place in observed_in(notes, at) { mouth.places.has(on(:left, place)) }
+      }
+    }
+
+    prove accounts_for(whole.places, copies, notes, animals)
+  }
+}
+
+proof fn enough_for_both_sides(
+  count: Int,
+  notes: [Note],
+  origins: [Origin],
+  lefts: [Note],
+  animals: [Animal],
+) {
+  require are_copies(notes, origins, lefts), are_enough(count, lefts, animals)
+  claim are_enough(count, notes, animals)
+
+  prove every way: Sharing {
+    if is_sharing(way.groups, lefts, animals) { are_enough(way.groups.size, notes, animals) }
+  } by {
+    groups = way.groups.map(group => copies_of(group, origins))
+    prove every group in way.groups {
+      could_be_one_animal(copies_of(group, origins), notes, animals)
+    } by {
+      copies_could_be_one_animal(group, notes, origins, lefts, animals)
+    }
+
+    prove every at in 0..notes.size { counting_laws.is_in_a_group(at, groups) } by {
+      prove counting_laws.is_in_a_group(origins[at].at, way.groups)
+      if way.groups.find_where(group => group.has(origins[at].at)) is some(owner) {
+        prove groups[owner].has(at)
+      }
+    }
+
+    counting_laws.a_sharing_is_enough(groups, notes, animals)
+  }
+}

@@ -1,0 +1,56 @@
+// Left and right copies of the same tooth never count as two animals, in a dig of any size.
+import ./animal { Animal }
+import ./census
+import ./counting_laws {
+  Sharing, accounts_for, are_enough, could_be_one_animal, covered_by, has_a_match, is_sharing,
+  observed_in,
+}
+import ./exclusion_laws { Teeth, could_have }
+import ./note { Note, Place, Side }
+
+part proofs/side_laws
+
+// Says which fragment of another dig this one is a copy of, and which side it's on.
+pub data Origin { at: Int, side: Side }
+
+spec fn on(side: Side, place: Place) -> Place { Place { side, tooth: place.tooth } }
+
+// Says that `copied` has the same teeth as `left`, but on `side`.
+spec fn is_copy(copied: [Place], side: Side, left: [Place]) -> Bool {
+  (every place in left { place.side == :left and copied.has(on(side, place)) })
+    and every place in copied { place.side == side and left.has(on(:left, place)) }
+}
+
+// Says that `notes` has, in any order, at most one left and one right copy of each of `lefts`.
+spec fn are_copies(notes: [Note], origins: [Origin], lefts: [Note]) -> Bool {
+  origins.size == notes.size
+    and origins.all_distinct(origin => origin)
+    and every at, origin in origins {
+      0 <= origin.at < lefts.size
+        and is_copy(covered_by(notes, at), origin.side, covered_by(lefts, origin.at))
+        and is_copy(observed_in(notes, at), origin.side, observed_in(lefts, origin.at))
+    }
+}
+
+// Take some left fragments, and add or swap in right copies of any of them. The minimum is then no
+// more than what was enough for the left ones alone, even if either search gives up.
+pub proof fn the_other_side_adds_no_animal(
+  lefts: [Note],
+  notes: [Note],
+  origins: [Origin],
+  animals: [Animal],
+  max_tries: Int,
+) {
+  require are_copies(notes, origins, lefts)
+  claim if census.of(notes, animals, max_tries) returns both {
+    if census.of(lefts, animals, max_tries) returns left {
+      both.bounds.at_least <= left.bounds.at_most
+    }
+  }
+
+  prove every count: Int {
+    if are_enough(count, lefts, animals) { are_enough(count, notes, animals) }
+  } by {
+    enough_for_both_sides(count, notes, origins, lefts, animals)
+  }
+}
