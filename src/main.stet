@@ -5,6 +5,7 @@ import cli
 import io
 import system
 import ./census
+import ./counting_laws { are_enough, are_needed }
 import ./input
 import ./report
 
@@ -34,6 +35,16 @@ fn refuse_lines(file_name: Str, bad: input.BadLines) -> u8 {
 }
 
 fn run(options: Options) -> u8 {
+  // The count that's reported is right for the animals and the fragments that were read.
+  claim before report.on_count(reported, _) {
+    any input.read_animals(_) returned references {
+      any input.read_fragments(_) returned finds {
+        are_needed(reported.bounds.at_least, finds.map(find => find.note), references)
+          and are_enough(reported.bounds.at_most, finds.map(find => find.note), references)
+      }
+    }
+  }
+
   animals = input.read_animals(
     io.reader(options.animals.path()).read_all()
   ) catch input.BadLines(bad) {

@@ -76,6 +76,13 @@ fn repeat_text(repeat: Repeat, fragments: [Fragment]) -> Text {
 }
 
 pub fn on_count(count: Census, fragments: [Fragment]) -> Text {
+  // The minimum is the number that's needed, and it's hedged unless that many are also enough.
+  claim if count.bounds.at_least < count.bounds.at_most {
+    result.starts_with("Minimum number of animals: at least {count.bounds.at_least}\n")
+  } else {
+    result.starts_with("Minimum number of animals: {count.bounds.at_least}\n")
+  }
+
   (at_least, at_most) = (count.bounds.at_least, count.bounds.at_most)
   hedge = if at_least < at_most { "at least " } else { "" }
   var text = "Minimum number of animals: {hedge}{at_least}\n"
