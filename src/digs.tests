@@ -26,6 +26,10 @@ pub fn Spot.code(self) -> Text {
   if @letter == "c" or @letter == "C" { @letter } else { "{@letter}{@number}" }
 }
 
+pub fn names_of(spots: [Spot]) -> Set<Text> {
+  Set.of(spots.map(spot => "{spot.side} {spot.code()}"))
+}
+
 // A letter that's in neither Map is unknown.
 pub data Species { text: Text, most: Map<Text, Int>, listed: Map<Text, List<Int>> }
 

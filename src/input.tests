@@ -41,3 +41,48 @@ test "an animal needs a name" {
     lines: [BadLine { number: 2, message }],
   }
 }
+
+type Fate = read | ignored | refused
+
+table Line   | text: Str     | fate: Fate {
+  bare       | "L p3"        | :read
+  broken     | "R ...\r"     | :read
+  blank      | " \t"         | :ignored
+  empty      | ""            | :ignored
+  comment    | "# A: L p3"   | :ignored
+  field_mark | "#L p3"       | :refused
+  no_note    | "A:"          | :refused
+  remark     | "L p3 # worn" | :refused
+  milk_tooth | "L dp4"       | :refused
+  lone_cr    | "# A\rL p3"   | :refused
+}
+
+test "each line is read or refused, unless it's blank or a comment" (lines: List<Line>) {
+  var numbers = Map<Fate, List<Int>>()
+  for at, line in lines { numbers.get_or_insert(line.fate, []).push(at + 1) }
+  fragments = read_fragments(lines.map(line => line.text).join("\n")) catch e {
+    expect numbers.get(:refused) == e.lines.map(line => line.number)
+    return
+  }
+
+  expect not numbers.has(:refused)
+  expect fragments.map(fragment => fragment.label)
+    == (numbers.get(:read) else []).map(number => "line {number}")
+}
+
+fn with_stray(text: Str, stray: Str, at: Int) -> Text { "A: {text[..at]}{stray}{text[at..]}" }
+
+test "a stray character is refused wherever it is in a description" {
+  stray = each("?", "x", "*", "(", "#", ":", "é")
+  shorthand = "L i2-3 c [p2] p3-m1 ... R [P2-3 M1], M2"
+  for at in 0..=shorthand.size {
+    expect read_fragments(with_stray(shorthand, stray, at)) fails BadLines { .. }
+  }
+
+  reference = "3.0-1.3.1/3.1.2.1 P2-4, p3 p4"
+  for at in 0..=reference.size {
+    expect read_animals(with_stray(reference, stray, at)) fails BadLines { .. }
+  }
+
+  expect read_fragments("A: {shorthand}").size == 1 and read_animals("A: {reference}").size == 1
+}

@@ -41,6 +41,15 @@ test "bad lines are named, and there is no report" with scenarios {
   with_tool(() => {
     expect run_command("animals", input: "A: L p3\nB: L p3 p3\n")
       == CommandResult { exit_code: 1, stderr: "dental-match: -:2: L p3 is noted twice\n" }
+    expect run_command("animals bad") == CommandResult {
+      exit_code: 1,
+      stderr: """
+        dental-match: bad:1: a note starts with its side, L or R
+        dental-match: bad:3: a note starts with its side, L or R
+
+        """,
+    }
+
     expect run_command("bad finds") == CommandResult {
       exit_code: 1,
       stderr: """

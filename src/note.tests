@@ -1,3 +1,6 @@
+import random
+import ./digs
+
 fn listed(places: [Place]) -> Text { places.map(place => "{place}").join(", ") }
 
 fn refusal(text: Str) -> Text {
@@ -66,4 +69,15 @@ test "a note that's accepted has no place twice, and its expansion reads back" (
   note = parse("L ..." + pieces.map(piece => piece.text).join("")) catch _ { return }
   expect Set.of(note.covered()).size == note.covered().size
   expect parse("{note}").observed() == note.covered()
+}
+
+test "a made-up note has the observed and implied teeth that it was written from" {
+  var rng = random.new(5)
+  for _ in 0..500 {
+    for piece in digs.draw(edit rng).pieces {
+      note = parse(piece.text)
+      expect Set.of(note.observed().map(place => "{place}")) == digs.names_of(piece.seen)
+      expect Set.of(note.implied().map(place => "{place}")) == digs.names_of(piece.implied)
+    }
+  }
 }

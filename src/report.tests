@@ -63,8 +63,7 @@ fn named_in(line: Str) -> Set<Text> {
 }
 
 fn objections(species: digs.Species, seen: [Spot]) -> Set<Text> {
-  against = seen.filter(spot => species.objects_to(spot, seen))
-  Set.of(against.map(spot => "{spot.side} {spot.code()}"))
+  digs.names_of(seen.filter(spot => species.objects_to(spot, seen)))
 }
 
 test "the printed matches, cautions and reasons agree with a model, over the whole mouth" {
