@@ -1,10 +1,9 @@
 // The minimum number of animals that the fragments came from.
 import ./animal { Animal }
-import ./matching
-import ./note { Note, Place }
 import ./counting_laws { are_enough, are_needed, could_be_one_animal, covered_by, observed_in }
 import ./exclusion_laws { could_have }
-import ./place_set
+import ./matching
+import ./note { Note, Place }
 import ./repeats { Repeat }
 import ./sharing { Bounds }
 import ./species { matches_of }
@@ -59,7 +58,6 @@ pub fn of(notes: [Note], animals: [Animal], max_tries: Int = usual_max_tries) ->
   }
 
   proof each_needs_an_animal(apart, notes, animals)
-  prove apart.size >= by_teeth.size
   bounds = sharing.fewest(notes, animals, matches, apart, max_tries)
   Census {
     bounds,

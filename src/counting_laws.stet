@@ -69,23 +69,11 @@ pub spec fn is_sharing(groups: [List<Int>], notes: [Note], animals: [Animal]) ->
     and every group in groups { could_be_one_animal(group, notes, animals) }
 }
 
+// Says that the dig could have come from this many animals.
 pub spec fn are_enough(count: Int, notes: [Note], animals: [Animal]) -> Bool {
   any way: Sharing {
     is_sharing(way.groups, notes, animals) and way.groups.size == count
   }
-}
-
-pub proof fn a_sharing_is_enough(groups: [List<Int>], notes: [Note], animals: [Animal]) {
-  require is_sharing(groups, notes, animals)
-  claim are_enough(groups.size, notes, animals)
-
-  way = Sharing { groups }
-  prove is_sharing(way.groups, notes, animals)
-}
-
-pub spec fn are_each_ones_matches(matches: [List<Int>], notes: [Note], animals: [Animal]) -> Bool {
-  matches.size == notes.size
-    and every at in 0..notes.size { are_matches(matches[at], animals, observed_in(notes, at)) }
 }
 
 // Says that the dig can't have come from fewer animals.
@@ -93,4 +81,9 @@ pub spec fn are_needed(count: Int, notes: [Note], animals: [Animal]) -> Bool {
   every way: Sharing {
     if is_sharing(way.groups, notes, animals) { count <= way.groups.size }
   }
+}
+
+pub spec fn are_each_ones_matches(matches: [List<Int>], notes: [Note], animals: [Animal]) -> Bool {
+  matches.size == notes.size
+    and every at in 0..notes.size { are_matches(matches[at], animals, observed_in(notes, at)) }
 }

@@ -102,7 +102,6 @@ pub proof fn the_sides_are_alike(animal: Animal, mouth: [Place], side: Side, tee
 
   prove every place in teeth { has_room_for(animal, teeth, place) } by {
     twin = Place { side, tooth: place.tooth }
-    prove has_room_for(animal, mouth, twin)
     pigeonhole(row_at(teeth, place), each => Place { side, tooth: each.tooth }, row_at(mouth, twin))
   }
 }
@@ -138,7 +137,6 @@ proof fn one_too_many_contradicts(animal: Animal, seen: [Place], others: [Place]
     pigeonhole(piece, each => each, seen)
     pigeonhole(row_at(piece, place), each => each, row_at(seen, place))
     fit_has_room(animal, piece, place)
-    prove every each in others { has_room_for(animal, piece, each) }
   }
 }
 

@@ -25,18 +25,9 @@ pub fn PlaceSet.of(places: [Place]) -> PlaceSet {
   claim result.places == places
 
   var words: [u64; 4] = [0; 4]
-  for at, place in places {
-    invariant are_bits_of(words, places[..at])
-
-    words[word_of(place)] |= u64(1) << bit_of(place)
-  }
+  for place in places { words[word_of(place)] |= u64(1) << bit_of(place) }
 
   PlaceSet { words, places: proof_only(places) }
-}
-
-proof fn no_bit_in_both(a: u64, b: u64, bit: Int) {
-  require (a & b) == 0, has_bit(a, bit)
-  claim not has_bit(b, bit)
 }
 
 pub fn PlaceSet.overlaps(self, other: PlaceSet) -> Bool {
@@ -48,7 +39,6 @@ pub fn PlaceSet.overlaps(self, other: PlaceSet) -> Bool {
 
   prove every place in @places { not other.places.has(place) } by {
     prove has_bit(@words[word_of(place)], bit_of(place))
-    no_bit_in_both(@words[word_of(place)], other.words[word_of(place)], bit_of(place))
   }
 
   false

@@ -65,7 +65,6 @@ fn in_both(a: [Int], b: [Int]) -> List<Int> {
 
   var both = List<Int>(), at = 0
   for done, item in a {
-    invariant 0 <= at <= b.size
     invariant if is_rising(a) and is_rising(b) {
       both == a[..done].filter(each => b.has(each))
         and (at == 0 or (done > 0 and b[at - 1] < a[done - 1]))

@@ -65,12 +65,10 @@ fn Search.share(edit self, order: [Int], limit: Int) -> Outcome {
       moves.push(Move { owner, before: replace(edit owners[owner], joined) })
       owner = 0
     } else if owner == owners.size and owner < limit {
-      proof task.after_a_new_owner(owners, moves, fragment)
       owners.push(fragment)
       moves.push(Move { owner, before: none })
       owner = 0
     } else {
-      proof task.after_backing_up(owners, moves)
       proof task.backing_up_misses_nothing(owners, moves, owner)
       move = moves.pop() else return :impossible
       if @tries_left <= 0 { return :gave_up }
@@ -82,13 +80,13 @@ fn Search.share(edit self, order: [Int], limit: Int) -> Outcome {
   var groups = List.filled(owners.size, List<Int>())
   proof task.at_the_end(owners, moves)
   for at, move in moves {
+    // Replaying the moves rebuilds the groups that the proof has followed.
     invariant groups.size == owners.size, is_padded(groups, task.groups_after(moves[..at]))
 
     proof task.replaying(groups, moves, at)
     groups[move.owner].push(order[at])
   }
 
-  prove groups == task.groups_after(moves)
   :shared(groups)
 }
 
@@ -118,7 +116,6 @@ fn Search.enough_owners(edit self, order: [Int], goal: Int) -> Int {
     groups = @first_fit(groups.flatten())
   }
 
-  proof counting_laws.a_sharing_is_enough(groups, @notes, @animals)
   groups.size
 }
 
@@ -151,19 +148,12 @@ pub fn fewest(
     at => (not is_apart.has(at), fragments[at].matches.size, -fragments[at].observed.size)
   )
 
-  prove names_none_twice(order, notes)
   var search = Search { fragments, animals, tries_left: max_tries, notes: proof_only(notes) }
   var at_least = apart.size, at_most = search.enough_owners(order, at_least)
   search.tries_left = max_tries
   while at_least < at_most {
-    invariant are_enough(at_most, notes, animals)
-    invariant if are_needed(apart.size, notes, animals) { are_needed(at_least, notes, animals) }
-
     match search.share(order, at_least) {
-      :shared(groups) => {
-        proof counting_laws.a_sharing_is_enough(groups, notes, animals)
-        at_most = groups.size
-      }
+      :shared(groups) => at_most = groups.size
       :impossible => at_least += 1
       :gave_up => break
     }

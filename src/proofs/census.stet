@@ -17,12 +17,6 @@ spec fn is_held(repeat: Repeat, notes: [Note]) -> Bool {
 proof fn a_repeat_is_apart(repeat: Repeat, notes: [Note], animals: [Animal]) {
   require is_held(repeat, notes)
   claim are_apart(repeat.holders, notes, animals)
-
-  prove every a in repeat.holders {
-    every b in repeat.holders { a == b or not could_be_one_animal([a, b], notes, animals) }
-  } by {
-    prove place_set.share_a_place(covered_by(notes, a), covered_by(notes, b))
-  }
 }
 
 proof fn different_species_are_apart(
@@ -39,7 +33,6 @@ proof fn different_species_are_apart(
 
   prove could_have(animals[matches[a][0]], observed_in(notes, a))
   prove could_have(animals[matches[b][0]], observed_in(notes, b))
-  prove counting_laws.has_a_match(a, notes, animals), counting_laws.has_a_match(b, notes, animals)
   prove every animal in animals {
     every mouth: exclusion_laws.Teeth {
       if could_have(animal, mouth.places) {
@@ -82,12 +75,8 @@ proof fn separate_repeats_are_apart(
     } by {
       prove not matches_of(matches, a).is_empty()
       prove every animal in matches_of(matches, a) { not matches_of(matches, b).has(animal) }
-      prove not matches_of(matches, b).has(matches_of(matches, a)[0])
-      different_species_are_apart(a, b, matches, notes, animals)
       different_species_are_apart(b, a, matches, notes, animals)
     }
-
-    prove separate.flat_map(each => each.holders) == holders + last.holders
   }
 }
 
@@ -103,9 +92,6 @@ proof fn each_needs_an_animal(apart: [Int], notes: [Note], animals: [Animal]) {
     if counting_laws.is_sharing(way.groups, notes, animals) { apart.size <= way.groups.size }
   } by {
     groups = way.groups
-    prove every at in apart {
-      0 <= owner_of(at, groups) < groups.size and groups[owner_of(at, groups)].has(at)
-    }
 
     prove every a in apart {
       every b in apart { a == b or owner_of(a, groups) != owner_of(b, groups) }

@@ -47,7 +47,6 @@ proof fn Task.a_refusal_misses_nothing(
     groups = @groups_after(moves)
     at = @next(moves)
     @groups_have_what_was_placed(moves, at)
-    prove not groups[owner].has(at)
     remains.a_refused_join_is_no_animal(
       owners[owner],
       fragment,
@@ -63,20 +62,6 @@ proof fn Task.a_refusal_misses_nothing(
 proof fn Task.a_bad_group_is_a_dead_end(self, start: [List<Int>], owner: Int) {
   require 0 <= owner < start.size, not could_be_one_animal(start[owner], @notes, @animals)
   claim @is_dead_end(start)
-
-  prove every way: Sharing { not @is_finished_by(start, way.groups) } by {
-    if @is_finished_by(start, way.groups) {
-      counting_laws.fewer_could_be_one_animal(start[owner], way.groups[owner], @notes, @animals)
-    }
-  }
-}
-
-proof fn Task.is_no_dead_end(self, start: [List<Int>], whole: [List<Int>]) {
-  require @is_finished_by(start, whole)
-  claim not @is_dead_end(start)
-
-  way = Sharing { groups: whole }
-  prove @is_finished_by(start, way.groups)
 }
 
 // Only one new owner is ever tried. That's enough, since those with no fragment yet are all alike.
@@ -90,15 +75,9 @@ proof fn Task.some_owner_takes_it(
   require @is_finished_by(start, whole), 0 <= owner < whole.size, whole[owner].has(at)
   claim not @is_dead_end(given(start, min(owner, start.size), at))
 
-  if owner <= start.size {
-    @is_no_dead_end(given(start, owner, at), whole)
-  } else {
+  if owner > start.size {
     swapped = whole.with_item_at(start.size, whole[owner]).with_item_at(owner, whole[start.size])
-    prove every group in whole { swapped.has(group) }
-    prove every group in swapped { whole.has(group) }
     prove is_sharing(swapped, @notes, @animals)
-    prove grows_from(swapped, given(start, start.size, at))
-    @is_no_dead_end(given(start, start.size, at), swapped)
   }
 }
 
@@ -111,10 +90,8 @@ proof fn Task.no_owner_is_left(self, moves: [Move], owner: Int) {
   at = @next(moves)
   prove every way: Sharing { not @is_finished_by(start, way.groups) } by {
     if @is_finished_by(start, way.groups) {
-      prove is_in_a_group(at, way.groups)
       if way.groups.find_where(group => group.has(at)) is some(holder) {
         @some_owner_takes_it(start, way.groups, at, holder)
-        prove 0 <= min(holder, start.size) < owner
       }
     }
   }

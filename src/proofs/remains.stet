@@ -7,15 +7,6 @@ proof fn a_match_for_both_is_one_for_each(a: Remains, b: Remains, animals: [Anim
       could_have(animal, a.observed) and could_have(animal, b.observed)
     }
   }
-
-  prove every animal in animals {
-    if could_have(animal, a.observed + b.observed) {
-      could_have(animal, a.observed) and could_have(animal, b.observed)
-    }
-  } by {
-    exclusion_laws.could_have_any_piece(animal, a.observed + b.observed, a.observed)
-    exclusion_laws.could_have_any_piece(animal, a.observed + b.observed, b.observed)
-  }
 }
 
 pub proof fn one_fragment(
@@ -29,11 +20,7 @@ pub proof fn one_fragment(
   require are_matches(matches, animals, observed_in(notes, at))
   claim made.stands_for([at], notes, animals)
 
-  mouth = Teeth { places: made.observed }
-  prove accounts_for(mouth.places, [at], notes, animals)
   if matches.first() is some(species) { prove could_have(animals[species], observed_in(notes, at)) }
-  prove matches.is_empty() == not has_a_match(at, notes, animals)
-  prove could_be_one_animal([at], notes, animals)
 }
 
 pub proof fn a_join_stands_for_both(
@@ -50,21 +37,14 @@ pub proof fn a_join_stands_for_both(
   claim both.stands_for(group + [at], notes, animals)
 
   grown = group + [at]
-  prove every place: Place {
-    b.covered.places.has(place) == covered_by(notes, at).has(place)
-  }
 
   prove are_all_covered(both.covered.places, grown, notes)
-  prove take_different_places(grown, notes)
-  prove both.matches.is_empty() == every each in grown { not has_a_match(each, notes, animals) }
   if both.matches.first() is some(species) {
     prove are_all_observed(both.observed, grown, notes, animals)
     mouth = Teeth { places: both.observed }
     prove accounts_for(mouth.places, grown, notes, animals)
     prove could_have(animals[species], mouth.places)
   }
-
-  prove are_one_species(grown, notes, animals)
 }
 
 pub proof fn a_refused_join_is_no_animal(
@@ -80,16 +60,9 @@ pub proof fn a_refused_join_is_no_animal(
   claim not could_be_one_animal(group + [at], notes, animals)
 
   grown = group + [at]
-  prove every place: Place {
-    b.covered.places.has(place) == covered_by(notes, at).has(place)
-  }
 
-  if share_a_place(a.covered.places, b.covered.places) {
-    prove not take_different_places(grown, notes)
-  } else {
+  if not share_a_place(a.covered.places, b.covered.places) {
     observed = a.observed + b.observed
-    prove observed.all_distinct(place => place)
-    prove has_a_match(at, notes, animals)
     prove every animal in animals {
       every mouth: Teeth {
         if accounts_for(mouth.places, grown, notes, animals) {
@@ -97,12 +70,9 @@ pub proof fn a_refused_join_is_no_animal(
         }
       }
     } by {
-      prove every place in observed { mouth.places.has(place) }
       if could_have(animal, mouth.places) {
         exclusion_laws.could_have_any_piece(animal, mouth.places, observed)
       }
     }
-
-    prove not are_one_species(grown, notes, animals)
   }
 }

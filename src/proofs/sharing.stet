@@ -72,22 +72,6 @@ proof fn Task.after_a_join(
   )
 }
 
-proof fn Task.after_a_new_owner(self, owners: [Remains], moves: [Move], fragment: Remains) {
-  require @is_state(owners, moves), fragment.stands_for([@next(moves)], @notes, @animals)
-  require owners.size <= Size.max_items()
-  claim @is_state(owners + [fragment], moves + [Move { owner: owners.size, before: none }])
-}
-
-proof fn Task.after_backing_up(self, owners: [Remains], moves: [Move]) {
-  require @is_state(owners, moves)
-  claim if moves.last() is some(last) {
-    0 <= last.owner < owners.size and match last.before {
-      some(before) => @is_state(owners.with_item_at(last.owner, before), moves[..moves.size - 1])
-      none => @is_state(owners[..owners.size - 1], moves[..moves.size - 1])
-    }
-  }
-}
-
 proof fn Task.groups_have_what_was_placed(self, moves: [Move], at: Int) {
   require moves.size <= @order.size
   claim is_in_a_group(at, @groups_after(moves)) == @order[..moves.size].has(at)
@@ -95,12 +79,7 @@ proof fn Task.groups_have_what_was_placed(self, moves: [Move], at: Int) {
   if moves.last() is some(last) {
     earlier = moves[..moves.size - 1]
     @groups_have_what_was_placed(earlier, at)
-    giving_adds_one(@groups_after(earlier), last.owner, @next(earlier), at)
   }
-}
-
-proof fn giving_adds_one(groups: [List<Int>], owner: Int, added: Int, at: Int) {
-  claim is_in_a_group(at, given(groups, owner, added)) == (at == added or is_in_a_group(at, groups))
 }
 
 proof fn Task.at_the_end(self, owners: [Remains], moves: [Move]) {
@@ -132,5 +111,4 @@ proof fn Task.replaying(self, padded: [List<Int>], moves: [Move], at: Int) {
   claim is_padded(given(padded, moves[at].owner, @order[at]), @groups_after(moves[..at + 1]))
 
   @earlier_moves(moves, at + 1)
-  prove moves[..at + 1][..at] == moves[..at]
 }

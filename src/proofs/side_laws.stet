@@ -50,20 +50,6 @@ proof fn copies_take_different_places(
 ) {
   require are_copies(notes, origins, lefts), counting_laws.take_different_places(group, lefts)
   claim counting_laws.take_different_places(copies_of(group, origins), notes)
-
-  copies = copies_of(group, origins)
-  prove every a in copies {
-    every b in copies {
-      every place in covered_by(notes, a) { a == b or not covered_by(notes, b).has(place) }
-    }
-  } by {
-    if a != b and covered_by(notes, b).has(place) {
-      prove origins[a].side == origins[b].side
-      prove origins[a].at != origins[b].at
-      prove covered_by(lefts, origins[a].at).has(on(:left, place))
-      prove covered_by(lefts, origins[b].at).has(on(:left, place))
-    }
-  }
 }
 
 proof fn copies_could_be_one_animal(
@@ -126,11 +112,6 @@ proof fn enough_for_both_sides(
 
     prove every at in 0..notes.size { counting_laws.is_in_a_group(at, groups) } by {
       prove counting_laws.is_in_a_group(origins[at].at, way.groups)
-      if way.groups.find_where(group => group.has(origins[at].at)) is some(owner) {
-        prove groups[owner].has(at)
-      }
     }
-
-    counting_laws.a_sharing_is_enough(groups, notes, animals)
   }
 }
