@@ -127,7 +127,7 @@ pub data Bounds { at_least: Int, at_most: Int }
 pub fn fewest(
   notes: [Note],
   animals: [Animal],
-  matches: [List<Int>],
+  take matches: List<List<Int>>,
   apart: [Int],
   max_tries: Int,
 ) -> Bounds {
@@ -140,6 +140,8 @@ pub fn fewest(
   prove every at, fragment in fragments { fragment.stands_for([at], notes, animals) } by {
     remains.one_fragment(fragment, matches[at], at, notes, animals)
   }
+
+  _ = take matches  // The fragments have their own copies, and these can be large.
 
   // A dead end shows soonest if the fragments with the least choice go first.
   is_apart = Set.of(apart)
