@@ -17,6 +17,7 @@
 
 ## Other rules
 - A tooth's number is one digit from 1 to 9, so a slip such as `p34` is refused. There is one canine, `c` or `c1`.
+- A range may start or end beyond the usual row. Its last kind is counted up to its end, so `p4-m5` has an m4, but `i1-c` has no i4.
 - Milk teeth such as `dp4` are refused, since formulas count adult teeth.
 - A tooth that's noted or listed twice is refused, even if one mention is a socket or inside a range.
 - Commas may separate codes, and `–` and `…` may stand for `-` and `...`.

@@ -62,11 +62,27 @@ It's the fewest animals that the fragments can be shared among, such that none h
 The exact minimum takes a search. If that can't finish in a second or two, the report says "at least", and gives a number that would be enough.
 
 ## What's proved, and what's tested
-These are proved, for notes and references that have been read:
-- What counts as observed is exactly a note's teeth and empty sockets, apart from implied ones. A broken-off region adds nothing.
-- No piece of a set of teeth that an animal could have excludes that animal, and an animal that isn't excluded could have all the teeth that were observed.
-- Breaking more off a fragment never excludes another animal.
-- The evidence for an exclusion is one or more of the observed teeth.
-- No tooth is in more fragments than the one that's found as most repeated. That count is never more than the real number of animals, and a left fragment and a right one never make it two.
+The proofs start from notes, ranges and references that have been read, and are about runs that finish. What an animal could have is defined in src/exclusion_laws.stet, and what could be one animal in src/counting_laws.stet.
 
-These are only tested: reading the files, expanding ranges, that a note has no tooth twice (which the proofs about pieces rely on), passing the observed teeth to the matcher, and the report's wording. So is the final minimum, with its counting by species and its search. It's compared with trying every grouping, on 1,500 small digs.
+Proved about notes:
+- A range has its ends and the usual teeth between them, from front to back. Just the teeth strictly inside a range from one kind into another are implied.
+- Adding a range to a note adds those teeth and no others, and no note has a tooth twice on one side.
+- What counts as observed is exactly a note's teeth and empty sockets, apart from implied ones. A broken-off region adds nothing.
+
+Proved about matches:
+- An animal is excluded exactly when it couldn't have the observed teeth. It gets a caution exactly when it could have those, but not the implied ones as well.
+- No piece of a set of teeth that an animal could have excludes that animal, so breaking more off a fragment never excludes another.
+- The evidence for an exclusion is never empty. It's every observed tooth that is one too many, and no other: the animal never has that tooth, or has no room for it beside some others that were seen.
+
+Proved about the minimum, including the counting by species and the search:
+- The number on the report's "Minimum" line is never more than there really were. That assumes that each fragment with possible matches is one of them, and that no two fragments of one animal take up the same place, even by an implied tooth.
+- Unless the line says "at least", that many animals are also enough, so it's exact. If it does, the larger number that the search found is enough.
+- It's never less than the number of fragments that have any one tooth on one side, and no tooth is in more fragments than the one that's found as most repeated.
+- Adding right copies of any of a dig's left fragments never takes the minimum above what was enough for the left ones alone.
+
+These are only tested:
+- Reading the files, including tooth codes, sides, brackets, formulas and tooth lists, and that no line is skipped.
+- Putting the matches, the evidence and the lines under the minimum into words, and writing the report out.
+- That the program doesn't crash, and that the search finishes on small digs, where it could always have said "at least".
+
+Thousands of small made-up digs, with both jaws, every kind and number of tooth, sockets and ranges, go from text to an answer and are compared with a slow model. Its minimum comes from trying every grouping.
