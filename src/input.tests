@@ -32,6 +32,15 @@ test "what isn't plain text is refused" {
     == ["1: the line has a control character"]
 }
 
+test "a word processor's line break is refused" {
+  expect fragments_in(each("# Trench 2\u{2028}A: L p3", "L p3\u{2029}B: L p3"))
+    == ["1: the line has a break in it that isn't LF or CR LF"]
+}
+
+test "a comment may be set off by a wide or a narrow space" {
+  expect fragments_in(each("#\u{202f}discarded: L c", "\u{3000}# discarded: L c")).is_empty()
+}
+
 test "an animal needs a name" {
   animals = read_animals("red fox: 3.1.4.2/3.1.4.3\nbeaver: i1 p4-m3\n")
   expect animals.map(each => each.name) == ["red fox", "beaver"]
