@@ -41,6 +41,31 @@ test "a comment may be set off by a wide or a narrow space" {
   expect fragments_in(each("#\u{202f}discarded: L c", "\u{3000}# discarded: L c")).is_empty()
 }
 
+// These are all of Unicode's White_Space characters.
+const line_breaks = "\n\u{b}\u{c}\r\u{85}\u{2028}\u{2029}"
+
+const spaces = "\t \u{a0}\u{1680}\u{2000}\u{2001}\u{2002}\u{2003}\u{2004}\u{2005}\u{2006}\u{2007}"
+  + "\u{2008}\u{2009}\u{200a}\u{202f}\u{205f}\u{3000}"
+
+test "no kind of line break hides a fragment" {
+  (first, count) = each(("", 1), ("# Trench 2", 1), ("L p3", 2), ("A: L p3", 2))
+  for line_break in line_breaks.chars {
+    contents = "{first}{line_break}B: L p3"
+    if line_break == '\n' {
+      expect read_fragments(contents).size == count
+    } else {
+      expect read_fragments(contents) fails BadLines { .. }
+    }
+  }
+}
+
+test "every kind of space is read as a plain one" {
+  plain = each(" ", "# A: L c", " # A: L c", " bag 7 : L p3 [ p4 ] ", " : L c", "A: L c\nA : L c")
+  for space in spaces.chars {
+    expect fragments_in(plain.replace(" ", "{space}")) == fragments_in(plain)
+  }
+}
+
 test "an animal needs a name" {
   animals = read_animals("red fox: 3.1.4.2/3.1.4.3\nbeaver: i1 p4-m3\n")
   expect animals.map(each => each.name) == ["red fox", "beaver"]
