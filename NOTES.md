@@ -26,6 +26,6 @@
 - A fragment with no teeth, `L ...`, matches every animal and counts as one animal at least.
 - A name or a label ends at the first colon, and can't be used twice in a file. Case matters. A fragment without one is called `line N`.
 - `#12: L p3` is a fragment, since a comment's `#` stands by itself. A comment takes a whole line.
-- Files are UTF-8, with LF or CR LF line ends, and no control characters but tabs.
+- Files are UTF-8, with LF or CR LF line ends, and no control characters but tabs. Unicode's other line breaks are refused, and its other spaces are read as plain ones.
 - If a file has bad lines, all of them are reported, and there is no report. The fragments are read only if the animals are good.
 - An empty file is accepted. With no reference animals, nothing matches, and the animals are still counted.

@@ -10,7 +10,17 @@ pub data BadLine { number: Int, message: Text }
 pub data BadLines { lines: List<BadLine> }
 
 const byte_order_mark = "\u{feff}"
-const no_break_space = "\u{a0}"
+const line_separator = "\u{2028}"
+const paragraph_separator = "\u{2029}"
+
+fn with_plain_spaces(text: Str) -> Text {
+  var plain = ""
+  for char in text.chars {
+    plain.push_char(if char.is_space() { ' ' } else { char })
+  }
+
+  plain
+}
 
 fn text_of(line: [u8]) -> Text {
   text = line.utf8() else fail mistake("the line isn't UTF-8")
@@ -18,7 +28,11 @@ fn text_of(line: [u8]) -> Text {
 
   // A lone CR would hide the lines after it, and an escape would garble the report.
   if plain.has_controls() { fail mistake("the line has a control character") }
-  plain.replace(no_break_space, " ")
+  if plain.contains(line_separator) or plain.contains(paragraph_separator) {
+    fail mistake("the line has a break in it that isn't LF or CR LF")
+  }
+
+  with_plain_spaces(plain)
 }
 
 // The # has to stand by itself, so that a field number such as #12 isn't silently skipped.
