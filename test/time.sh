@@ -1,0 +1,30 @@
+#!/bin/sh
+# Checks that $PROGRAM stops searching in time. It runs in an empty folder.
+set -eu
+
+# Reports on the files `animals` and `finds`, and expects the minimum to read $1. A run should take
+# a second or two. The limit is on processor time, so a busy machine doesn't use it up.
+expect_minimum() {
+  (ulimit -t 20 && exec "$PROGRAM" animals finds > out)
+  grep -qxF "Minimum number of animals: $1" out
+}
+
+# Prints $1 lines that each have a name of their own and the description $2.
+copies() {
+  awk -v count="$1" -v text="$2" 'BEGIN { for (n = 0; n < count; n++) print "n" n ":", text }'
+}
+
+# These 36 fragments take 9 animals, and the search can't try every way with 8.
+pairs() {
+  awk 'BEGIN {
+    split("i1 i2 i3 c p1 p2 p3 p4 m1", tooth, " ")
+    for (a = 1; a <= 9; a++) for (b = a + 1; b <= 9; b++) print "L", tooth[a], "...", tooth[b]
+  }'
+}
+
+roomy=9.1.9.9/9.1.9.9
+huge_skull='L I1-9 C P1-9 M1-9 R I1-9 C P1-9 M1-9 i1-9 c p1-9 m1-9'
+
+copies 50 $roomy > animals
+{ pairs; copies 8 "$huge_skull"; } > finds
+expect_minimum 'at least 8'
