@@ -23,8 +23,20 @@ pairs() {
 }
 
 roomy=9.1.9.9/9.1.9.9
+usual_skull='L I1-3 C P1-4 M1-3 R I1-3 C P1-4 M1-3 i1-3 c p1-4 m1-3'
 huge_skull='L I1-9 C P1-9 M1-9 R I1-9 C P1-9 M1-9 i1-9 c p1-9 m1-9'
 
-copies 50 $roomy > animals
-{ pairs; copies 8 "$huge_skull"; } > finds
+# The time depends neither on how many teeth an animal has been given, nor on how many it matches.
+for count in 0 1 50 2000; do
+  for skull in 'R ...' "$usual_skull" "$huge_skull"; do
+    echo "$count animals, and $skull"
+    copies $count $roomy > animals
+    { pairs; copies 8 "$skull"; } > finds
+    expect_minimum 'at least 8'
+  done
+done
+
+echo 'the skulls match every animal, and the pairs none'
+copies 20000 9.1.9.9/0.0.0.0 > animals
+{ pairs; copies 8 'L I1-3 C P1-4 M1-3'; } > finds
 expect_minimum 'at least 8'
