@@ -58,7 +58,19 @@ pub spec fn Remains.is_made_of(self, fragment: Note, matches: [Int]) -> Bool {
 }
 
 // Most tries end at this test.
-pub fn Remains.overlaps(self, other: Remains) -> Bool { @covered.overlaps(other.covered) }
+fn Remains.overlaps(self, other: Remains) -> Bool { @covered.overlaps(other.covered) }
+
+// How many comparisons, of two teeth or two matches, take about as long as looking at a species.
+const comparisons_per_try = 128
+
+// How many of the search's tries `joined` is worth. For each species that it looks at, it may
+// compare every tooth with every other.
+pub fn Remains.tries_to_join(self, other: Remains) -> Int {
+  if @overlaps(other) { return 1 }
+  teeth = @observed.size + other.observed.size
+  comparisons = @matches.size + other.matches.size * teeth * teeth
+  1 + other.matches.size + comparisons / comparisons_per_try
+}
 
 fn in_both(a: [Int], b: [Int]) -> List<Int> {
   claim if is_rising(a) and is_rising(b) { result == a.filter(item => b.has(item)) }

@@ -16,8 +16,8 @@ type Move { owner: Int, before: Remains? }
 // `:shared` has each owner's fragments.
 type Outcome = shared(List<List<Int>>) | impossible | gave_up
 
-// Fragments are named by their positions. Each try at placing one uses up one of `tries_left`, and
-// one more for each species that it may have to look at.
+// Fragments are named by their positions. Each try at placing one uses up some of `tries_left`,
+// according to the work that it takes.
 type Search {
   fragments: [Remains],
   animals: [Animal],
@@ -51,10 +51,9 @@ fn Search.share(edit self, order: [Int], limit: Int) -> Outcome {
     invariant moves.size <= order.size, task.is_state(owners, moves)
     invariant if names_none_twice(order, @notes) { task.has_missed_nothing(moves, owner) }
 
-    @tries_left -= 1
     fragment = @fragments[order[moves.size]]
+    @tries_left -= if owner < owners.size { owners[owner].tries_to_join(fragment) } else { 1 }
     if owner < owners.size {
-      if not owners[owner].overlaps(fragment) { @tries_left -= fragment.matches.size }
       joined = owners[owner].joined(fragment, @animals) else {
         proof task.a_refusal_misses_nothing(owners, moves, owner, fragment)
         owner += 1
