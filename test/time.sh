@@ -40,3 +40,9 @@ echo 'the skulls match every animal, and the pairs none'
 copies 20000 9.1.9.9/0.0.0.0 > animals
 { pairs; copies 8 'L I1-3 C P1-4 M1-3'; } > finds
 expect_minimum 'at least 8'
+
+printf 'dog: 3.1.4.2/3.1.4.3\nhuman: 2.1.2.3/2.1.2.3\n' > animals
+
+echo 'a large dig, kept apart by a repeated tooth'
+copies 300000 'L m1' > finds
+expect_minimum 300000
