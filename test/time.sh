@@ -9,9 +9,11 @@ expect_minimum() {
   grep -qxF "Minimum number of animals: $1" out
 }
 
-# Prints $1 lines that each have a name of their own and the description $2.
+# Prints $1 lines with the description $2. Their names are numbered, and start with $3 if it's given.
 copies() {
-  awk -v count="$1" -v text="$2" 'BEGIN { for (n = 0; n < count; n++) print "n" n ":", text }'
+  awk -v count="$1" -v text="$2" -v name="${3:-n}" 'BEGIN {
+    for (n = 0; n < count; n++) print name n ":", text
+  }'
 }
 
 # These 36 fragments take 9 animals, and the search can't try every way with 8.
@@ -41,8 +43,21 @@ copies 20000 9.1.9.9/0.0.0.0 > animals
 { pairs; copies 8 'L I1-3 C P1-4 M1-3'; } > finds
 expect_minimum 'at least 8'
 
+# Nor does it grow with the square of a dig's size, whatever keeps the fragments apart.
 printf 'dog: 3.1.4.2/3.1.4.3\nhuman: 2.1.2.3/2.1.2.3\n' > animals
 
 echo 'a large dig, kept apart by a repeated tooth'
 copies 300000 'L m1' > finds
 expect_minimum 300000
+
+echo 'a large dig, kept apart by species'
+{ copies 100000 'L p1-4' a; copies 100000 'R M3' b; } > finds
+expect_minimum 200000
+
+echo 'a large dig, kept apart by having too many teeth together'
+{ copies 70000 'L p1-2 M3' a; copies 70000 'L M3' b; copies 70000 'L p3-4' c; } > finds
+expect_minimum 140000
+
+echo 'a large dig that the search gives up on'
+{ copies 70000 'L p2-3' a; copies 70000 'L p3-4' b; copies 70000 'L p2 p4' c; } > finds
+expect_minimum 'at least 140000'
