@@ -5,7 +5,7 @@ import ./animal { Animal }
 import ./counting_laws {
   Sharing, are_enough, are_needed, could_be_one_animal, is_in_a_group, is_sharing,
 }
-import ./note { Note }
+import ./note { Note, Place }
 import ./remains { Remains }
 
 part proofs/sharing, proofs/dead_ends
@@ -20,6 +20,8 @@ type Outcome = shared(List<List<Int>>) | impossible | gave_up
 // according to the work that it takes.
 type Search {
   fragments: [Remains],
+  // For each fragment, the first one that has just the same teeth.
+  first_alike: [Int],
   animals: [Animal],
   tries_left: Int,
   notes: ProofOnly<List<Note>>,
@@ -37,7 +39,7 @@ spec fn names_none_twice(order: [Int], notes: [Note]) -> Bool {
 }
 
 // Gives each fragment in turn to the first owner that can take it, and backs up when that would
-// need more than `limit` owners. It won't back up once it's out of tries.
+// need more than `limit` owners. It gives up once it's out of tries.
 fn Search.share(edit self, order: [Int], limit: Int) -> Outcome {
   proved require names_every_fragment(order, @notes)
   claim if result is :shared(groups) { is_sharing(groups, @notes, @animals) }
@@ -51,6 +53,7 @@ fn Search.share(edit self, order: [Int], limit: Int) -> Outcome {
     invariant moves.size <= order.size, task.is_state(owners, moves)
     invariant if names_none_twice(order, @notes) { task.has_missed_nothing(moves, owner) }
 
+    if @tries_left <= 0 { return :gave_up }
     fragment = @fragments[order[moves.size]]
     @tries_left -= if owner < owners.size { owners[owner].tries_to_join(fragment) } else { 1 }
     if owner < owners.size {
@@ -70,7 +73,6 @@ fn Search.share(edit self, order: [Int], limit: Int) -> Outcome {
     } else {
       proof task.backing_up_misses_nothing(owners, moves, owner)
       move = moves.pop() else return :impossible
-      if @tries_left <= 0 { return :gave_up }
       if move.before is some(before) { owners[move.owner] = before } else { _ = owners.pop() }
       owner = move.owner + 1
     }
@@ -89,11 +91,62 @@ fn Search.share(edit self, order: [Int], limit: Int) -> Outcome {
   :shared(groups)
 }
 
+// Returns the first owner from `start` on that can take the fragment, and what it then has.
+fn Search.first_taker(
+  edit self,
+  owners: [Remains],
+  start: Size,
+  fragment: Remains,
+) -> (Size, Remains)? {
+  proved require fragment.has_its_matches(@animals)
+  proved require every owner in owners { owner.has_its_matches(@animals) }
+  claim if result is some((owner, joined)) {
+    owner < owners.size and remains.is_join(joined, owners[owner], fragment, @animals)
+  }
+
+  for owner in start..owners.size {
+    @tries_left -= owners[owner].tries_to_join(fragment)
+    if owners[owner].joined(fragment, @animals) is some(joined) { return (owner, joined) }
+  }
+
+  none
+}
+
+// Gives each fragment in turn to the first owner that can take it, or else to a new one. Owners
+// only gain teeth, so those that refused a fragment aren't asked about another that's just like it.
 fn Search.first_fit(edit self, order: [Int]) -> List<List<Int>> {
   proved require names_every_fragment(order, @notes)
   claim is_sharing(result, @notes, @animals)
 
-  :shared(groups) = @share(order, order.size) else panic("each fragment can have its own owner")
+  var owners = List<Remains>(), groups = List<List<Int>>()
+  var refusals = List.filled(@fragments.size, Size(0))
+  for done, at in order {
+    invariant owners.size == groups.size
+    invariant every owner, held in owners { held.stands_for(groups[owner], @notes, @animals) }
+    invariant every placed in order[..done] { is_in_a_group(placed, groups) }
+
+    fragment = @fragments[at]
+    alike = @first_alike[at]
+    if @first_taker(owners, refusals[alike], fragment) is some((owner, joined)) {
+      proof remains.a_join_stands_for_both(
+        joined,
+        owners[owner],
+        fragment,
+        groups[owner],
+        at,
+        @notes,
+        @animals,
+      )
+      refusals[alike] = owner
+      owners[owner] = joined
+      groups[owner].push(at)
+    } else {
+      refusals[alike] = owners.size
+      owners.push(fragment)
+      groups.push([at])
+    }
+  }
+
   groups
 }
 
@@ -116,6 +169,13 @@ fn Search.enough_owners(edit self, order: [Int], goal: Int) -> Int {
   }
 
   groups.size
+}
+
+fn first_alike_in(notes: [Note]) -> List<Int> {
+  var first_with = Map<(List<Place>, List<Place>), Int>()
+  List.filled_by(notes.size, at => {
+    first_with.get_or_insert((notes[at].observed(), notes[at].implied()), at)
+  })
 }
 
 // The fewest animals is from `at_least` to `at_most`. They're equal unless the search gave up.
@@ -149,7 +209,15 @@ pub fn fewest(
     at => (not is_apart.has(at), fragments[at].matches.size, -fragments[at].observed.size)
   )
 
-  var search = Search { fragments, animals, tries_left: max_tries, notes: proof_only(notes) }
+  first_alike = first_alike_in(notes)
+  var search = Search {
+    fragments,
+    first_alike,
+    animals,
+    tries_left: max_tries,
+    notes: proof_only(notes),
+  }
+
   var at_least = apart.size, at_most = search.enough_owners(order, at_least)
   search.tries_left = max_tries
   while at_least < at_most {

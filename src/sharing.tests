@@ -1,0 +1,23 @@
+import ./digs
+import ./matching
+
+fn dealt(notes: [Note], animals: [Animal], first_alike: [Int]) -> List<List<Int>> {
+  fragments = notes.map(each => Remains(each, matching.possible_matches(animals, each.observed())))
+  var search = Search { fragments, first_alike, animals, tries_left: 0, notes: proof_only(notes) }
+  search.first_fit(List.filled_by(notes.size, at => at))
+}
+
+test "passing over the owners that refused a like fragment changes no group" {
+  var rng = random.new(6)
+  for _ in 0..500 {
+    dig = digs.draw(edit rng)
+    animals = dig.species.map(each => animal.parse("animal", each.text))
+    written = dig.pieces.map(piece => note.parse(piece.text))
+
+    // A note that's spelled out takes up the same places, but none of its teeth is implied.
+    var notes = written + written + written.map(each => note.parse("{each}"))
+    rng.shuffle(edit notes)
+    none_alike = List.filled_by(notes.size, at => at)
+    expect dealt(notes, animals, first_alike_in(notes)) == dealt(notes, animals, none_alike)
+  }
+}
