@@ -12,6 +12,7 @@ fn exactly(count: Int) -> Bounds { Bounds { at_least: count, at_most: count } }
 const dog = "3.1.4.2/3.1.4.3"
 const cat = "3.1.3.1/3.1.2.1"
 const human = "2.1.2.3/2.1.2.3"
+const deer = "0.1.3.3/3.1.3.3"
 
 test "two halves that each fit a formula may be too much for one animal" {
   expect bounds_of(["L p1-2", "L p3-4"], [cat]) == exactly(2)
@@ -25,6 +26,16 @@ test "a fragment that matches nothing doesn't join two species into one" {
 
 test "a ring of five takes three animals" {
   expect bounds_of(["L i1 R i1", "L i1-2", "L i2-3", "L i3 R i3", "R i1-3"], [dog]) == exactly(3)
+}
+
+test "fragments from other jaws don't hide the exact count of a small dig" {
+  // Six of these have a left P3, and `L C P2 P4` shares a tooth with each of them.
+  notes: List<Str> = [
+    "L P3-4 M1", "R M3", "R m3", "R I1-2", "L c p4 m1 m3", "R i2-3 c p1", "R m2-3", "R m2-3",
+    "L i2 p3-4", "R I2 C M1", "L I3 C P2-3", "L C P2 P4", "L C P3 M1", "L P2-4 M1", "L C P3-4 M2",
+    "L P2-4",
+  ]
+  expect bounds_of(notes, [dog, cat, human, deer]) == exactly(7)
 }
 
 test "left and right copies never count as two animals" (teeth: List<Tooth>, has_references: Bool) {
