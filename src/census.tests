@@ -168,3 +168,33 @@ test "a dig has the same count as one with both sides of every fragment" {
       == of(lefts.map(text => note.parse(text)), animals).bounds
   }
 }
+
+table Mammal | formula: Str      | upper: Str         | lower: Str {
+  wolf       | dog               | "I1-M2"            | "i1-m3"
+  wildcat    | cat               | "I1-C P2-M1"       | "i1-c p3-m1"
+  person     | human             | "I1-2 C P3-M3"     | "i1-2 c p3-m3"
+  red_deer   | deer              | "C P2-M3"          | "i1-c p2-m3"
+  beaver     | "1.0.1.3/1.0.1.3" | "I1 P4-M3"         | "i1 p4-m3"
+  opossum    | "5.1.3.4/4.1.3.4" | "I1-5 C P1-3 M1-4" | "i1-4 c p1-3 m1-4"
+}
+
+// Up to six neighboring teeth from a real jaw, some of which may be broken off.
+fn draw_find(edit rng: random.Rng) -> Note {
+  mammal = Mammal.all[rng.below(Mammal.all.size)]
+  jaw = note.parse("L {[mammal.upper, mammal.lower][rng.below(2)]}").covered()
+  piece = jaw[rng.below(jaw.size)..].first_items(1 + rng.below(6))
+  codes = piece.map(place => if rng.below(6) == 0 { "..." } else { "{place.tooth}" })
+  note.parse("{["L", "R"][rng.below(2)]} {codes.join(" ")}")
+}
+
+test "digs of 30 pieces of real jaws get an exact count" {
+  animals = Mammal.all.map(each => animal.parse(each.name, each.formula))
+  var rng = random.new(7), raised_by_search = 0
+  for _ in 0..500 {
+    count = of(List.filled_by(30, _ => draw_find(edit rng)), animals)
+    expect count.bounds.at_least == count.bounds.at_most
+    if count.is_raised_by_search { raised_by_search += 1 }
+  }
+
+  expect raised_by_search > 20
+}
