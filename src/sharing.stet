@@ -13,8 +13,8 @@ part proofs/sharing, proofs/dead_ends
 // A fragment was given to `owner`, which had `before`, or none if the fragment was its first.
 type Move { owner: Int, before: Remains? }
 
-// `:shared` has each owner's fragments.
-type Outcome = shared(List<List<Int>>) | impossible | gave_up
+// `:shared` has each owner's fragments, and `:stuck` has the fragment that was never got past.
+type Outcome = shared(List<List<Int>>) | impossible | stuck(Int)
 
 // Fragments are named by their positions. Each try at placing one uses up some of `tries_left`,
 // according to the work that it takes.
@@ -39,8 +39,8 @@ spec fn names_none_twice(order: [Int], notes: [Note]) -> Bool {
 }
 
 // Gives each fragment in turn to the first owner that can take it, and backs up when that would
-// need more than `limit` owners. It gives up once it's out of tries.
-fn Search.share(edit self, order: [Int], limit: Int) -> Outcome {
+// need more than `limit` owners. It stops after `patience` tries, or when there are none left.
+fn Search.share(edit self, order: [Int], limit: Int, patience: Int) -> Outcome {
   proved require names_every_fragment(order, @notes)
   claim if result is :shared(groups) { is_sharing(groups, @notes, @animals) }
   claim if result is :impossible and names_none_twice(order, @notes) {
@@ -48,12 +48,14 @@ fn Search.share(edit self, order: [Int], limit: Int) -> Outcome {
   }
 
   spec task = Task { notes: @notes, animals: @animals, order, limit }
-  var owners = List<Remains>(), moves = List<Move>(), owner = 0
+  tries_to_keep = max(@tries_left - patience, 0)
+  var owners = List<Remains>(), moves = List<Move>(), owner = 0, furthest = 0
   while moves.size < order.size {
     invariant moves.size <= order.size, task.is_state(owners, moves)
     invariant if names_none_twice(order, @notes) { task.has_missed_nothing(moves, owner) }
 
-    if @tries_left <= 0 { return :gave_up }
+    furthest = max(furthest, moves.size)
+    if @tries_left <= tries_to_keep { return :stuck(order[furthest]) }
     fragment = @fragments[order[moves.size]]
     @tries_left -= if owner < owners.size { owners[owner].tries_to_join(fragment) } else { 1 }
     if owner < owners.size {
@@ -181,8 +183,45 @@ fn first_alike_in(notes: [Note]) -> List<Int> {
 // The fewest animals is from `at_least` to `at_most`. They're equal unless the search gave up.
 pub data Bounds { at_least: Int, at_most: Int }
 
+// Moves the bounds together until they meet, or the tries run out. `order` starts with the
+// fragments in `is_apart`. It gets `patience` tries, and each later order gets a few more.
+fn Search.narrow(
+  edit self,
+  start: Bounds,
+  take order: List<Int>,
+  is_apart: Set<Int>,
+  take patience: Int,
+) -> Bounds {
+  proved require names_every_fragment(order, @notes), names_none_twice(order, @notes)
+  proved require are_enough(start.at_most, @notes, @animals)
+  claim are_enough(result.at_most, @notes, @animals), result.at_least >= start.at_least
+  claim if are_needed(start.at_least, @notes, @animals) {
+    are_needed(result.at_least, @notes, @animals)
+  }
+
+  var at_least = start.at_least, at_most = start.at_most
+  while at_least < at_most and @tries_left > 0 {
+    invariant names_every_fragment(order, @notes), names_none_twice(order, @notes)
+
+    match @share(order, at_least, patience) {
+      :shared(groups) => at_most = groups.size
+      :impossible => at_least += 1
+      // Backing up mostly moves fragments that have nothing to do with the one that's stuck. So
+      // start again with that one early, where its dead end shows at once.
+      :stuck(stuck) => {
+        order.sort_by(at => (not is_apart.has(at), at != stuck))
+        patience += patience / 8
+      }
+    }
+  }
+
+  Bounds { at_least, at_most }
+}
+
+const short_patience = 1000
+
 // `apart` has the positions of fragments that are known to be from different animals. The search
-// may take exponential time, so each of its two stages gives up after about `max_tries`.
+// may take exponential time, so each of its three stages gives up within about `max_tries`.
 pub fn fewest(
   notes: [Note],
   animals: [Animal],
@@ -218,15 +257,11 @@ pub fn fewest(
     notes: proof_only(notes),
   }
 
-  var at_least = apart.size, at_most = search.enough_owners(order, at_least)
-  search.tries_left = max_tries
-  while at_least < at_most {
-    match search.share(order, at_least) {
-      :shared(groups) => at_most = groups.size
-      :impossible => at_least += 1
-      :gave_up => break
-    }
-  }
+  start = Bounds { at_least: apart.size, at_most: search.enough_owners(order, apart.size) }
 
-  Bounds { at_least, at_most }
+  // Many short searches settle most digs, but some take one long one.
+  search.tries_left = max_tries / 4
+  closer = search.narrow(start, order, is_apart, patience: short_patience)
+  search.tries_left = max_tries
+  search.narrow(closer, order, is_apart, patience: max_tries)
 }
