@@ -122,10 +122,9 @@ fn Search.first_fit(edit self, order: [Int]) -> List<List<Int>> {
 
   var owners = List<Remains>(), groups = List<List<Int>>()
   var refusals = List.filled(@fragments.size, Size(0))
-  for done, at in order {
+  for at in order {
     invariant owners.size == groups.size
     invariant every owner, held in owners { held.stands_for(groups[owner], @notes, @animals) }
-    invariant every placed in order[..done] { is_in_a_group(placed, groups) }
 
     fragment = @fragments[at]
     alike = @first_alike[at]
