@@ -37,6 +37,34 @@ test "fragments come from a file or from standard input" with scenarios {
   })
 }
 
+// `stet test --thorough` also damages these samples, to look for a panic.
+test "files with every part of the notation are read" with scenarios {
+  references = "\u{feff}# Site 4\r\nhorse: 3.0-1.3–4.3 / 3.0-1.3.3, p2-4\r\n\r\nbeaver:\ti1 p4-m3"
+  notes = "# Trench 2\n#12: L I1–C…[P2-3, M1] R\u{a0}[i1]\nSüd: R ...\nR c1 p3-m2\n"
+  files = [("animals", references.bytes), ("finds", notes.bytes)]
+  scenarios.run(main, autostart: false, files: files, () => {
+    expect run_command("animals finds") == CommandResult {
+      stdout: """
+        #12: L I1 I2 I3 C ... [P2] [P3] [M1] R [i1]
+          implied by a range: L I2 I3
+          possible: horse, beaver
+
+        Süd: R ...
+          possible: horse, beaver
+
+        line 4: R c p3 p4 m1 m2
+          implied by a range: R p4 m1
+          possible: horse
+          excluded: beaver, by R c (it has no lower canines) and R p3 (its only lower premolar is p4)
+
+        Minimum number of animals: 1
+          no tooth is repeated on the same side
+
+        """,
+    }
+  })
+}
+
 test "bad lines are named, and there is no report" with scenarios {
   with_tool(() => {
     expect run_command("animals", input: "A: L p3\nB: L p3 p3\n")

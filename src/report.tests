@@ -133,6 +133,44 @@ test "the count says when different species raise it" {
   ]
 }
 
+// Reads the end of a line such as "2 for L p2 in 0, 3", where the labels are positions in the dig.
+fn holders_in(line: Str, after: Str, dig: digs.Dig) -> List<digs.Piece> {
+  (place, labels) = (line.cut_text(after).1 else panic("a repeat follows")).cut_text(" in ")
+  positions = tooth.words_of(labels else panic("it has holders"))
+  expect Set.of(positions).size == positions.size
+  holders = positions.map(label => dig.pieces[label.to_int() else panic("a label is a number")])
+  expect holders.all(piece => digs.names_of(piece.seen + piece.implied).has(place))
+  holders
+}
+
+test "the repeats that are printed under the minimum agree with a model" (seed: u32) {
+  var rng = random.new(seed)
+  for _ in 0..20 {
+    dig = digs.draw(edit rng)
+    report = count_of(
+      List.filled_by(dig.pieces.size, at => "{at}: {dig.pieces[at].text}").join("\n"),
+      List.filled_by(dig.species.size, at => "s{at}: {dig.species[at].text}").join("\n"),
+    )
+    lines = report.lines()
+    spots = dig.pieces.flat_map(piece => piece.seen + piece.implied)
+    most = spots.map(spot => spots.count(other => other == spot)).max() else 0
+    if most > 1 {
+      expect holders_in(lines[1], "  most repeated tooth: ", dig).size == most
+    } else {
+      expect lines[1] == "  no tooth is repeated on the same side"
+    }
+
+    added = lines.filter(line => line.starts_with("    "))
+    groups = added.map(line => holders_in(line, " for ", dig))
+    for at, line in added { expect line.starts_with("    {groups[at].size} for ") }
+    expect groups.is_empty() or groups.flatten().size > most
+    expect groups.flatten().all(piece => dig.species.any(each => each.could_have(piece.seen)))
+    for species in dig.species {
+      expect groups.count(group => group.any(piece => species.could_have(piece.seen))) <= 1
+    }
+  }
+}
+
 const triangle = "L p2-3\nL p3-4\nL p2 ... p4"
 
 test "the count says when the search raises it" {
