@@ -2,9 +2,13 @@
 
 ## Open questions about the spec
 - **Was p4 observed, in `p3-m1`?** The note is expanded to p3 p4 m1. But the same words describe a marsupial, which has no p4, and `c-m1` describes a cat, which has no p1 or p2. So where a range runs from one kind of tooth into another, only its ends count as observed. The teeth between are *implied*. They never exclude an animal, and the report gives a caution if they would have. Writing `p3-4 m1` makes p4 observed.
-- **Which teeth does a formula stand for?** It only counts them, and a cat's two lower premolars are p3 and p4. So a formula excludes by how many incisors, canines or premolars were seen, and never by their numbers. That takes a tooth list. Molars are taken to start at m1, so an m3 excludes an animal with two, unless its tooth list says otherwise.
+- **Which teeth does a formula stand for?** It only counts them, and a cat's two lower premolars are p3 and p4. So a formula excludes by how many incisors, canines or premolars were seen, and never by their numbers. That takes a tooth list. So even `L I5` leaves a dog possible, and `L p1-2 R p3-4` fits an animal with two premolars. Molars are taken to start at m1, so an m3 excludes an animal with two, unless its tooth list says otherwise.
 - **Is a tooth that a note skips known to be absent?** The spec has no way to write "intact bone with no socket", and its example skips p1 without a word. So whatever a note leaves out is unknown, like a broken-off region.
 - **Do fragments of different species count as different animals?** They do here, even if they repeat no tooth. That assumes that a fragment with possible matches is one of them. The report also gives the most repeated tooth, which assumes nothing about species.
+- **Is a fragment that matches nothing another animal?** Not here, unless it repeats a tooth. So a dog's `L p1-4` and an `R m5` count as one, though the m5 excludes the dog. It may be an odd tooth, or both may be from a species that isn't listed. The alternative is to count two.
+- **Could a loose tooth have come out of an empty socket?** A socket counts as a tooth, so `L [p2] p3` and `L p2` are two animals. If loose teeth are noted along with jaws, that overcounts. The alternative is to let a lone tooth fill a socket.
+- **Should a range in a tooth list cross kinds?** It's expanded along the usual row, so `opossum: i1-m4` has no i4, and a real opossum's `L i4` excludes it. It has to be written `i1-4 c p1-3 m1-4`. The alternative is to refuse such a range in a list.
+- **Should a line that looks like a slip be refused?** These are all read as they stand: `L p3 J2: L p3` is one fragment with a long label, `# 12: L p3` is a comment, `I3 C1 P4 M2` is a list of four teeth and not a formula, and `3.4.1.2/3.4.1.3` has four canines. Refusing them would also refuse some lines that were meant.
 
 ## Rules that must always hold
 1. An animal is excluded only by something that was observed. A piece of a real jaw never excludes the animal that it came from.
@@ -12,7 +16,7 @@
 3. An empty socket counts as a tooth.
 4. A broken-off region is unknown, so breaking more off a jaw never excludes another animal.
 5. Left and right copies of the same tooth never count as two animals.
-6. The minimum number of animals is never more than there really were, as long as each fragment with possible matches is one of them.
+6. The minimum number of animals is never more than there really were, as long as each fragment with possible matches is one of them, and no two fragments of one animal take up the same place.
 7. A line that can't be understood is refused, and never guessed at or skipped.
 
 ## Other rules

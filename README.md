@@ -59,7 +59,7 @@ A formula excludes an animal if one side shows too many teeth of a kind, or a mo
 ## The minimum number of animals
 It's the fewest animals that the fragments can be shared among, such that none has the same tooth twice on one side, and each one's fragments together still match a reference animal. A fragment that matches nothing is only kept apart by its teeth. The report also names the most repeated tooth, which gives the traditional count and assumes nothing about species.
 
-The exact minimum takes a search. If that can't finish in a second or two, the report says "at least", and gives a number that would be enough.
+The exact minimum takes a search. If that can't finish in a second or two, the report says "at least", and gives a number that would be enough. That's rare for an ordinary dig, but two dozen loose premolars can do it, if a formula has room for only some of them. Tens of thousands of notes that all differ can take longer.
 
 ## What's proved, and what's tested
 The proofs start from notes, ranges and references that have been read, and are about runs that finish. What an animal could have is defined in src/exclusion_laws.stet, and what could be one animal in src/counting_laws.stet.
@@ -75,14 +75,15 @@ Proved about matches:
 - The evidence for an exclusion is never empty. It's every observed tooth that is one too many, and no other: the animal never has that tooth, or has no room for it beside some others that were seen.
 
 Proved about the minimum, including the counting by species and the search:
-- The number on the report's "Minimum" line is never more than there really were. That assumes that each fragment with possible matches is one of them, and that no two fragments of one animal take up the same place, even by an implied tooth.
-- Unless the line says "at least", that many animals are also enough, so it's exact. If it does, the larger number that the search found is enough.
+- The number on the report's "Minimum" line is never more than there really were. That assumes that each fragment with possible matches is one of them, and that no two fragments of one animal take up the same place, even by an empty socket or an implied tooth.
+- Unless the line says "at least", that many animals are also enough, so it's exact. If it does, the larger number that the search found is enough. "Enough" is generous in two ways: a fragment that matches nothing may go with an animal of any species, and under a formula alone, an animal's two sides may have differently numbered incisors and premolars.
 - It's never less than the number of fragments that have any one tooth on one side, and no tooth is in more fragments than the one that's found as most repeated.
 - Adding right copies of any of a dig's left fragments never takes the minimum above what was enough for the left ones alone.
 
 These are only tested:
 - Reading the files, including tooth codes, sides, brackets, formulas and tooth lists, and that no line is skipped.
-- Putting the matches, the evidence and the lines under the minimum into words, and writing the report out.
-- That the program doesn't crash, and that the search finishes on small digs, where it could always have said "at least".
+- Putting the matches and the evidence into words, the lines under the minimum and the repeats that they name, and writing the report out.
+- That the program doesn't crash, and that the search stops in time.
+- That the minimum is usually exact, since the proofs would let it say "at least" for any dig. It's exact for each of 500 made-up digs of 30 pieces of real jaws.
 
 Thousands of small made-up digs, with both jaws, every kind and number of tooth, sockets and ranges, go from text to an answer and are compared with a slow model. Its minimum comes from trying every grouping.
