@@ -1,5 +1,5 @@
 // These tests run the real main on a simulated machine.
-import server/scenarios { CommandResult, run_command }
+import server/scenarios { CommandResult, run_command, write_file }
 
 const animals = """
   dog: 3.1.4.2/3.1.4.3
@@ -95,5 +95,43 @@ test "a missing file or a wrong command line exits with 2" with scenarios {
       == CommandResult { exit_code: 2, stderr: "dental-match: \"x\": no such file or folder\n" }
     expect run_command("").exit_code == 2
     expect run_command("--help").stdout.contains("L i2-3 c [p2] p3-m1")
+  })
+}
+
+fn run_on(references: Str, notes: Str) -> CommandResult {
+  write_file("animals", references)
+  run_command("animals", input: notes)
+}
+
+// Each of `lines` is a bad line's number and its message.
+fn refused(lines: [(Int, Str)]) -> CommandResult {
+  messages = lines.map(((number, message)) => "dental-match: animals:{number}: {message}\n")
+  CommandResult { exit_code: 1, stderr: messages.join("") }
+}
+
+const like_a_formula = "the tooth list looks like a formula, which is written as in 3.1.4.2/3.1.4.3"
+
+test "a formula that's written as in a textbook is refused" with scenarios {
+  with_tool(() => {
+    expect run_on("dog: I3 C1 P4 M2\n", "A: L P1-4\n") == refused([(1, like_a_formula)])
+    expect run_on("dog: 3.1.4.2/3.1.4.3\nbeaver: I1 P4 M1-3 i1 p1 m3\n", "A: L m1\n")
+      == refused([(2, like_a_formula)])
+  })
+}
+
+test "one tooth of each kind is a list, after a formula or with only two kinds" with scenarios {
+  references = "mouse: I1 M1 i1 m1\nodd: 1.0.1.1/1.0.1.1 i1 p4 m1\n"
+  with_tool(() => {
+    expect run_on(references, "A: L p4 m1\n") == CommandResult {
+      stdout: """
+        A: L p4 m1
+          possible: odd
+          excluded: mouse, by L p4 (it has no lower premolars)
+
+        Minimum number of animals: 1
+          no tooth is repeated on the same side
+
+        """,
+    }
   })
 }
