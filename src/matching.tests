@@ -87,3 +87,25 @@ test "no piece of a mouth excludes the animal that it came from" (
 
   expect evidence("{formula} {list}", "L {piece} R {piece}") == ""
 }
+
+// Passes unless the reference is accepted, and then excluded by the animal's own teeth.
+fn expect_refused_or_fitting(reference: Str, own_teeth: Str) {
+  _ = animal.parse("animal", reference) catch _ { return }
+  expect evidence(reference, "L {own_teeth}") == ""
+}
+
+fn in_jaw(jaw: Jaw, codes: Str) -> Text {
+  if jaw == :upper { codes.upper_ascii() } else { codes }
+}
+
+test "no textbook formula of three or four kinds excludes its own animal" {
+  (jaw, other_jaw) = each((Jaw.upper, Jaw.lower), (Jaw.lower, Jaw.upper))
+  beside = in_jaw(other_jaw, each("", "i1 m1", "i1-3 c p1-4 m1-3"))
+  counts = [each(0..=5), each(0..=1), each(0..=4), each(0..=4)]
+  kinds = Kind.all.filter(kind => counts[Int(kind)] > 0)
+  if kinds.size < 3 { return }
+
+  textbook = kinds.map(kind => "{kind.letter}{counts[Int(kind)]}").join(" ")
+  own_teeth = kinds.map(kind => "{kind.letter}1-{counts[Int(kind)]}").join(" ")
+  expect_refused_or_fitting("{in_jaw(jaw, textbook)} {beside}", in_jaw(jaw, own_teeth))
+}
