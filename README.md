@@ -54,6 +54,9 @@ Each line is a name, a colon, and then a formula, a tooth list or both.
 | `cat: 3.1.3.1/3.1.2.1 P2-4 p3-4` | a formula, and which teeth it counts, for any kinds that you know |
 | `beaver: i1 p4 m1-3` | a list alone, which has to be all of each jaw that it mentions |
 
+Some lines are refused, since they would exclude an animal by its own teeth:
+- A list alone that names three or four kinds in either jaw, and just one tooth of each. That's how textbooks write a formula, as in `I3 C1 P4 M2`. If those really are the teeth, put the formula before them. **A jaw with only one or two kinds, such as `I1 M1`, is always read as a list.** So a textbook's `I1 M3` gives a mouse just the one molar, M3: write `I1 M1-3`.
+
 A formula excludes an animal if one side shows too many teeth of a kind, or a molar beyond its last. It doesn't say which premolars or incisors the animal has, so it takes a list for a lone p2 to exclude the cat.
 
 ## The minimum number of animals

@@ -59,6 +59,13 @@ fn parse_tooth_list(text: Str) -> List<Tooth> {
   teeth
 }
 
+// Textbooks write a formula as I3 C1 P4 M2, which also reads as four teeth. With fewer than three
+// kinds it can't be told from a real list, such as I1 M1.
+fn looks_like_a_formula(teeth: [Tooth], jaw: Jaw) -> Bool {
+  kinds = teeth.filter(each => each.jaw == jaw).map(each => each.kind)
+  kinds.size >= 3 and Set.of(kinds).size == kinds.size
+}
+
 // Beside a formula, a list need only name the kinds whose numbers are known. By itself, it's all of
 // each jaw that it mentions.
 fn row_of(formula: Formula?, teeth: [Tooth], jaw: Jaw, kind: Kind) -> Row {
@@ -93,6 +100,10 @@ pub fn parse(name: Str, text: Str) -> Animal {
   teeth = parse_tooth_list(text[list_start..])
   if formula is none and teeth.is_empty() {
     fail mistake("an animal needs a dental formula or a tooth list")
+  }
+
+  if formula is none and Jaw.all.any(jaw => looks_like_a_formula(teeth, jaw)) {
+    fail mistake("the tooth list looks like a formula, which is written as in 3.1.4.2/3.1.4.3")
   }
 
   Animal { name, upper: rows_of(formula, teeth, :upper), lower: rows_of(formula, teeth, :lower) }

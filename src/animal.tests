@@ -58,3 +58,29 @@ test "a list that can't be understood is refused" {
   expect refusal("p3-m1 p4") == "p4 is listed twice"
   expect refusal(each("p3 [p4]", "p3 3.1.3.1/3.1.2.1")).contains("isn't a tooth")
 }
+
+// Every jaw with none, one or two of each kind, and one canine at most, as its counts.
+fn small_jaws() -> List<[Int; 4]> {
+  List.filled_by(54, n => [n % 3, n / 3 % 2, n / 6 % 3, n / 18])
+}
+
+fn list_of(counts: [Int; 4]) -> Text {
+  kinds = Kind.all.filter(kind => counts[Int(kind)] > 0)
+  kinds.map(kind => "{kind.letter}1-{counts[Int(kind)]}").join(" ")
+}
+
+test "a list alone is refused just when a jaw has one tooth each of three or four kinds" {
+  for upper in small_jaws() {
+    for lower in small_jaws() {
+      list = "{list_of(upper).upper_ascii()} {list_of(lower)}"
+      if [upper, lower].any(counts => counts.max() == 1 and counts.sum() >= 3) {
+        expect refusal(list).contains("looks like a formula")
+      } else if not list.is_blank() {
+        expect refusal(list) == "accepted"
+      }
+
+      formula = [upper, lower].map(counts => counts.map(count => "{count}").join(".")).join("/")
+      expect refusal("{formula} {list}") == "accepted"
+    }
+  }
+}

@@ -88,10 +88,10 @@ test "no piece of a mouth excludes the animal that it came from" (
   expect evidence("{formula} {list}", "L {piece} R {piece}") == ""
 }
 
-// Passes unless the reference is accepted, and then excluded by the animal's own teeth.
-fn expect_refused_or_fitting(reference: Str, own_teeth: Str) {
-  _ = animal.parse("animal", reference) catch _ { return }
-  expect evidence(reference, "L {own_teeth}") == ""
+// A reference that's refused excludes nothing.
+fn is_excluded_by(reference: Str, teeth: Str) -> Bool {
+  _ = animal.parse("animal", reference) catch _ { return false }
+  evidence(reference, "L {teeth}") != ""
 }
 
 fn in_jaw(jaw: Jaw, codes: Str) -> Text {
@@ -107,5 +107,5 @@ test "no textbook formula of three or four kinds excludes its own animal" {
 
   textbook = kinds.map(kind => "{kind.letter}{counts[Int(kind)]}").join(" ")
   own_teeth = kinds.map(kind => "{kind.letter}1-{counts[Int(kind)]}").join(" ")
-  expect_refused_or_fitting("{in_jaw(jaw, textbook)} {beside}", in_jaw(jaw, own_teeth))
+  expect not is_excluded_by("{in_jaw(jaw, textbook)} {beside}", in_jaw(jaw, own_teeth))
 }
