@@ -135,3 +135,36 @@ test "one tooth of each kind is a list, after a formula or with only two kinds" 
     }
   })
 }
+
+fn across_kinds(range: Str) -> Text {
+  "\"{range}\" runs from one kind of tooth into another: in a list with no formula,"
+    + " write each kind apart, as in p3-4 m1-3"
+}
+
+test "a range across kinds is refused in a list with no formula" with scenarios {
+  with_tool(() => {
+    expect run_on("opossum: i1-m4\n", "A: L i4\n") == refused([(1, across_kinds("i1-m4"))])
+  })
+}
+
+test "a range may cross kinds after a formula, and in a fragment" with scenarios {
+  references = "opossum: i1-4 c p1-3 m1-4\npig: 3.1.4.3/3.1.4.3 I1-M3 i1-m3\n"
+  with_tool(() => {
+    expect run_on(references, "A: L i4\nB: R p3-m1\n") == CommandResult {
+      stdout: """
+        A: L i4
+          possible: opossum
+          excluded: pig, by L i4 (its lower incisors are i1 i2 i3)
+
+        B: R p3 p4 m1
+          implied by a range: R p4
+          possible: opossum, pig
+          caution: if the implied teeth are there, opossum is excluded by R p4 (its lower premolars are p1 p2 p3)
+
+        Minimum number of animals: 1
+          no tooth is repeated on the same side
+
+        """,
+    }
+  })
+}
