@@ -1,3 +1,4 @@
+import random
 import ./tooth { Jaw, Kind, Tooth }
 
 const dog = "3.1.4.2/3.1.4.3"
@@ -108,4 +109,42 @@ test "no textbook formula of three or four kinds excludes its own animal" {
   textbook = kinds.map(kind => "{kind.letter}{counts[Int(kind)]}").join(" ")
   own_teeth = kinds.map(kind => "{kind.letter}1-{counts[Int(kind)]}").join(" ")
   expect not is_excluded_by("{in_jaw(jaw, textbook)} {beside}", in_jaw(jaw, own_teeth))
+}
+
+// Each kind is a run of numbers that may start anywhere, as a cat's p3-4 does.
+fn draw_row(edit rng: random.Rng, jaw: Jaw) -> List<Tooth> {
+  var row = List<Tooth>()
+  for kind in Kind.all {
+    (first, count) = if kind == :canine {
+      (1, rng.below(2))
+    } else {
+      (1 + rng.below(4), rng.below(6))
+    }
+
+    for number in first..first + count { row.push(Tooth { jaw, kind, number }) }
+  }
+
+  row
+}
+
+test "a list of ranges is refused, or stands for just the teeth that it was written from" {
+  var rng = random.new(8), accepted = 0
+  for _ in 0..2000 {
+    jaw = Jaw.all[rng.below(2)]
+    row = draw_row(edit rng, jaw)
+    var list = "", rest = row[..]
+    while not rest.is_empty() {
+      last = rng.below(rest.size)
+      list += " {rest[0]}-{rest[last]}"
+      rest = rest[last + 1..]
+    }
+
+    reference = animal.parse("animal", list) catch _ { continue }
+    accepted += 1
+    for place in note.parse("L " + in_jaw(jaw, "i1-9 c p1-9 m1-9")).observed() {
+      expect fits(reference, [place]) == row.has(place.tooth)
+    }
+  }
+
+  expect accepted > 100
 }
