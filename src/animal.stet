@@ -47,10 +47,20 @@ fn parse_formula(text: Str) -> Formula? {
   Formula { upper: try parse_counts(upper), lower: try parse_counts(try lower) }
 }
 
-fn parse_tooth_list(text: Str) -> List<Tooth> {
+fn parse_tooth_list(text: Str, has_formula: Bool) -> List<Tooth> {
   var teeth = List<Tooth>()
   for word in tooth.words_of(text) {
-    for each in tooth.parse_span(word).teeth() {
+    span = tooth.parse_span(word)
+
+    // What lies between two kinds depends on the animal, so it takes a formula to check the guess.
+    if not has_formula and span.first.kind != span.last.kind {
+      fail mistake(
+        "\"{word}\" runs from one kind of tooth into another: in a list with no formula,"
+          + " write each kind apart, as in p3-4 m1-3"
+      )
+    }
+
+    for each in span.teeth() {
       if teeth.has(each) { fail mistake("{each} is listed twice") }
       teeth.push(each)
     }
@@ -97,7 +107,7 @@ pub fn parse(name: Str, text: Str) -> Animal {
     fail mistake("\"{formula_text}\" isn't a dental formula such as 3.1.4.2/3.1.4.3")
   }
 
-  teeth = parse_tooth_list(text[list_start..])
+  teeth = parse_tooth_list(text[list_start..], has_formula: formula is not none)
   if formula is none and teeth.is_empty() {
     fail mistake("an animal needs a dental formula or a tooth list")
   }

@@ -25,7 +25,7 @@ test "a list beside a formula says which teeth it counts" {
 }
 
 test "a list by itself is all of each jaw that it mentions" {
-  beaver = parse("beaver", "i1 p4-m3")
+  beaver = parse("beaver", "i1 p4 m1-3")
   expect beaver.lower == [:listed([1]), :listed([]), :listed([4]), :listed([1, 2, 3])]
   expect beaver.upper == [:unknown, :unknown, :unknown, :unknown]
 }
@@ -55,7 +55,7 @@ test "a list that disagrees with its formula is refused" {
 
 test "a list that can't be understood is refused" {
   expect refusal(" ") == "an animal needs a dental formula or a tooth list"
-  expect refusal("p3-m1 p4") == "p4 is listed twice"
+  expect refusal(each("p3-4 m1 p4", "3.1.3.1/3.1.2.1 p3-m1 p4")) == "p4 is listed twice"
   expect refusal(each("p3 [p4]", "p3 3.1.3.1/3.1.2.1")).contains("isn't a tooth")
 }
 
@@ -81,6 +81,22 @@ test "a list alone is refused just when a jaw has one tooth each of three or fou
 
       formula = [upper, lower].map(counts => counts.map(count => "{count}").join(".")).join("/")
       expect refusal("{formula} {list}") == "accepted"
+    }
+  }
+}
+
+test "a range in a list alone is refused just when it runs into another kind" {
+  codes = ["i1", "i3", "i9", "c", "p1", "p4", "p9", "m1", "m3", "m9"]
+  for at, first in codes {
+    for last in codes[at..] {
+      for range in ["{first}-{last}", "{first}–{last}", "{first}-{last}".upper_ascii()] {
+        if first[0] == last[0] {
+          expect refusal(range) == "accepted"
+        } else {
+          expect refusal(range).starts_with("\"{range}\" runs from one kind")
+          expect refusal("I2 i2, {range}") == refusal(range)
+        }
+      }
     }
   }
 }

@@ -67,7 +67,7 @@ test "every kind of space is read as a plain one" {
 }
 
 test "an animal needs a name" {
-  animals = read_animals("red fox: 3.1.4.2/3.1.4.3\nbeaver: i1 p4-m3\n")
+  animals = read_animals("red fox: 3.1.4.2/3.1.4.3\nbeaver: i1 p4 m1-3\n")
   expect animals.map(each => each.name) == ["red fox", "beaver"]
 
   message = "an animal starts with its name and a colon, as in dog: 3.1.4.2/3.1.4.3"

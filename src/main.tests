@@ -39,7 +39,7 @@ test "fragments come from a file or from standard input" with scenarios {
 
 // `stet test --thorough` also damages these samples, to look for a panic.
 test "files with every part of the notation are read" with scenarios {
-  references = "\u{feff}# Site 4\r\nhorse: 3.0-1.3–4.3 / 3.0-1.3.3, p2-4\r\n\r\nbeaver:\ti1 p4-m3"
+  references = "\u{feff}# Site 4\r\nhorse: 3.0-1.3–4.3 / 3.0-1.3.3, p2-4\r\n\r\nbeaver:\ti1 p4 m1-3"
   notes = "# Trench 2\n#12: L I1–C…[P2-3, M1] R\u{a0}[i1]\nSüd: R ...\nR c1 p3-m2\n"
   files = [("animals", references.bytes), ("finds", notes.bytes)]
   scenarios.run(main, autostart: false, files: files, () => {

@@ -34,8 +34,8 @@ test "a tooth list excludes by number, even for molars" {
 }
 
 test "a jaw that the reference doesn't describe excludes nothing" {
-  expect evidence("i1 p4-m3", "L I1-3 C") == ""
-  expect evidence("i1 p4-m3", "L c") == "L c"
+  expect evidence("i1 p4 m1-3", "L I1-3 C") == ""
+  expect evidence("i1 p4 m1-3", "L c") == "L c"
 }
 
 test "an empty socket counts as a tooth" {

@@ -11,7 +11,7 @@ test "each exclusion names the teeth, and what the animal has instead" {
     dog: 3.1.4.2/3.1.4.3
     lynx: 3.1.2.1/3.1.2.1
     cat: 3.1.3.1/3.1.2.1 p3-4
-    beaver: i1 p4-m3
+    beaver: i1 p4 m1-3
     mouse: 1.0.0.3/1.0.0.3
     """
   expect lines_on("L [p2] p3-4 ... m2 R c", references) == [
