@@ -168,3 +168,17 @@ test "a range may cross kinds after a formula, and in a fragment" with scenarios
     }
   })
 }
+
+fn too_many(canines: Str) -> Text {
+  "the formula allows {canines}, but the most is 1:"
+    + " its order is incisors, canines, premolars, molars"
+}
+
+test "a formula with more than one canine is refused" with scenarios {
+  with_tool(() => {
+    expect run_on("dog: 3.4.1.2/3.4.1.3\n", "A: L p1-4\n")
+      == refused([(1, too_many("4 upper canines"))])
+    expect run_on("horse: 3.0-1.3-4.3/3.0-2.3.3\n", "A: L c\n")
+      == refused([(1, too_many("2 lower canines"))])
+  })
+}
