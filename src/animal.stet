@@ -8,7 +8,16 @@ pub type Row =
   | unknown
 
 // The rows are in the order of `Kind`.
-pub data Animal { name: Text, upper: [Row; 4], lower: [Row; 4] }
+pub type Animal {
+  pub readonly name: Text,
+  pub readonly upper: [Row; 4],
+  pub readonly lower: [Row; 4],
+}
+  // More canines would mean that the formula's counts are out of order.
+  claim not counts_several(@upper[Int(Kind.canine)])
+  claim not counts_several(@lower[Int(Kind.canine)])
+
+spec fn counts_several(row: Row) -> Bool { row is :counted(most) and most > 1 }
 
 pub fn Animal.row(self, jaw: Jaw, kind: Kind) -> read Row {
   if jaw == :upper { @upper[Int(kind)] } else { @lower[Int(kind)] }
