@@ -7,7 +7,7 @@
 - **Do fragments of different species count as different animals?** They do here, even if they repeat no tooth. That assumes that a fragment with possible matches is one of them. The report also gives the most repeated tooth, which assumes nothing about species.
 - **Is a fragment that matches nothing another animal?** Not here, unless it repeats a tooth. So a dog's `L p1-4` and an `R m5` count as one, though the m5 excludes the dog. It may be an odd tooth, or both may be from a species that isn't listed. The alternative is to count two.
 - **Could a loose tooth have come out of an empty socket?** A socket counts as a tooth, so `L [p2] p3` and `L p2` are two animals. If loose teeth are noted along with jaws, that overcounts. The alternative is to let a lone tooth fill a socket.
-- **Should a line that looks like a slip be refused?** These are all read as they stand: `L p3 J2: L p3` is one fragment with a long label, `# 12: L p3` is a comment, and `3.4.1.2/3.4.1.3` has four canines. Refusing them would also refuse some lines that were meant.
+- **Should a line that looks like a slip be refused?** These are all read as they stand: `L p3 J2: L p3` is one fragment with a long label, and `# 12: L p3` is a comment. Refusing them would also refuse some lines that were meant.
 
 ## Rules that must always hold
 1. An animal is excluded only by something that was observed. A piece of a real jaw never excludes the animal that it came from.

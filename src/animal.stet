@@ -56,6 +56,16 @@ fn parse_formula(text: Str) -> Formula? {
   Formula { upper: try parse_counts(upper), lower: try parse_counts(try lower) }
 }
 
+fn check_canines(counts: [Size; 4], jaw: Jaw) {
+  canines = counts[Int(Kind.canine)]
+  if canines > 1 {
+    fail mistake(
+      "the formula allows {count_text(canines, jaw, :canine)}, but the most is 1:"
+        + " its order is incisors, canines, premolars, molars"
+    )
+  }
+}
+
 fn parse_tooth_list(text: Str, has_formula: Bool) -> List<Tooth> {
   var teeth = List<Tooth>()
   for word in tooth.words_of(text) {
@@ -114,6 +124,11 @@ pub fn parse(name: Str, text: Str) -> Animal {
   formula = parse_formula(formula_text)
   if formula is none and not formula_text.is_empty() {
     fail mistake("\"{formula_text}\" isn't a dental formula such as 3.1.4.2/3.1.4.3")
+  }
+
+  if formula is some(counts) {
+    check_canines(counts.upper, :upper)
+    check_canines(counts.lower, :lower)
   }
 
   teeth = parse_tooth_list(text[list_start..], has_formula: formula is not none)

@@ -100,3 +100,15 @@ test "a range in a list alone is refused just when it runs into another kind" {
     }
   }
 }
+
+test "a formula is refused just when it allows a jaw more than one canine" {
+  (canines, most) =
+    each(("0", 0), ("1", 1), ("0-1", 1), ("2", 2), ("0-2", 2), ("1–3", 3), ("10", 10))
+  (jaw, formula) = each(("upper", "3.{canines}.4.2/3.1.4.3"), ("lower", "3.1.4.2/3.{canines}.4.3"))
+  answer = refusal(formula + each("", " p1-4"))
+  if most <= 1 {
+    expect answer == "accepted"
+  } else {
+    expect answer.starts_with("the formula allows {most} {jaw} canines")
+  }
+}

@@ -40,7 +40,7 @@ fn draw_species(edit rng: Rng) -> Species {
   var counts = List<Text>(), codes = List<Text>()
   for letter in described {
     if has_formula and rng.below(3) > 0 {
-      count = [0, 1, 1, 2, 2, 3, 6, 9][rng.below(8)]
+      count = min([0, 1, 1, 2, 2, 3, 6, 9][rng.below(8)], numbers_of(letter).size)
       most[letter] = count
       counts.push("{count}")
       continue
