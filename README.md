@@ -54,7 +54,7 @@ Each line is a name, a colon, and then a formula, a tooth list or both.
 | `cat: 3.1.3.1/3.1.2.1 P2-4 p3-4` | a formula, and which teeth it counts, for any kinds that you know |
 | `beaver: i1 p4 m1-3` | a list alone, which has to be all of each jaw that it mentions |
 
-Some lines are refused, since they would exclude an animal by its own teeth:
+Some lines are refused, since they could exclude an animal by its own teeth:
 - A list alone that names three or four kinds in either jaw, and just one tooth of each. That's how textbooks write a formula, as in `I3 C1 P4 M2`. If those really are the teeth, put the formula before them. **A jaw with only one or two kinds, such as `I1 M1`, is always read as a list.** So a textbook's `I1 M3` gives a mouse just the one molar, M3: write `I1 M1-3`.
 - A list alone with a range from one kind of tooth into another, such as `i1-m4` or even `p4-m3`. Write each kind apart: `i1-4 c p1-3 m1-4`. After a formula, which checks its counts, such a range follows the usual row.
 - A formula that allows more than one canine in a jaw, such as `3.4.1.2/3.4.1.3`, where two counts were swapped. That goes for `0-2` as well.
@@ -63,6 +63,8 @@ A formula excludes an animal if one side shows too many teeth of a kind, or a mo
 
 ## The minimum number of animals
 It's the fewest animals that the fragments can be shared among, such that none has the same tooth twice on one side, and each one's fragments together still match a reference animal. A fragment that matches nothing is only kept apart by its teeth. The report also names the most repeated tooth, which gives the traditional count and assumes nothing about species.
+
+**Noting loose teeth along with jaws can overcount.** Every note is taken as a piece of jaw, so `L [p2] p3` and `L p2` are two animals, even if that tooth fell out of that socket.
 
 The exact minimum takes a search. If that can't finish in a second or two, the report says "at least", and gives a number that would be enough. That's rare for an ordinary dig, but two dozen loose premolars can do it, if a formula has room for only some of them. Tens of thousands of notes that all differ can take longer.
 
@@ -73,6 +75,9 @@ Proved about notes:
 - A range has its ends and the usual teeth between them, from front to back. Just the teeth strictly inside a range from one kind into another are implied.
 - Adding a range to a note adds those teeth and no others, and no note has a tooth twice on one side.
 - What counts as observed is exactly a note's teeth and empty sockets, apart from implied ones. A broken-off region adds nothing.
+
+Proved about references:
+- No animal gets a count of more than one canine in a jaw from its formula.
 
 Proved about matches:
 - An animal is excluded exactly when it couldn't have the observed teeth. It gets a caution exactly when it could have those, but not the implied ones as well.
@@ -86,7 +91,7 @@ Proved about the minimum, including the counting by species and the search:
 - Adding right copies of any of a dig's left fragments never takes the minimum above what was enough for the left ones alone.
 
 These are only tested:
-- Reading the files, including tooth codes, sides, brackets, formulas and tooth lists, and that no line is skipped.
+- Reading the files, including tooth codes, sides, brackets, formulas and tooth lists, which reference lines are refused, and that no line is skipped.
 - Putting the matches and the evidence into words, the lines under the minimum and the repeats that they name, and writing the report out.
 - That the program doesn't crash, and that the search stops in time.
 - That the minimum is usually exact, since the proofs would let it say "at least" for any dig. It's exact for each of 500 made-up digs of 30 pieces of real jaws.

@@ -12,6 +12,10 @@ test "a fragment has a label, or else its line's number" {
   expect fragments_in(each("", "\n \n", "#\n## Finds: none\n")).is_empty()
 }
 
+test "a label may look like a note, and a comment like a fragment" {
+  expect fragments_in("L p3 J2: L p3\n# 12: L p3") == ["L p3 J2 = L p3"]
+}
+
 test "a file from a word processor is read" {
   expect fragments_in("\u{feff}Süd\t1: L\u{a0}p3–4\r\nB:\tR c\r\n")
     == ["Süd 1 = L p3 p4", "B = R c"]

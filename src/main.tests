@@ -182,3 +182,44 @@ test "a formula with more than one canine is refused" with scenarios {
       == refused([(1, too_many("2 lower canines"))])
   })
 }
+
+test "misleading references are reported along with the file's other bad lines" with scenarios {
+  references = """
+    dog: I3 C1 P4 M2
+    cat: 3.1.3.1/3.1.2.1
+    beaver: i1 p4-m3
+    elk:
+    fox: 3.4.1.2/3.4.1.3
+    """
+  with_tool(() => {
+    expect run_on(references, "A: L m1\n") == refused([
+      (1, like_a_formula),
+      (3, across_kinds("p4-m3")),
+      (4, "an animal needs a dental formula or a tooth list"),
+      (5, too_many("4 upper canines")),
+    ])
+  })
+}
+
+test "a lone tooth doesn't fill a socket, and one that matches nothing adds no animal"
+    with scenarios {
+  with_tool(() => {
+    expect run_on("dog: 3.1.4.2/3.1.4.3\n", "A: L [p2] p3\nB: L p2\nC: R m5\n") == CommandResult {
+      stdout: """
+        A: L [p2] p3
+          possible: dog
+
+        B: L p2
+          possible: dog
+
+        C: R m5
+          possible: none of the reference animals
+          excluded: dog, by R m5 (it has at most 3 lower molars)
+
+        Minimum number of animals: 2
+          most repeated tooth: L p2 in A, B
+
+        """,
+    }
+  })
+}
