@@ -1,10 +1,10 @@
 // A reference animal, as a dental formula, a tooth list or both describe it.
 import ./tooth { Jaw, Kind, Number, Tooth, mistake }
 
-// What's known of an animal's teeth of one kind, on one side of one jaw.
+// What's known of an animal's teeth of one kind, on one side of one jaw. It always has `least`.
 pub type Row =
-  | counted(Size)         // The formula gives this many at most, and doesn't say which.
-  | listed(List<Number>)  // The tooth list gives these, and no others.
+  | counted(least: Size, most: Size)            // The formula doesn't say which they are.
+  | listed(least: Size, numbers: List<Number>)  // The tooth list gives these, and no others.
   | unknown
 
 // The rows are in the order of `Kind`.
@@ -17,7 +17,7 @@ pub type Animal {
   claim not counts_several(@upper[Int(Kind.canine)])
   claim not counts_several(@lower[Int(Kind.canine)])
 
-spec fn counts_several(row: Row) -> Bool { row is :counted(most) and most > 1 }
+spec fn counts_several(row: Row) -> Bool { row is :counted(_, most) and most > 1 }
 
 pub fn Animal.row(self, jaw: Jaw, kind: Kind) -> read Row {
   if jaw == :upper { @upper[Int(kind)] } else { @lower[Int(kind)] }
@@ -28,19 +28,21 @@ pub fn count_text(count: Int, jaw: Jaw, kind: Kind) -> Text {
   count.with_noun("{jaw.name} {kind.name}")
 }
 
-type Formula { upper: [Size; 4], lower: [Size; 4] }
+// A count may vary within a species, as in a horse's 3-4.
+type Count { least: Size, most: Size }
+
+type Formula { upper: [Count; 4], lower: [Count; 4] }
 
 fn parse_size(text: Str) -> Size? { Size.of(try text.trim().parse_digits(10)) }
 
-// A count may vary within a species, as in a horse's 3-4. Only the most can exclude an animal.
-fn parse_count(text: Str) -> Size? {
+fn parse_count(text: Str) -> Count? {
   (start, end) = text.cut('-')
-  fewest = try parse_size(start)
+  least = try parse_size(start)
   most = try parse_size(end else start)
-  if fewest <= most { most } else { none }
+  if least <= most { Count { least, most } } else { none }
 }
 
-fn parse_counts(text: Str) -> [Size; 4]? {
+fn parse_counts(text: Str) -> [Count; 4]? {
   [incisors, canines, premolars, molars] = text.split('.').list() else return none
   [
     try parse_count(incisors),
@@ -56,8 +58,8 @@ fn parse_formula(text: Str) -> Formula? {
   Formula { upper: try parse_counts(upper), lower: try parse_counts(try lower) }
 }
 
-fn check_canines(counts: [Size; 4], jaw: Jaw) {
-  canines = counts[Int(Kind.canine)]
+fn check_canines(counts: [Count; 4], jaw: Jaw) {
+  canines = counts[Int(Kind.canine)].most
   if canines > 1 {
     fail mistake(
       "the formula allows {count_text(canines, jaw, :canine)}, but the most is 1:"
@@ -100,15 +102,16 @@ fn looks_like_a_formula(teeth: [Tooth], jaw: Jaw) -> Bool {
 fn row_of(formula: Formula?, teeth: [Tooth], jaw: Jaw, kind: Kind) -> Row {
   in_jaw = teeth.filter(each => each.jaw == jaw)
   numbers = in_jaw.filter(each => each.kind == kind).map(each => each.number).sorted()
-  counts = formula else return if in_jaw.is_empty() { :unknown } else { :listed(numbers) }
+  counts = formula
+    else return if in_jaw.is_empty() { :unknown } else { :listed(numbers.size, numbers) }
   count = if jaw == :upper { counts.upper[Int(kind)] } else { counts.lower[Int(kind)] }
-  if numbers.is_empty() { return :counted(count) }
-  if numbers.size != count {
+  if numbers.is_empty() { return :counted(count.least, count.most) }
+  if numbers.size != count.most {
     listed = count_text(numbers.size, jaw, kind)
-    fail mistake("the tooth list has {listed}, but the formula has {count}")
+    fail mistake("the tooth list has {listed}, but the formula has {count.most}")
   }
 
-  :listed(numbers)
+  :listed(count.least, numbers)
 }
 
 fn rows_of(formula: Formula?, teeth: [Tooth], jaw: Jaw) -> [Row; 4] {

@@ -7,26 +7,29 @@ test "a formula counts each kind, above and then below" {
   text = each("3.1.4.2/3.1.4.3", " 3.1.4.2 / 3.1.4.3 ", "3. 1. 4. 2/3. 1. 4. 3")
   expect parse("dog", text) == Animal {
     name: "dog",
-    upper: [:counted(3), :counted(1), :counted(4), :counted(2)],
-    lower: [:counted(3), :counted(1), :counted(4), :counted(3)],
+    upper: [:counted(3, 3), :counted(1, 1), :counted(4, 4), :counted(2, 2)],
+    lower: [:counted(3, 3), :counted(1, 1), :counted(4, 4), :counted(3, 3)],
   }
 }
 
-test "a count that varies stands for its most" {
+test "a count that varies keeps its least and its most" {
   horse = parse("horse", each("3.0-1.3-4.3/3.0-1.3.3", "3.0–1.3–4.3/3.0–1.3.3"))
-  expect horse == parse("horse", "3.1.4.3/3.1.3.3")
+  expect horse.upper == [:counted(3, 3), :counted(0, 1), :counted(3, 4), :counted(3, 3)]
+  expect horse.lower == [:counted(3, 3), :counted(0, 1), :counted(3, 3), :counted(3, 3)]
+  expect parse("horse", "3.0-1.3-4.3/3.0-1.3.3 P1-4").row(:upper, :premolar)
+    == :listed(3, [1, 2, 3, 4])
 }
 
 test "a list beside a formula says which teeth it counts" {
   cat = parse("cat", each("3.1.3.1/3.1.2.1 P2-4 p3-4", "3.1.3.1/3.1.2.1, p4, p3, P2-4"))
-  expect cat.row(:upper, :premolar) == :listed([2, 3, 4])
-  expect cat.row(:lower, :premolar) == :listed([3, 4])
-  expect cat.row(:lower, :incisor) == :counted(3)
+  expect cat.row(:upper, :premolar) == :listed(3, [2, 3, 4])
+  expect cat.row(:lower, :premolar) == :listed(2, [3, 4])
+  expect cat.row(:lower, :incisor) == :counted(3, 3)
 }
 
 test "a list by itself is all of each jaw that it mentions" {
   beaver = parse("beaver", "i1 p4 m1-3")
-  expect beaver.lower == [:listed([1]), :listed([]), :listed([4]), :listed([1, 2, 3])]
+  expect beaver.lower == [:listed(1, [1]), :listed(0, []), :listed(1, [4]), :listed(3, [1, 2, 3])]
   expect beaver.upper == [:unknown, :unknown, :unknown, :unknown]
 }
 

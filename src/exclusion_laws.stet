@@ -19,8 +19,8 @@ spec fn has_room_for(animal: Animal, mouth: [Place], place: Place) -> Bool {
   rows = if place.tooth.jaw == :upper { animal.upper } else { animal.lower }
   match rows[Int(place.tooth.kind)] {
     :unknown => true
-    :listed(numbers) => numbers.has(place.tooth.number)
-    :counted(most) => {
+    :listed(_, numbers) => numbers.has(place.tooth.number)
+    :counted(_, most) => {
       row_at(mouth, place).size <= most
         and (place.tooth.kind != :molar or place.tooth.number <= most)
     }
@@ -65,7 +65,7 @@ proof fn fit_has_room(animal: Animal, seen: [Place], place: Place) {
   require every each in row_at(seen, place) { not contradicts(each, animal, seen) }
   claim has_room_for(animal, seen, place)
 
-  if place.tooth.kind == :molar and animal.row(place.tooth.jaw, :molar) is :counted(most) {
+  if place.tooth.kind == :molar and animal.row(place.tooth.jaw, :molar) is :counted(_, most) {
     pigeonhole_in_range(row_at(seen, place), other => other.tooth.number, 1, most + 1)
   }
 }
@@ -110,7 +110,7 @@ proof fn contradiction_tells_against(animal: Animal, seen: [Place], place: Place
   require seen.all_distinct(each => each), seen.has(place), contradicts(place, animal, seen)
   claim tells_against(animal, seen, place)
 
-  if animal.row(place.tooth.jaw, place.tooth.kind) is :counted(most)
+  if animal.row(place.tooth.jaw, place.tooth.kind) is :counted(_, most)
       and place.tooth.kind != :molar {
     // As many others of its kind as the formula allows leave no room for this one.
     row = row_at(seen, place)

@@ -13,10 +13,10 @@ pub fn contradicts(place: Place, animal: Animal, seen: [Place]) -> Bool {
   tooth = place.tooth
   match animal.row(tooth.jaw, tooth.kind) {
     :unknown => false
-    :listed(numbers) => not numbers.has(tooth.number)
+    :listed(_, numbers) => not numbers.has(tooth.number)
     // Molars start at m1. Other kinds may start anywhere, so their numbers say nothing.
-    :counted(most) if tooth.kind == :molar => tooth.number > most
-    :counted(most) => seen.count(other => in_same_row(other, place)) > most
+    :counted(_, most) if tooth.kind == :molar => tooth.number > most
+    :counted(_, most) => seen.count(other => in_same_row(other, place)) > most
   }
 }
 

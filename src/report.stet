@@ -22,10 +22,10 @@ fn shorthand(places: [Place], written: Note) -> Text {
 fn what_it_has(candidate: Animal, jaw: Jaw, kind: Kind) -> Text {
   teeth = "{jaw.name} {kind.name}"
   match candidate.row(jaw, kind) {
-    :counted(0) | :listed([]) => "it has no {teeth}s"
-    :counted(most) => "it has at most {animal.count_text(most, jaw, kind)}"
-    :listed([number]) => "its only {teeth} is {Tooth { jaw, kind, number }}"
-    :listed(numbers) => {
+    :counted(_, 0) | :listed(_, []) => "it has no {teeth}s"
+    :counted(_, most) => "it has at most {animal.count_text(most, jaw, kind)}"
+    :listed(_, [number]) => "its only {teeth} is {Tooth { jaw, kind, number }}"
+    :listed(_, numbers) => {
       codes = numbers.map(number => "{Tooth { jaw, kind, number }}")
       "its {teeth}s are {codes.join(" ")}"
     }
