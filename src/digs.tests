@@ -68,7 +68,7 @@ pub fn Species.could_have(self, seen: [Spot]) -> Bool {
   not seen.any(spot => @objects_to(spot, seen))
 }
 
-pub data Piece { text: Text, seen: List<Spot>, implied: List<Spot> }
+pub data Piece { text: Text, seen: List<Spot>, implied: List<Spot>, absent: List<Spot> }
 
 // The spots of `row` after `first` and before `last` that a range passes over.
 fn passed_over(row: [Spot], first: Int, last: Int) -> List<Spot> {
@@ -78,24 +78,31 @@ fn passed_over(row: [Spot], first: Int, last: Int) -> List<Spot> {
   })
 }
 
-// Writes teeth, sockets and ranges that start and end at the positions in `pool`, which rise.
-fn draw_piece(edit rng: Rng, spots: [Spot], pool: [Int]) -> Piece {
-  var piece = Piece { text: "L ...", seen: [], implied: [] }, at = 0
+// Writes teeth, sockets, gaps and ranges that start and end at the positions in `pool`, which rise.
+fn draw_piece(edit rng: Rng, spots: [Spot], pool: [Int], has_gaps: Bool) -> Piece {
+  var piece = Piece { text: "L ...", seen: [], implied: [], absent: [] }, at = 0
   while at < pool.size {
     first = pool[at]
     at += 1
     if rng.below(4) > 0 { continue }
-    var code = spots[first].code()
-    piece.seen.push(spots[first])
+    var code = spots[first].code(), seen: List<Spot> = [spots[first]], implied = List<Spot>()
     if pool.get(at) is some(last) and last / 28 == first / 28 and rng.below(3) == 0 {
       at += 1
       code += "-" + spots[last].code()
       between = passed_over(spots, first, last)
       is_one_kind = spots[first].letter == spots[last].letter
-      if is_one_kind { piece.seen += between } else { piece.implied += between }
-      piece.seen.push(spots[last])
+      if is_one_kind { seen += between } else { implied += between }
+      seen.push(spots[last])
     }
 
+    if has_gaps and rng.below(2) == 0 {
+      piece.absent += seen + implied
+      piece.text += " {spots[first].side} !{code}"
+      continue
+    }
+
+    piece.seen += seen
+    piece.implied += implied
     piece.text += " {spots[first].side} " + if rng.below(3) == 0 { "[{code}]" } else { code }
   }
 
@@ -105,7 +112,7 @@ fn draw_piece(edit rng: Rng, spots: [Spot], pool: [Int]) -> Piece {
 pub data Dig { species: List<Species>, pieces: List<Piece> }
 
 // Each dig keeps to a few spots around three points in the mouth, so that its pieces often clash.
-pub fn draw(edit rng: Rng) -> Dig {
+pub fn draw(edit rng: Rng, has_gaps: Bool = false) -> Dig {
   spots = every_spot()
   var pool = List<Int>()
   for _ in 0..3 {
@@ -116,7 +123,7 @@ pub fn draw(edit rng: Rng) -> Dig {
   pool.sort()
   Dig {
     species: List.filled_by(rng.below(7), _ => draw_species(edit rng)),
-    pieces: List.filled_by(rng.below(8), _ => draw_piece(edit rng, spots, pool)),
+    pieces: List.filled_by(rng.below(8), _ => draw_piece(edit rng, spots, pool, has_gaps)),
   }
 }
 

@@ -124,3 +124,15 @@ test "a stray character is refused wherever it is in a description" {
 
   expect read_fragments("A: {shorthand}").size == 1 and read_animals("A: {reference}").size == 1
 }
+
+test "a ! is refused wherever it is in a formula or a tooth list" {
+  reference = each("3.0-1.3.1/3.1.2.1 P2-4, p3 p4", "3.1.4.2/3.1.4.3", "i1 p4 m1-3")
+  for at in 0..=reference.size {
+    expect read_animals(with_stray(reference, "!", at)) fails BadLines { .. }
+  }
+}
+
+test "a label, a name or a comment may have a !" {
+  expect fragments_in("# Look!\n!J1: L !p1") == ["!J1 = L !p1"]
+  expect read_animals("# Check!\ndog!: 3.1.4.2/3.1.4.3").map(each => each.name) == ["dog!"]
+}

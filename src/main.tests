@@ -223,3 +223,14 @@ test "a lone tooth doesn't fill a socket, and one that matches nothing adds no a
     }
   })
 }
+
+test "an absent tooth can't be noted twice, or in brackets" with scenarios {
+  with_tool(() => {
+    expect run_on("dog: 3.1.4.2/3.1.4.3\n", "A: L p3-m1 !p4\n")
+      == CommandResult { exit_code: 1, stderr: "dental-match: -:1: L p4 is noted twice\n" }
+    expect run_on("dog: 3.1.4.2/3.1.4.3\n", "A: L !p1 p2\nB: L [!p1] p2\n") == CommandResult {
+      exit_code: 1,
+      stderr: "dental-match: -:2: a ! can't be in brackets: an absent tooth has no socket\n",
+    }
+  })
+}

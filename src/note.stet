@@ -13,8 +13,15 @@ pub Place is Shown {
   fn text(self) -> Text { "{@side.letter} {@tooth}" }
 }
 
-// A tooth or an empty socket. It's implied if a range only passes over it (`Span.only_implies`).
-pub data Sighting { place: Place, is_socket: Bool, is_implied: Bool }
+// What a place holds. An absence is intact bone with no socket.
+pub type Finding = tooth | socket | absence
+
+// A tooth or a socket is implied if a range only passes over it (`Span.only_implies`). An absence
+// never is, since the whole gap was seen.
+pub data Sighting { place: Place, finding: Finding, is_implied: Bool }
+
+fn Sighting.is_covered(self) -> Bool { @finding != :absence }
+fn Sighting.is_observed(self) -> Bool { @finding != :absence and not @is_implied }
 
 pub type Mark = side(Side) | tooth(Sighting) | broken_off
 
@@ -27,13 +34,17 @@ pub spec fn sightings_in(marks: [Mark]) -> [Sighting] {
   marks.filter_map(mark => if mark is :tooth(sighting) { sighting } else { none })
 }
 
-// What `covered` and `observed` return, for claims to use.
+// What `covered`, `observed` and `absent` return, for claims to use.
 pub spec fn Note.covered_places(self) -> [Place] {
-  sightings_in(@marks).map(sighting => sighting.place)
+  sightings_in(@marks).filter(sighting => sighting.is_covered()).map(sighting => sighting.place)
 }
 
 pub spec fn Note.observed_places(self) -> [Place] {
-  sightings_in(@marks).filter(sighting => not sighting.is_implied).map(sighting => sighting.place)
+  sightings_in(@marks).filter(sighting => sighting.is_observed()).map(sighting => sighting.place)
+}
+
+pub spec fn Note.absent_places(self) -> [Place] {
+  sightings_in(@marks).filter(sighting => not sighting.is_covered()).map(sighting => sighting.place)
 }
 
 pub fn Note.sightings(self) -> List<Sighting> {
@@ -42,40 +53,63 @@ pub fn Note.sightings(self) -> List<Sighting> {
   @marks.filter_map(mark => if mark is :tooth(sighting) { sighting } else { none })
 }
 
-// The places where a tooth or its socket was really seen. Only these may exclude an animal.
+// The places where a tooth or its socket was really seen. Only these and the absences may
+// exclude an animal.
 pub fn Note.observed(self) -> List<Place> {
   // An empty socket counts just as a tooth does, and a broken-off region adds nothing.
   claim every place: Place {
     result.has(place) == any mark in @marks {
-      mark is :tooth(seen) and seen.place == place and not seen.is_implied
+      mark is :tooth(seen)
+        and seen.place == place
+        and seen.finding != :absence
+        and not seen.is_implied
     }
   }
 
   claim result == @observed_places(), result.all_distinct(place => place)
 
-  @sightings().filter(sighting => not sighting.is_implied).map(sighting => sighting.place)
+  @sightings().filter(sighting => sighting.is_observed()).map(sighting => sighting.place)
 }
 
 pub fn Note.implied(self) -> List<Place> {
   @sightings().filter(sighting => sighting.is_implied).map(sighting => sighting.place)
 }
 
-// The places that this piece of bone takes up, whether they were observed or implied.
+// The places that this fragment's teeth and sockets take up, whether they were observed or implied.
 pub fn Note.covered(self) -> List<Place> {
   claim every place: Place {
-    result.has(place) == any mark in @marks { mark is :tooth(seen) and seen.place == place }
+    result.has(place) == any mark in @marks {
+      mark is :tooth(seen) and seen.place == place and seen.finding != :absence
+    }
   }
 
   claim result == @covered_places(), result.all_distinct(place => place)
 
-  @sightings().map(sighting => sighting.place)
+  @sightings().filter(sighting => sighting.is_covered()).map(sighting => sighting.place)
+}
+
+// The places where the bone was seen to have no socket.
+pub fn Note.absent(self) -> List<Place> {
+  claim every place: Place {
+    result.has(place) == any mark in @marks {
+      mark is :tooth(seen) and seen.place == place and seen.finding == :absence
+    }
+  }
+
+  claim result == @absent_places(), result.all_distinct(place => place)
+
+  @sightings().filter(sighting => not sighting.is_covered()).map(sighting => sighting.place)
 }
 
 pub fn text_of(marks: [Mark]) -> Text {
   marks
     .map(mark => match mark {
       :side(side) => "{side.letter}"
-      :tooth(seen) => if seen.is_socket { "[{seen.place.tooth}]" } else { "{seen.place.tooth}" }
+      :tooth(seen) => match seen.finding {
+        :tooth => "{seen.place.tooth}"
+        :socket => "[{seen.place.tooth}]"
+        :absence => "!{seen.place.tooth}"
+      }
       :broken_off => "..."
     })
     .join(" ")
@@ -93,27 +127,41 @@ fn tokens_of(text: Str) -> List<Text> {
 
 fn side_named(token: Str) -> Side? { Side.all.first_where(side => side.letter == token) }
 
-spec fn is_mark_for(mark: Mark, side: Side, span: Span, is_socket: Bool) -> Bool {
+spec fn is_mark_for(mark: Mark, side: Side, span: Span, finding: Finding) -> Bool {
   :tooth(seen) = mark else return false
   seen.place.side == side
     and span.has(seen.place.tooth)
-    and seen.is_socket == is_socket
-    and seen.is_implied == (span.surrounds(seen.place.tooth) and span.first.kind != span.last.kind)
+    and seen.finding == finding
+    and seen.is_implied
+      == (finding != :absence
+        and span.surrounds(seen.place.tooth)
+        and span.first.kind != span.last.kind)
 }
 
-fn Note.add_teeth(edit self, side: Side, span: Span, is_socket: Bool) {
-  // The note gains the range's teeth and no others, whether or not they're sockets.
+fn Note.add_teeth(edit self, side: Side, span: Span, finding: Finding) {
+  // The note gains the range's teeth and no others, whatever was found in their places.
   claim if succeeds {
     every mark: Mark {
-      @marks.has(mark) == ((old @marks).has(mark) or is_mark_for(mark, side, span, is_socket))
+      @marks.has(mark) == ((old @marks).has(mark) or is_mark_for(mark, side, span, finding))
     }
   }
 
   for each in span.teeth() {
     place = Place { side, tooth: each }
-    if @covered().has(place) { fail mistake("{place} is noted twice") }
-    @marks.push(:tooth(Sighting { place, is_socket, is_implied: span.only_implies(each) }))
+    if @sightings().any(seen => seen.place == place) { fail mistake("{place} is noted twice") }
+    is_implied = finding != :absence and span.only_implies(each)
+    @marks.push(:tooth(Sighting { place, finding, is_implied }))
   }
+}
+
+// Adds a tooth or a range, which is absent if a ! comes directly before it.
+fn Note.add_code(edit self, side: Side, token: Str) {
+  code = token.trim_prefix("!")
+  if code.is_empty() or code.contains("!") {
+    fail mistake("\"{token}\": a ! goes directly before a tooth or a range, as in !p1 or !i2-p3")
+  }
+
+  @add_teeth(side, tooth.parse_span(code), if token.starts_with("!") { :absence } else { :tooth })
 }
 
 // Adds the sockets that follow an opening bracket, and returns how many tokens they and the closing
@@ -121,7 +169,14 @@ fn Note.add_teeth(edit self, side: Side, span: Span, is_socket: Bool) {
 fn Note.add_sockets(edit self, side: Side, tokens: [Text]) -> Int {
   end = tokens.find_where(token => token == "]") else fail mistake("a [ is never closed")
   if end == 0 { fail mistake("[] has to name a socket, as in [p2]") }
-  for token in tokens[..end] { @add_teeth(side, tooth.parse_span(token), true) }
+  for token in tokens[..end] {
+    if token.contains("!") {
+      fail mistake("a ! can't be in brackets: an absent tooth has no socket")
+    }
+
+    @add_teeth(side, tooth.parse_span(token), :socket)
+  }
+
   end + 1
 }
 
@@ -140,7 +195,7 @@ fn Note.add_side(edit self, side: Side, tokens: [Text]) {
       "..." => @marks.push(:broken_off)
       "[" => at += @add_sockets(side, tokens[at..])
       "]" => fail mistake("a ] has no [ before it")
-      else => @add_teeth(side, tooth.parse_span(token), false)
+      else => @add_code(side, token)
     }
   }
 }

@@ -47,6 +47,28 @@ test "a tooth can't be noted twice, even as a socket or inside a range" {
   expect refusal(text) == "L p4 is noted twice"
 }
 
+test "a ! marks a tooth or a whole range as absent, and none of it is implied" {
+  note = parse(each("L i1 !i2-p3 p4", "L i1,!i2–3 !c1 !p1-p3, p4"))
+  expect "{note}" == "L i1 !i2 !i3 !c !p1 !p2 !p3 p4"
+  expect listed(note.absent()) == "L i2, L i3, L c, L p1, L p2, L p3"
+  expect listed(note.observed()) == "L i1, L p4"
+  expect note.covered() == note.observed() and note.implied().is_empty()
+  expect "{parse("L [i3]!c...!p2 R !C")}" == "L [i3] !c ... !p2 R !C"
+}
+
+test "a ! is refused anywhere else" {
+  code = each("!", "! p1", "!,p1", "!!p1", "p1!", "i1!c", "p1-!p2", "!p1-!p2", "![p1]", "!...")
+  expect refusal("L {code}").contains("a ! goes directly before a tooth or a range")
+  expect refusal(each("L [!p1]", "L [p1 !p2]", "L [p1!]")).starts_with("a ! can't be in brackets")
+  expect refusal(each("!L p1", "L!p1", "!p1")) == "a note starts with its side, L or R"
+  expect refusal("L p1 !R p1").contains("isn't a tooth")
+}
+
+test "an absent tooth counts as a mention" {
+  text = each("L p3-m1 !p4", "L !p4 p3-m1", "L !p4 !p4", "L [p4] !p4", "L !p3-m1 R p4 L p4")
+  expect refusal(text) == "L p4 is noted twice"
+}
+
 table Piece | text: Str {
   left      | " L "
   right     | " R "
@@ -60,6 +82,9 @@ table Piece | text: Str {
   upper     | " P3"
   range     | " p2-4"
   long      | " i3-m2"
+  absent    | " !p3"
+  long_gap  | " !i3-p1"
+  stray     | "!"
 }
 
 // The matching rules count teeth, so they rely on a note having no place twice.
@@ -67,17 +92,21 @@ test "a note that's accepted has no place twice, and its expansion reads back" (
   pieces: List<Piece>,
 ) {
   note = parse("L ..." + pieces.map(piece => piece.text).join("")) catch _ { return }
-  expect Set.of(note.covered()).size == note.covered().size
+  noted = note.covered() + note.absent()
+  expect Set.of(noted).size == noted.size
+  expect parse("{note}").absent() == note.absent()
   expect parse("{note}").observed() == note.covered()
 }
 
-test "a made-up note has the observed and implied teeth that it was written from" {
+test "a made-up note has the observed, implied and absent teeth that it was written from" {
+  has_gaps = each(false, true)
   var rng = random.new(5)
   for _ in 0..500 {
-    for piece in digs.draw(edit rng).pieces {
+    for piece in digs.draw(edit rng, has_gaps).pieces {
       note = parse(piece.text)
       expect Set.of(note.observed().map(place => "{place}")) == digs.names_of(piece.seen)
       expect Set.of(note.implied().map(place => "{place}")) == digs.names_of(piece.implied)
+      expect Set.of(note.absent().map(place => "{place}")) == digs.names_of(piece.absent)
     }
   }
 }

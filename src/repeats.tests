@@ -17,6 +17,11 @@ test "a range takes up the places that it passes over, and a break doesn't" {
   expect most_in(["L p3 ... m1", "L p4"]) == "L p3 in [0]"
 }
 
+test "an absent tooth is never a repeat" {
+  expect most_in(["L !c p1", "L !c", "L c"]) == "L c in [2]"
+  expect most_in(["L !i1-m3", "L !i1-m3"]) == "none"
+}
+
 test "a tie goes to a tooth that was seen" {
   expect most_in(["L i1-m1", "L c-m2"]) == "L c in [0, 1]"
 }
