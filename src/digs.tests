@@ -30,30 +30,46 @@ pub fn names_of(spots: [Spot]) -> Set<Text> {
   Set.of(spots.map(spot => "{spot.side} {spot.code()}"))
 }
 
-// A letter that's in neither Map is unknown.
-pub data Species { text: Text, most: Map<Text, Int>, listed: Map<Text, List<Int>> }
+// A letter that's in neither `most` nor `listed` is unknown, and has no `least`.
+pub data Species {
+  text: Text,
+  most: Map<Text, Int>,
+  listed: Map<Text, List<Int>>,
+  least: Map<Text, Int>,
+}
 
-fn draw_species(edit rng: Rng) -> Species {
+// Returns the bottom of a count whose top is `most`, and how a formula writes the count.
+fn draw_count(edit rng: Rng, most: Int, may_vary: Bool) -> (Int, Text) {
+  if not may_vary or rng.below(2) == 0 { return (most, "{most}") }
+  least = max(most - rng.below(4), 0)
+  (least, "{least}-{most}")
+}
+
+fn draw_species(edit rng: Rng, may_vary: Bool) -> Species {
   has_formula = rng.below(3) > 0
   described = if has_formula { letters[..] } else { letters[4 * rng.below(2)..][..4] }
-  var most = Map<Text, Int>(), listed = Map<Text, List<Int>>()
+  var most = Map<Text, Int>(), listed = Map<Text, List<Int>>(), least = Map<Text, Int>()
   var counts = List<Text>(), codes = List<Text>()
   for letter in described {
     if has_formula and rng.below(3) > 0 {
       count = min([0, 1, 1, 2, 2, 3, 6, 9][rng.below(8)], numbers_of(letter).size)
       most[letter] = count
-      counts.push("{count}")
+      (bottom, written) = draw_count(edit rng, count, may_vary)
+      least[letter] = bottom
+      counts.push(written)
       continue
     }
 
     numbers = numbers_of(letter).filter(_ => rng.below(3) > 0)
     codes += numbers.map(number => "{letter}{number}")
-    counts.push("{numbers.size}")
+    (bottom, written) = draw_count(edit rng, numbers.size, may_vary and has_formula)
+    least[letter] = bottom
+    counts.push(written)
     listed[letter] = numbers
   }
 
   formula = if has_formula { counts[..4].join(".") + "/" + counts[4..].join(".") } else { "" }
-  Species { text: "{formula} {codes.join(" ")}", most, listed }
+  Species { text: "{formula} {codes.join(" ")}", most, listed, least }
 }
 
 // Says whether the tooth at `spot` is one that the species can't have along with `seen`.
@@ -66,6 +82,26 @@ pub fn Species.objects_to(self, spot: Spot, seen: [Spot]) -> Bool {
 
 pub fn Species.could_have(self, seen: [Spot]) -> Bool {
   not seen.any(spot => @objects_to(spot, seen))
+}
+
+fn Species.places(self, letter: Str) -> List<Int> {
+  if @listed.get(letter) is some(numbers) { return numbers }
+  usual = match letter.lower_ascii()[..] {
+    "c" => 1
+    "p" => 4
+    else => 3
+  }
+
+  numbers_of(letter).filter(number => number <= usual or number <= (@most.get(letter) else 0))
+}
+
+// Says whether the tooth at `spot` is one that the species can't do without along with `absent`.
+pub fn Species.misses(self, spot: Spot, absent: [Spot]) -> Bool {
+  least = @least.get(spot.letter) else return false
+  places = @places(spot.letter)
+  rank = places.find(spot.number) else return false
+  if spot.letter == "m" or spot.letter == "M" { return rank < least }
+  places.count(number => not absent.has(Spot { ..spot, number })) < least
 }
 
 pub data Piece { text: Text, seen: List<Spot>, implied: List<Spot>, absent: List<Spot> }
@@ -122,7 +158,7 @@ pub fn draw(edit rng: Rng, has_gaps: Bool = false) -> Dig {
 
   pool.sort()
   Dig {
-    species: List.filled_by(rng.below(7), _ => draw_species(edit rng)),
+    species: List.filled_by(rng.below(7), _ => draw_species(edit rng, may_vary: has_gaps)),
     pieces: List.filled_by(rng.below(8), _ => draw_piece(edit rng, spots, pool, has_gaps)),
   }
 }

@@ -234,3 +234,74 @@ test "an absent tooth can't be noted twice, or in brackets" with scenarios {
     }
   })
 }
+
+test "a beaver's long gap excludes a dog" with scenarios {
+  references = """
+    dog: 3.1.4.2/3.1.4.3
+    cat: 3.1.3.1/3.1.2.1 P2-4 p3-4
+    beaver: i1 p4 m1-3
+    """
+  with_tool(() => {
+    expect run_on(references, "A: L i1 !i2-p3 p4\n") == CommandResult {
+      stdout: """
+        A: L i1 !i2 !i3 !c !p1 !p2 !p3 p4
+          possible: beaver
+          excluded: dog, by L !i2 !i3 (it has at least 3 lower incisors) and L !c (it has at least 1 lower canine) and L !p1 !p2 !p3 (it has at least 4 lower premolars)
+          excluded: cat, by L !i2 !i3 (it has at least 3 lower incisors) and L !c (it has at least 1 lower canine) and L !p3 (its lower premolars are p3 p4)
+
+        Minimum number of animals: 1
+          no tooth is repeated on the same side
+
+        """,
+    }
+  })
+}
+
+test "an absent molar excludes an animal that always has it" with scenarios {
+  references = """
+    dog: 3.1.4.2/3.1.4.3
+    cat: 3.1.3.1/3.1.2.1 P2-4 p3-4
+    human: 2.1.2.2-3/2.1.2.2-3
+    opossum: 5.1.3.4/4.1.3.4
+    """
+  with_tool(() => {
+    expect run_on(references, "A: R !p1 p3-m2 !m3\n") == CommandResult {
+      stdout: """
+        A: R !p1 p3 p4 m1 m2 !m3
+          implied by a range: R p4 m1
+          possible: human
+          excluded: dog, by R !p1 (it has at least 4 lower premolars) and R !m3 (it has at least 3 lower molars)
+          excluded: cat, by R m2 (it has at most 1 lower molar)
+          excluded: opossum, by R !m3 (it has at least 4 lower molars)
+
+        Minimum number of animals: 1
+          no tooth is repeated on the same side
+
+        """,
+    }
+  })
+}
+
+test "each side's absences are judged apart, and after the teeth that are there" with scenarios {
+  references = """
+    horse: 3.0-1.3-4.3/3.0-1.3.3 P1-4
+    cat: 3.1.3.1/3.1.2.1 P2-4 p3-4
+    lynx: 3.1.2.1/3.1.2.1
+    beaver: i1 p4 m1-3
+    """
+  with_tool(() => {
+    expect run_on(references, "A: L !P1-2 R !P3 M2\n") == CommandResult {
+      stdout: """
+        A: L !P1 !P2 R !P3 M2
+          possible: beaver
+          excluded: horse, by L !P1 !P2 (it has at least 3 upper premolars)
+          excluded: cat, by R M2 (it has at most 1 upper molar) and L !P2 R !P3 (its upper premolars are P2 P3 P4)
+          excluded: lynx, by R M2 (it has at most 1 upper molar)
+
+        Minimum number of animals: 1
+          no tooth is repeated on the same side
+
+        """,
+    }
+  })
+}

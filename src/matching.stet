@@ -1,4 +1,5 @@
-// Decides whether observed teeth could belong to an animal.
+// Decides whether observed teeth and gaps could belong to an animal.
+import ./absence_laws { could_lack, is_needed }
 import ./animal { Animal }
 import ./exclusion_laws { could_have, tells_against }
 import ./note { Note, Place }
@@ -42,6 +43,36 @@ pub fn fits(animal: Animal, seen: [Place]) -> Bool {
   not seen.any(place => contradicts(place, animal, seen))
 }
 
+// Says whether the animal can't do without the tooth at `place` along with the rest of `absent`.
+pub fn is_missed(place: Place, animal: Animal, absent: [Place]) -> Bool {
+  tooth = place.tooth
+  match animal.row(tooth.jaw, tooth.kind) {
+    :unknown => false
+    // Molars are lost from the back, so it always has the first ones.
+    :listed(least, numbers) if tooth.kind == :molar => numbers.first_items(least).has(tooth.number)
+    :counted(least, _) if tooth.kind == :molar => tooth.number <= least
+    :listed(least, numbers) => {
+      numbers.has(tooth.number)
+        and numbers.count(number => {
+          not absent.any(other => in_same_row(other, place) and other.tooth.number == number)
+        }) < least
+    }
+    :counted(least, most) => {
+      places = max(tooth.kind.usual_count, most)
+      lost = absent.count(other => in_same_row(other, place) and other.tooth.number <= places)
+      tooth.number <= places and places - lost < least
+    }
+  }
+}
+
+// The absent teeth that exclude the animal.
+pub fn absences_against(animal: Animal, absent: [Place]) -> List<Place> {
+  proved require absent.all_distinct(place => place)
+  claim are_needed_teeth(result, animal, absent)
+
+  absent.filter(place => is_missed(place, animal, absent))
+}
+
 pub spec fn is_rising(numbers: [Int]) -> Bool {
   every j in 0..numbers.size {
     every i in 0..j { numbers[i] < numbers[j] }
@@ -71,38 +102,54 @@ pub type Verdict =
   | possible
   // It's possible, but these would exclude it if the implied teeth are there.
   | doubtful(List<Place>)
-  | excluded(List<Place>)
+  // At least one of these has some evidence.
+  | excluded(present: List<Place>, absent: List<Place>)
 
 pub spec fn is_evidence(places: [Place], animal: Animal, seen: [Place]) -> Bool {
-  not places.is_empty() and every place: Place {
+  places.is_empty() == could_have(animal, seen) and every place: Place {
     places.has(place) == (seen.has(place) and tells_against(animal, seen, place))
+  }
+}
+
+pub spec fn are_needed_teeth(places: [Place], animal: Animal, absent: [Place]) -> Bool {
+  places.is_empty() == could_lack(animal, absent) and every place: Place {
+    places.has(place) == (absent.has(place) and is_needed(animal, absent, place))
   }
 }
 
 pub spec fn is_verdict_on(verdict: Verdict, animal: Animal, fragment: Note) -> Bool {
   observed = fragment.observed_places()
   covered = fragment.covered_places()
+  absent = fragment.absent_places()
+  is_possible = could_have(animal, observed) and could_lack(animal, absent)
   match verdict {
-    :possible => could_have(animal, observed) and could_have(animal, covered)
+    :possible => is_possible and could_have(animal, covered)
     :doubtful(places) => {
-      could_have(animal, observed)
-        and not could_have(animal, covered)
-        and is_evidence(places, animal, covered)
+      is_possible and not could_have(animal, covered) and is_evidence(places, animal, covered)
     }
-    :excluded(places) => not could_have(animal, observed) and is_evidence(places, animal, observed)
+    :excluded(surplus, missed) => {
+      not is_possible
+        and is_evidence(surplus, animal, observed)
+        and are_needed_teeth(missed, animal, absent)
+    }
   }
 }
 
-// One verdict for each animal. Only observed teeth exclude it, and implied ones just cast doubt.
+// One verdict for each animal. Observed and absent teeth exclude it, and implied ones cast doubt.
 pub fn verdicts(animals: [Animal], fragment: Note) -> List<Verdict> {
   claim result.size == animals.size
   claim every at, verdict in result { is_verdict_on(verdict, animals[at], fragment) }
 
   observed = fragment.observed()
   covered = fragment.covered()
+  absent = fragment.absent()
   animals.map(animal => {
     evidence = evidence_against(animal, observed)
-    if not evidence.is_empty() { return Verdict.excluded(evidence) }
+    missed = absences_against(animal, absent)
+    if not evidence.is_empty() or not missed.is_empty() {
+      return Verdict.excluded(evidence, missed)
+    }
+
     doubts = evidence_against(animal, covered)
     if doubts.is_empty() { :possible } else { :doubtful(doubts) }
   })

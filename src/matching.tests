@@ -148,3 +148,62 @@ test "a list of ranges is refused, or stands for just the teeth that it was writ
 
   expect accepted > 100
 }
+
+fn missed(reference: Str, shorthand: Str) -> Text {
+  places = absences_against(animal.parse("animal", reference), note.parse(shorthand).absent())
+  places.map(place => "{place}").join(", ")
+}
+
+test "absences exclude when they leave one side fewer places than the least count" {
+  expect missed(cat, each("L !p1-2", "L !p3-4", "L !p1-2 R !p3-4", "L !p1-2 !p5-9")) == ""
+  expect missed(cat, "L !p1-3 !p5 R !p1") == "L p1, L p2, L p3"
+  expect missed("{cat} p3-4", "L !p1-3") == "L p3"
+  expect missed(opossum, "L !i4-5") == "L i4"
+  expect missed("3.0-1.3-4.3/3.0-1.3.3 P1-4", "L !C-P1 R !P4") == ""
+}
+
+test "a count may have more places than a note can name" {
+  expect missed("3.1.4.2/3.1.3-12.3", "L !p1-9") == ""
+  expect missed("3.1.4.2/3.1.12-13.3", "L !p8-9") == "L p8, L p9"
+  expect missed("3.1.4.2/3.1.1-9999999999.3", "L !p1-9") == ""
+}
+
+test "molars are lost from the back" {
+  expect missed("2.1.2.2-3/2.1.2.2-3", "L !m1 !m3 R !m3") == "L m1"
+  expect missed("2.1.2.2-3/2.1.2.2-3 m4 m3 m2", "L !m1-4") == "L m2, L m3"
+}
+
+test "a jaw that the reference doesn't describe may lack anything" {
+  expect missed("i1 p4 m1-3", "L !I1-M3 !c") == ""
+}
+
+fn numbers_in(bits: Int) -> List<Int> {
+  [1, 2, 3, 4, 5].filter(number => (bits >> (number - 1)) % 2 == 1)
+}
+
+// This tries each row that the animal could have, so it doesn't count places as the rules do.
+test "absences exclude an animal just when each of its possible rows has one of those teeth" {
+  kind = each(Kind.incisor, Kind.premolar, Kind.molar)
+  list = each(0..32)
+  listed = numbers_in(list)
+  for most in 0..=5 {
+    if list > 0 and most != listed.size { continue }
+    places = if list > 0 { copy listed } else { numbers_in((1 << max(most, kind.usual_count)) - 1) }
+    for least in 0..=most {
+      counts = Kind.all.map(other => if other == kind { "{least}-{most}" } else { "0" }).join(".")
+      reference = "0.0.0.0/{counts} " + listed.map(number => "{kind.letter}{number}").join(" ")
+      rows = List.filled_by(32, bits => numbers_in(bits)).filter(row => {
+        least <= row.size <= most
+          and row.all(number => places.has(number))
+          and (kind != :molar or row == places.first_items(row.size))
+      })
+
+      for gap_bits in 0..32 {
+        gaps = numbers_in(gap_bits)
+        shorthand = "L ... " + gaps.map(number => "!{kind.letter}{number}").join(" ")
+        expect (missed(reference, shorthand) == "")
+          == rows.any(row => not row.any(n => gaps.has(n)))
+      }
+    }
+  }
+}

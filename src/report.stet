@@ -33,14 +33,24 @@ fn what_it_has(candidate: Animal, jaw: Jaw, kind: Kind) -> Text {
   }
 }
 
+fn what_it_needs(candidate: Animal, jaw: Jaw, kind: Kind) -> Text {
+  match candidate.row(jaw, kind) {
+    :listed(least, numbers) if least == numbers.size => what_it_has(candidate, jaw, kind)
+    :listed(least, _) | :counted(least, _) =>
+      "it has at least {animal.count_text(least, jaw, kind)}"
+    :unknown => panic("an unknown row is never evidence against an animal")
+  }
+}
+
 // Gives one reason for each kind of tooth in `evidence`.
-fn reasons(candidate: Animal, evidence: [Place], written: Note) -> Text {
+fn reasons(
+  candidate: Animal,
+  evidence: [Place],
+  written: Note,
+  explain: fn(Animal, Jaw, Kind) -> Text,
+) -> List<Text> {
   rows = evidence.group_by(place => (place.tooth.jaw, place.tooth.kind))
-  rows
-    .map((row, places) => {
-      "{shorthand(places, written)} ({what_it_has(candidate, row.0, row.1)})"
-    })
-    .join(" and ")
+  rows.map((row, places) => "{shorthand(places, written)} ({explain(candidate, row.0, row.1)})")
 }
 
 pub fn on_fragment(fragment: Fragment, animals: [Animal]) -> Text {
@@ -53,10 +63,12 @@ pub fn on_fragment(fragment: Fragment, animals: [Animal]) -> Text {
       :doubtful(doubts) => {
         possible.push(candidate.name)
         cautions += "  caution: if the implied teeth are there, {candidate.name} is excluded"
-        cautions += " by {reasons(candidate, doubts, written)}\n"
+        cautions += " by {reasons(candidate, doubts, written, what_it_has).join(" and ")}\n"
       }
-      :excluded(evidence) => {
-        exclusions += "  excluded: {candidate.name}, by {reasons(candidate, evidence, written)}\n"
+      :excluded(present, absent) => {
+        why = reasons(candidate, present, written, what_it_has)
+          + reasons(candidate, absent, written, what_it_needs)
+        exclusions += "  excluded: {candidate.name}, by {why.join(" and ")}\n"
       }
     }
   }

@@ -46,6 +46,29 @@ test "a fragment may match nothing" {
   ]
 }
 
+test "absent teeth come after present ones, kind by kind in the note's order" {
+  expect lines_on("L !m1 !p4 p1 R c !p4 !M1", "beaver: i1 p4 m1-3 M1-2")[2]
+    == "  excluded: beaver, by L p1 (its only lower premolar is p4)"
+      + " and R c (it has no lower canines) and L !m1 (its lower molars are m1 m2 m3)"
+      + " and L !p4 R !p4 (its only lower premolar is p4) and R !M1 (its upper molars are M1 M2)"
+}
+
+test "a listed count varies only if its ends differ" {
+  expect lines_on("L !p3-4", "a: 3.1.3.1/3.1.2-2.1 p3-4\nb: 3.1.3.1/3.1.1-2.1 p3-4")[2..] == [
+    "  excluded: a, by L !p3 !p4 (its lower premolars are p3 p4)",
+    "  excluded: b, by L !p3 !p4 (it has at least 1 lower premolar)",
+  ]
+}
+
+test "an animal that an absence excludes gets no caution" {
+  expect lines_on("R !c p3-m1", "opossum: 5.1.3.4/4.1.3.4 p1-3") == [
+    "A: R !c p3 p4 m1",
+    "  implied by a range: R p4",
+    "  possible: none of the reference animals",
+    "  excluded: opossum, by R !c (it has at least 1 lower canine)",
+  ]
+}
+
 // The places that a line's reasons name, in any order. What's in parentheses is the animal's.
 fn named_in(line: Str) -> Set<Text> {
   var named = Set<Text>(), side = "", is_aside = false
@@ -66,16 +89,23 @@ fn objections(species: digs.Species, seen: [Spot]) -> Set<Text> {
   digs.names_of(seen.filter(spot => species.objects_to(spot, seen)))
 }
 
+fn missed_by(species: digs.Species, absent: [Spot]) -> List<Text> {
+  absent.filter(spot => species.misses(spot, absent)).map(spot => "{spot.side} !{spot.code()}")
+}
+
 test "the printed matches, cautions and reasons agree with a model, over the whole mouth" {
-  var rng = random.new(3), exclusions = 0, cautions = 0
-  for _ in 0..500 {
-    dig = digs.draw(edit rng)
+  has_gaps = each(false, true)
+  var rng = random.new(3), exclusions = 0, cautions = 0, by_absence = 0
+  for _ in 0..if has_gaps { 1500 } else { 500 } {
+    dig = digs.draw(edit rng, has_gaps)
     references = List.filled_by(dig.species.size, at => "s{at}: {dig.species[at].text}").join("\n")
     for piece in dig.pieces {
       lines = lines_on(piece.text, references)
       var possible = List<Text>()
       for at, species in dig.species {
-        evidence = objections(species, piece.seen)
+        missed = missed_by(species, piece.absent)
+        if not missed.is_empty() { by_absence += 1 }
+        evidence = objections(species, piece.seen).union(Set.of(missed))
         excluded = lines.filter(line => line.starts_with("  excluded: s{at}, "))
         cautioned = lines.filter(line => line.contains(" are there, s{at} is excluded "))
         if not evidence.is_empty() {
@@ -101,7 +131,7 @@ test "the printed matches, cautions and reasons agree with a model, over the who
     }
   }
 
-  expect exclusions > 500 and cautions > 50
+  expect exclusions > 500 and cautions > 50 and (by_absence > 500) == has_gaps
 }
 
 fn count_of(notes: Str, references: Str = "") -> Text {

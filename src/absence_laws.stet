@@ -1,0 +1,63 @@
+// What an exclusion by absent teeth must mean, stated apart from the code that decides it.
+import ./animal { Animal, Row }
+import ./note { Place }
+import ./tooth { Kind }
+
+spec fn row_for(animal: Animal, place: Place) -> Row {
+  rows = if place.tooth.jaw == :upper { animal.upper } else { animal.lower }
+  rows[Int(place.tooth.kind)]
+}
+
+spec fn least_of(row: Row) -> Int {
+  match row {
+    :unknown => 0
+    :listed(least, _) | :counted(least, _) => least
+  }
+}
+
+spec fn usual_end(kind: Kind) -> Int {
+  match kind {
+    :incisor | :molar => 3
+    :canine => 1
+    :premolar => 4
+  }
+}
+
+// The numbers that the animal's teeth in this row may have.
+spec fn places_of(row: Row, kind: Kind) -> [Int] {
+  match row {
+    :unknown => []
+    :listed(_, numbers) => numbers.map(number => Int(number))
+    :counted(_, most) => range_list(1, max(usual_end(kind), most) + 1)
+  }
+}
+
+// The places that have to hold its least count. Molars are lost from the back, so they get no more.
+spec fn places_for_least(animal: Animal, place: Place) -> [Int] {
+  row = row_for(animal, place)
+  places = places_of(row, place.tooth.kind)
+  if place.tooth.kind == :molar { places.first_items(least_of(row)) } else { places }
+}
+
+// Says that one of `places` has this number, and the side, the jaw and the kind of `place`.
+spec fn has_number(places: [Place], place: Place, number: Int) -> Bool {
+  any other in places {
+    (other.side, other.tooth.jaw, other.tooth.kind, other.tooth.number)
+      == (place.side, place.tooth.jaw, place.tooth.kind, number)
+  }
+}
+
+spec fn leave_enough(animal: Animal, gaps: [Place], place: Place) -> Bool {
+  places_for_least(animal, place).count(number => not has_number(gaps, place, number))
+    >= least_of(row_for(animal, place))
+}
+
+// Says whether one such animal could lack all of these teeth.
+pub spec fn could_lack(animal: Animal, gaps: [Place]) -> Bool {
+  every place in gaps { leave_enough(animal, gaps, place) }
+}
+
+// Says that the gaps leave this row too few places, and that this absence is in one of them.
+pub spec fn is_needed(animal: Animal, gaps: [Place], place: Place) -> Bool {
+  not leave_enough(animal, gaps, place) and places_for_least(animal, place).has(place.tooth.number)
+}
