@@ -1,5 +1,6 @@
 // What an exclusion by absent teeth must mean, stated apart from the code that decides it.
 import ./animal { Animal, Row }
+import ./exclusion_laws { could_have }
 import ./note { Place }
 import ./tooth { Kind }
 
@@ -55,6 +56,11 @@ spec fn leave_enough(animal: Animal, gaps: [Place], place: Place) -> Bool {
 // Says whether one such animal could lack all of these teeth.
 pub spec fn could_lack(animal: Animal, gaps: [Place]) -> Bool {
   every place in gaps { leave_enough(animal, gaps, place) }
+}
+
+// Absent teeth are judged apart from present ones.
+pub spec fn could_show(animal: Animal, teeth: [Place], gaps: [Place]) -> Bool {
+  could_have(animal, teeth) and could_lack(animal, gaps)
 }
 
 // Says that the gaps leave this row too few places, and that this absence is in one of them.

@@ -34,7 +34,7 @@ pub fn of(notes: [Note], animals: [Animal], max_tries: Int = usual_max_tries) ->
   }
 
   covered = notes.map(each => each.covered())
-  matches = notes.map(each => matching.possible_matches(animals, each.observed()))
+  matches = notes.map(each => matching.possible_matches(animals, each))
   most_repeated = repeats.most_repeated(covered)
   by_teeth = most_repeated?.holders else []
   by_place = repeats.by_place(covered)

@@ -24,6 +24,22 @@ test "a fragment that matches nothing doesn't join two species into one" {
   expect bounds_of(["L p1-4", "R m4", "L M3"], [dog, human]) == exactly(2)
 }
 
+test "an absence is another animal than a tooth in its place, even with no match" {
+  references: List<Str> = if each(false, true) { [dog, human] } else { [] }
+  expect bounds_of(["L !p4", each("L p4", "L [p4]", "L p3-m1")], references) == exactly(2)
+  expect bounds_of(["L !p4", each("L !p4", "R p4", "L P4", "L p3 m1")], references) == exactly(1)
+}
+
+test "one animal's absences add up on each side, and one that's repeated counts once" {
+  expect bounds_of(["L !p1", "L !p2", "L !p3"], [cat]) == exactly(2)
+  expect bounds_of(["L !p1", "L !p1-2", "L !p2", "R !p3-4"], [cat]) == exactly(1)
+}
+
+test "the absences of a fragment that matches nothing exclude no species from the others" {
+  expect bounds_of(["L !p1 m4", "L !p2-3"], [cat]) == exactly(1)
+  expect bounds_of(["L !p1 m4", "L !p2-3", "L p1"], [cat]) == exactly(2)
+}
+
 test "a ring of five takes three animals" {
   expect bounds_of(["L i1 R i1", "L i1-2", "L i2-3", "L i3 R i3", "R i1-3"], [dog]) == exactly(3)
 }
@@ -135,9 +151,10 @@ test "two teeth are two animals only if they're the same tooth on the same side"
 }
 
 test "the count agrees with trying every grouping, over the whole mouth" {
+  has_gaps = each(false, true)
   var rng = random.new(2), raised_by_species = 0, raised_by_search = 0, gave_up = 0, implied = 0
   for _ in 0..4000 {
-    dig = digs.draw(edit rng)
+    dig = digs.draw(edit rng, has_gaps)
     notes = dig.pieces.map(piece => note.parse(piece.text))
     animals = dig.species.map(each => animal.parse("animal", each.text))
     fewest = digs.fewest_animals(dig.pieces, dig.species)
@@ -157,9 +174,10 @@ test "the count agrees with trying every grouping, over the whole mouth" {
 }
 
 test "a dig has the same count as one with both sides of every fragment" {
+  has_gaps = each(false, true)
   var rng = random.new(4)
   for _ in 0..500 {
-    dig = digs.draw(edit rng)
+    dig = digs.draw(edit rng, has_gaps)
     animals = dig.species.map(each => animal.parse("animal", each.text))
     lefts = dig.pieces.map(piece => piece.text).filter(text => not text.contains("R"))
     var both = lefts + lefts.map(text => text.replace("L", "R"))

@@ -1,12 +1,13 @@
 // What the minimum number of animals must mean, stated apart from the code that finds it. Fragments
 // are named by their positions in `notes`.
+import ./absence_laws { could_lack, could_show }
 import ./animal { Animal }
 import ./exclusion_laws { Teeth, could_have }
 import ./matching { are_matches }
 import ./note { Note, Place }
 import ./place_set { share_a_place }
 
-// The places that a fragment takes up, and those where a tooth or a socket was seen.
+// The places that a fragment takes up, those where a tooth or a socket was seen, and its absences.
 pub spec fn covered_by(notes: [Note], at: Int) -> [Place] {
   if 0 <= at < notes.size { notes[at].covered_places() } else { [] }
 }
@@ -15,8 +16,14 @@ pub spec fn observed_in(notes: [Note], at: Int) -> [Place] {
   if 0 <= at < notes.size { notes[at].observed_places() } else { [] }
 }
 
+pub spec fn absent_in(notes: [Note], at: Int) -> [Place] {
+  if 0 <= at < notes.size { notes[at].absent_places() } else { [] }
+}
+
 pub spec fn has_a_match(at: Int, notes: [Note], animals: [Animal]) -> Bool {
-  any animal in animals { could_have(animal, observed_in(notes, at)) }
+  any animal in animals {
+    could_show(animal, observed_in(notes, at), absent_in(notes, at))
+  }
 }
 
 // Says that the mouth has, once, the observed teeth of each fragment in the group that has a match.
@@ -24,6 +31,20 @@ pub spec fn accounts_for(mouth: [Place], group: [Int], notes: [Note], animals: [
   mouth.all_distinct(place => place) and every at in group {
     if has_a_match(at, notes, animals) {
       every place in observed_in(notes, at) { mouth.has(place) }
+    }
+  }
+}
+
+// Says that the gaps include the absences of each fragment in the group that has a match.
+pub spec fn include_absences(
+  gaps: [Place],
+  group: [Int],
+  notes: [Note],
+  animals: [Animal],
+) -> Bool {
+  every at in group {
+    if has_a_match(at, notes, animals) {
+      every place in absent_in(notes, at) { gaps.has(place) }
     }
   }
 }
@@ -36,19 +57,33 @@ pub spec fn take_different_places(group: [Int], notes: [Note]) -> Bool {
   }
 }
 
-pub spec fn are_one_species(group: [Int], notes: [Note], animals: [Animal]) -> Bool {
-  (every at in group { not has_a_match(at, notes, animals) }) or any animal in animals {
-    any mouth: Teeth {
-      could_have(animal, mouth.places) and accounts_for(mouth.places, group, notes, animals)
+pub spec fn leave_gaps_empty(group: [Int], notes: [Note]) -> Bool {
+  every a in group {
+    every b in group {
+      a == b or not share_a_place(absent_in(notes, a), covered_by(notes, b))
     }
   }
 }
 
-// No two of the fragments take up the same place, and those with a possible match are all pieces of
-// one mouth that a reference animal could have.
+pub spec fn are_one_species(group: [Int], notes: [Note], animals: [Animal]) -> Bool {
+  (every at in group { not has_a_match(at, notes, animals) }) or any animal in animals {
+    (any mouth: Teeth {
+      could_have(animal, mouth.places) and accounts_for(mouth.places, group, notes, animals)
+    })
+      and any gaps: Teeth {
+        could_lack(animal, gaps.places) and include_absences(gaps.places, group, notes, animals)
+      }
+  }
+}
+
+// No two of the fragments take up the same place, and none takes up a place where another has an
+// absence. Those with a possible match are all pieces of one mouth that a reference animal could
+// have, and it could lack all of their absent teeth.
 pub spec fn could_be_one_animal(group: [Int], notes: [Note], animals: [Animal]) -> Bool {
   opaque
-  take_different_places(group, notes) and are_one_species(group, notes, animals)
+  take_different_places(group, notes)
+    and leave_gaps_empty(group, notes)
+    and are_one_species(group, notes, animals)
 }
 
 pub proof fn fewer_could_be_one_animal(few: [Int], group: [Int], notes: [Note], animals: [Animal]) {
@@ -84,6 +119,7 @@ pub spec fn are_needed(count: Int, notes: [Note], animals: [Animal]) -> Bool {
 }
 
 pub spec fn are_each_ones_matches(matches: [List<Int>], notes: [Note], animals: [Animal]) -> Bool {
-  matches.size == notes.size
-    and every at in 0..notes.size { are_matches(matches[at], animals, observed_in(notes, at)) }
+  matches.size == notes.size and every at in 0..notes.size {
+    are_matches(matches[at], animals, observed_in(notes, at), absent_in(notes, at))
+  }
 }

@@ -163,12 +163,18 @@ pub fn draw(edit rng: Rng, has_gaps: Bool = false) -> Dig {
   }
 }
 
+pub fn Species.matches(self, seen: [Spot], absent: [Spot]) -> Bool {
+  @could_have(seen) and not absent.any(spot => @misses(spot, absent))
+}
+
 fn could_be_one_animal(group: [Piece], species: [Species]) -> Bool {
   taken = group.flat_map(piece => piece.seen + piece.implied)
   if Set.of(taken).size < taken.size { return false }
-  identified = group.filter(piece => species.any(each => each.could_have(piece.seen)))
+  if group.any(piece => piece.absent.any(spot => taken.has(spot))) { return false }
+  identified = group.filter(piece => species.any(each => each.matches(piece.seen, piece.absent)))
   seen = identified.flat_map(piece => piece.seen)
-  identified.is_empty() or species.any(each => each.could_have(seen))
+  absent = identified.flat_map(piece => piece.absent)
+  identified.is_empty() or species.any(each => each.matches(seen, absent))
 }
 
 // Tries every set of the other pieces as the rest of the first piece's animal.

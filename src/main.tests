@@ -305,3 +305,71 @@ test "each side's absences are judged apart, and after the teeth that are there"
     }
   })
 }
+
+test "one absence in two fragments, and its tooth on the other side, may be one animal"
+    with scenarios {
+  references = """
+    dog: 3.1.4.2/3.1.4.3
+    horse: 3.0-1.3-4.3/3.0-1.3.3 P1-4
+    """
+  with_tool(() => {
+    expect run_on(references, "A: L I3 !C\nB: L !C !P1 P2\nC: R C P1\n") == CommandResult {
+      stdout: """
+        A: L I3 !C
+          possible: horse
+          excluded: dog, by L !C (it has at least 1 upper canine)
+
+        B: L !C !P1 P2
+          possible: horse
+          excluded: dog, by L !C (it has at least 1 upper canine) and L !P1 (it has at least 4 upper premolars)
+
+        C: R C P1
+          possible: dog, horse
+
+        Minimum number of animals: 1
+          no tooth is repeated on the same side
+
+        """,
+    }
+  })
+}
+
+test "an absence and a socket in one place are two animals" with scenarios {
+  references = "horse: 3.0-1.3-4.3/3.0-1.3.3 P1-4"
+  with_tool(() => {
+    expect run_on(references, "A: L i3 !c\nB: L [c]\n") == CommandResult {
+      stdout: """
+        A: L i3 !c
+          possible: horse
+
+        B: L [c]
+          possible: horse
+
+        Minimum number of animals: 2
+          no tooth is repeated on the same side
+          any fewer would give an animal the same tooth twice, a tooth where it has none, or teeth that exclude its species
+
+        """,
+    }
+  })
+}
+
+test "absences that together exclude a species are two animals" with scenarios {
+  references = "deer: 0.1.3.3/3.1.3.3"
+  with_tool(() => {
+    expect run_on(references, "A: L !p1\nB: L !p2 p3\n") == CommandResult {
+      stdout: """
+        A: L !p1
+          possible: deer
+
+        B: L !p2 p3
+          possible: deer
+
+        Minimum number of animals: 2
+          no tooth is repeated on the same side
+          any fewer would give an animal the same tooth twice, a tooth where it has none, or teeth that exclude its species
+
+        """,
+    }
+  })
+}

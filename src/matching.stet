@@ -1,5 +1,5 @@
 // Decides whether observed teeth and gaps could belong to an animal.
-import ./absence_laws { could_lack, is_needed }
+import ./absence_laws { could_lack, could_show, is_needed }
 import ./animal { Animal }
 import ./exclusion_laws { could_have, tells_against }
 import ./note { Note, Place }
@@ -73,26 +73,37 @@ pub fn absences_against(animal: Animal, absent: [Place]) -> List<Place> {
   absent.filter(place => is_missed(place, animal, absent))
 }
 
+// Says whether the animal could have the teeth that were seen, and lack those that were absent.
+pub fn is_match(animal: Animal, seen: [Place], absent: [Place]) -> Bool {
+  claim if seen.all_distinct(place => place) and absent.all_distinct(place => place) {
+    result == could_show(animal, seen, absent)
+  }
+
+  fits(animal, seen) and not absent.any(place => is_missed(place, animal, absent))
+}
+
 pub spec fn is_rising(numbers: [Int]) -> Bool {
   every j in 0..numbers.size {
     every i in 0..j { numbers[i] < numbers[j] }
   }
 }
 
-// Says that `matches` are the positions of the animals that could have `seen`, in rising order.
-pub spec fn are_matches(matches: [Int], animals: [Animal], seen: [Place]) -> Bool {
+// Says that `matches` are the positions of the animals that could have `seen` and lack `absent`, in
+// rising order.
+pub spec fn are_matches(matches: [Int], animals: [Animal], seen: [Place], absent: [Place]) -> Bool {
   is_rising(matches)
     and (every at in matches { 0 <= at < animals.size })
-    and every at in 0..animals.size { matches.has(at) == could_have(animals[at], seen) }
+    and every at in 0..animals.size { matches.has(at) == could_show(animals[at], seen, absent) }
 }
 
-pub fn possible_matches(animals: [Animal], seen: [Place]) -> List<Int> {
-  proved require seen.all_distinct(place => place)
-  claim are_matches(result, animals, seen)
+pub fn possible_matches(animals: [Animal], fragment: Note) -> List<Int> {
+  claim are_matches(result, animals, fragment.observed_places(), fragment.absent_places())
 
+  seen = fragment.observed()
+  absent = fragment.absent()
   var matches = List<Int>()
   for at, animal in animals {
-    if fits(animal, seen) { matches.push(at) }
+    if is_match(animal, seen, absent) { matches.push(at) }
   }
 
   matches
@@ -121,7 +132,7 @@ pub spec fn is_verdict_on(verdict: Verdict, animal: Animal, fragment: Note) -> B
   observed = fragment.observed_places()
   covered = fragment.covered_places()
   absent = fragment.absent_places()
-  is_possible = could_have(animal, observed) and could_lack(animal, absent)
+  is_possible = could_show(animal, observed, absent)
   match verdict {
     :possible => is_possible and could_have(animal, covered)
     :doubtful(places) => {

@@ -1,8 +1,9 @@
 // Decides whether fragments could all be from one animal, a fragment at a time.
+import ./absence_laws { could_lack, could_show }
 import ./animal { Animal }
 import ./counting_laws {
-  accounts_for, are_one_species, could_be_one_animal, covered_by, has_a_match, observed_in,
-  take_different_places,
+  absent_in, accounts_for, are_one_species, could_be_one_animal, covered_by, has_a_match,
+  observed_in, take_different_places,
 }
 import ./exclusion_laws { Teeth, could_have }
 import ./matching { are_matches, is_rising }
@@ -14,26 +15,37 @@ part proofs/remains
 // One fragment, or several that could all be from one animal.
 pub type Remains {
   covered: PlaceSet,
+  gaps: PlaceSet,
   pub readonly observed: List<Place>,
-  // The positions of the animals that `observed` fits. A fragment that matches nothing says nothing
-  // about species, so it has none, and adds nothing to the `observed` of what it's joined to.
+  pub readonly absent: List<Place>,
+  // The positions of the animals that `observed` and `absent` fit. A fragment that matches nothing
+  // says nothing about species, so it has none, and adds to neither list of what it's joined to.
   pub readonly matches: List<Int>,
 }
   claim exclusion_laws.is_piece_of(@observed, @covered.places)
+  claim @absent.all_distinct(place => place)
 
 // Says that these are the remains of just the fragments in `group`, which could be one animal.
 pub spec fn Remains.stands_for(self, group: [Int], notes: [Note], animals: [Animal]) -> Bool {
   opaque
   could_be_one_animal(group, notes, animals)
-    and are_matches(@matches, animals, @observed)
+    and are_matches(@matches, animals, @observed, @absent)
     and @matches.is_empty() == (every at in group { not has_a_match(at, notes, animals) })
     and are_all_covered(@covered.places, group, notes)
+    and are_all_gaps(@gaps.places, group, notes)
     and (@matches.is_empty() or are_all_observed(@observed, group, notes, animals))
+    and (@matches.is_empty() or are_all_absent(@absent, group, notes, animals))
 }
 
 spec fn are_all_covered(places: [Place], group: [Int], notes: [Note]) -> Bool {
   every place: Place {
     places.has(place) == any at in group { covered_by(notes, at).has(place) }
+  }
+}
+
+spec fn are_all_gaps(places: [Place], group: [Int], notes: [Note]) -> Bool {
+  every place: Place {
+    places.has(place) == any at in group { absent_in(notes, at).has(place) }
   }
 }
 
@@ -45,30 +57,50 @@ spec fn are_all_observed(places: [Place], group: [Int], notes: [Note], animals: 
   }
 }
 
+spec fn are_all_absent(places: [Place], group: [Int], notes: [Note], animals: [Animal]) -> Bool {
+  every place: Place {
+    places.has(place) == any at in group {
+      has_a_match(at, notes, animals) and absent_in(notes, at).has(place)
+    }
+  }
+}
+
 pub fn Remains.new(fragment: Note, take matches: List<Int>) -> Remains {
   claim result.is_made_of(fragment, matches)
 
-  Remains { covered: PlaceSet.of(fragment.covered()), observed: fragment.observed(), matches }
+  absent = fragment.absent()
+  Remains {
+    covered: PlaceSet.of(fragment.covered()),
+    gaps: PlaceSet.of(absent),
+    observed: fragment.observed(),
+    absent,
+    matches,
+  }
 }
 
 pub spec fn Remains.is_made_of(self, fragment: Note, matches: [Int]) -> Bool {
   @covered.places == fragment.covered_places()
+    and @gaps.places == fragment.absent_places()
     and @observed == fragment.observed_places()
+    and @absent == fragment.absent_places()
     and @matches == matches
 }
 
-// Most tries end at this test.
-fn Remains.overlaps(self, other: Remains) -> Bool { @covered.overlaps(other.covered) }
+// Most tries end at this test. Two gaps may overlap, since they may be the two ends of one.
+fn Remains.clashes_with(self, other: Remains) -> Bool {
+  @covered.overlaps(other.covered) or @covered.overlaps(other.gaps) or @gaps.overlaps(other.covered)
+}
 
 // How many comparisons, of two teeth or two matches, take about as long as looking at a species.
 const comparisons_per_try = 128
 
 // How many of the search's tries `joined` is worth. For each species that it looks at, it may
-// compare every tooth with every other.
+// compare every tooth with every other, and every absence with every other.
 pub fn Remains.tries_to_join(self, other: Remains) -> Int {
-  if @overlaps(other) { return 1 }
+  if @clashes_with(other) { return 1 }
   teeth = @observed.size + other.observed.size
-  comparisons = @matches.size + other.matches.size * teeth * teeth
+  absences = @absent.size + other.absent.size
+  comparisons = @matches.size + other.matches.size * (teeth * teeth + absences * absences)
   1 + other.matches.size + comparisons / comparisons_per_try
 }
 
@@ -90,31 +122,37 @@ fn in_both(a: [Int], b: [Int]) -> List<Int> {
 }
 
 pub spec fn Remains.has_its_matches(self, animals: [Animal]) -> Bool {
-  are_matches(@matches, animals, @observed)
+  are_matches(@matches, animals, @observed, @absent)
+}
+
+spec fn absent_from_either(a: Remains, b: Remains) -> [Place] {
+  a.absent + b.absent.filter(place => not a.absent.has(place))
 }
 
 // Says that `joined` is what the two make together, or none if they can't be from one animal.
 pub spec fn is_join(joined: Remains?, a: Remains, b: Remains, animals: [Animal]) -> Bool {
   opaque
   overlap = share_a_place(a.covered.places, b.covered.places)
+    or share_a_place(a.covered.places, b.gaps.places)
+    or share_a_place(a.gaps.places, b.covered.places)
   both = joined
     else return overlap
-      or (not a.matches.is_empty()
-        and not b.matches.is_empty()
-        and every animal in animals { not could_have(animal, a.observed + b.observed) })
+      or (not a.matches.is_empty() and not b.matches.is_empty() and every animal in animals {
+        not could_show(animal, a.observed + b.observed, absent_from_either(a, b))
+      })
 
   not overlap
     and both.covered.places == a.covered.places + b.covered.places
+    and both.gaps.places == a.gaps.places + b.gaps.places
     and both.has_its_matches(animals)
     and both.matches.is_empty() == (a.matches.is_empty() and b.matches.is_empty())
-    and both.observed
-      == if b.matches.is_empty() {
-        a.observed
-      } else if a.matches.is_empty() {
-        b.observed
-      } else {
-        a.observed + b.observed
-      }
+    and if b.matches.is_empty() {
+      both.observed == a.observed and both.absent == a.absent
+    } else if a.matches.is_empty() {
+      both.observed == b.observed and both.absent == b.absent
+    } else {
+      both.observed == a.observed + b.observed and both.absent == absent_from_either(a, b)
+    }
 }
 
 // Returns none if the two can't be from one animal.
@@ -123,22 +161,24 @@ pub fn Remains.joined(self, other: Remains, animals: [Animal]) -> Remains? {
     is_join(result, self, other, animals)
   }
 
-  if @overlaps(other) { return none }
+  if @clashes_with(other) { return none }
   covered = @covered.union(other.covered)
-  if other.matches.is_empty() { return Remains { ..self, covered } }
-  if @matches.is_empty() { return Remains { ..other, covered } }
+  gaps = @gaps.union(other.gaps)
+  if other.matches.is_empty() { return Remains { ..self, covered, gaps } }
+  if @matches.is_empty() { return Remains { ..other, covered, gaps } }
 
   proof a_match_for_both_is_one_for_each(self, other, animals)
   common = in_both(@matches, other.matches)
   if common.is_empty() { return none }
 
-  // Each may fit a formula by itself, and yet they have too many teeth together.
+  // Each may fit a formula by itself, and yet they have too many teeth or too few together.
   observed = @observed + other.observed
+  absent = @absent + other.absent.filter(place => not @absent.has(place))
   prove observed.all_distinct(place => place)
-  matches = common.filter(at => matching.fits(animals[at], observed))
+  matches = common.filter(at => matching.is_match(animals[at], observed, absent))
   prove if @has_its_matches(animals) and other.has_its_matches(animals) {
-    are_matches(matches, animals, observed)
+    are_matches(matches, animals, observed, absent)
   }
 
-  if matches.is_empty() { none } else { Remains { covered, observed, matches } }
+  if matches.is_empty() { none } else { Remains { covered, gaps, observed, absent, matches } }
 }

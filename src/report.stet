@@ -113,7 +113,10 @@ pub fn on_count(count: Census, fragments: [Fragment]) -> Text {
   }
 
   if count.is_raised_by_search {
-    text += "  any fewer would give an animal the same tooth twice, or teeth that exclude its species\n"
+    has_absence = fragments.any(fragment => not fragment.note.absent().is_empty())
+    text += "  any fewer would give an animal the same tooth twice, "
+    if has_absence { text += "a tooth where it has none, " }
+    text += "or teeth that exclude its species\n"
   }
 
   if at_least < at_most {

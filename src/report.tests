@@ -175,8 +175,8 @@ fn holders_in(line: Str, after: Str, dig: digs.Dig) -> List<digs.Piece> {
 
 test "the repeats that are printed under the minimum agree with a model" (seed: u32) {
   var rng = random.new(seed)
-  for _ in 0..20 {
-    dig = digs.draw(edit rng)
+  for round in 0..40 {
+    dig = digs.draw(edit rng, has_gaps: round >= 20)
     report = count_of(
       List.filled_by(dig.pieces.size, at => "{at}: {dig.pieces[at].text}").join("\n"),
       List.filled_by(dig.species.size, at => "s{at}: {dig.species[at].text}").join("\n"),
@@ -194,9 +194,11 @@ test "the repeats that are printed under the minimum agree with a model" (seed: 
     groups = added.map(line => holders_in(line, " for ", dig))
     for at, line in added { expect line.starts_with("    {groups[at].size} for ") }
     expect groups.is_empty() or groups.flatten().size > most
-    expect groups.flatten().all(piece => dig.species.any(each => each.could_have(piece.seen)))
+    expect groups.flatten()
+      .all(piece => dig.species.any(each => each.matches(piece.seen, piece.absent)))
     for species in dig.species {
-      expect groups.count(group => group.any(piece => species.could_have(piece.seen))) <= 1
+      expect groups.count(group => group.any(piece => species.matches(piece.seen, piece.absent)))
+        <= 1
     }
   }
 }
@@ -209,6 +211,13 @@ test "the count says when the search raises it" {
     "  most repeated tooth: L p2 in line 1, line 3",
     "  any fewer would give an animal the same tooth twice, or teeth that exclude its species",
   ]
+}
+
+test "any absence in the dig changes what the search is said to have ruled out" {
+  expect count_of("{triangle}\nR !C").lines()[2]
+    == "  any fewer would give an animal the same tooth twice, a tooth where it has none,"
+      + " or teeth that exclude its species"
+  expect count_of("{triangle}\nwow!: R C") == count_of(triangle)
 }
 
 test "the count says when the search gave up" {

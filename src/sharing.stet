@@ -20,7 +20,7 @@ type Outcome = shared(List<List<Int>>) | impossible | stuck(Int)
 // according to the work that it takes.
 type Search {
   fragments: [Remains],
-  // For each fragment, the first one that has just the same teeth.
+  // For each fragment, the first one that has just the same teeth and absences.
   first_alike: [Int],
   animals: [Animal],
   tries_left: Int,
@@ -115,7 +115,7 @@ fn Search.first_taker(
 }
 
 // Gives each fragment in turn to the first owner that can take it, or else to a new one. Owners
-// only gain teeth, so those that refused a fragment aren't asked about another that's just like it.
+// only gain teeth and gaps, so those that refused a fragment aren't asked about one just like it.
 fn Search.first_fit(edit self, order: [Int]) -> List<List<Int>> {
   proved require names_every_fragment(order, @notes)
   claim is_sharing(result, @notes, @animals)
@@ -173,9 +173,9 @@ fn Search.enough_owners(edit self, order: [Int], goal: Int) -> Int {
 }
 
 fn first_alike_in(notes: [Note]) -> List<Int> {
-  var first_with = Map<(List<Place>, List<Place>), Int>()
+  var first_with = Map<(List<Place>, List<Place>, List<Place>), Int>()
   List.filled_by(notes.size, at => {
-    first_with.get_or_insert((notes[at].observed(), notes[at].implied()), at)
+    first_with.get_or_insert((notes[at].observed(), notes[at].implied(), notes[at].absent()), at)
   })
 }
 

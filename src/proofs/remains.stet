@@ -17,7 +17,7 @@ pub proof fn one_fragment(
   animals: [Animal],
 ) {
   require 0 <= at < notes.size, made.is_made_of(notes[at], matches)
-  require are_matches(matches, animals, observed_in(notes, at))
+  require are_matches(matches, animals, observed_in(notes, at), absent_in(notes, at))
   claim made.stands_for([at], notes, animals)
 
   if matches.first() is some(species) { prove could_have(animals[species], observed_in(notes, at)) }
