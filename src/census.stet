@@ -1,6 +1,8 @@
 // The minimum number of animals that the fragments came from.
 import ./animal { Animal }
-import ./counting_laws { are_enough, are_needed, could_be_one_animal, covered_by, observed_in }
+import ./counting_laws {
+  are_apart, are_enough, are_needed, could_be_one_animal, covered_by, observed_in,
+}
 import ./exclusion_laws { could_have }
 import ./matching
 import ./note { Note, Place }
@@ -57,7 +59,6 @@ pub fn of(notes: [Note], animals: [Animal], max_tries: Int = usual_max_tries) ->
     separate_repeats_are_apart(by_species, by_place, matches, notes, animals)
   }
 
-  proof each_needs_an_animal(apart, notes, animals)
   bounds = sharing.fewest(notes, animals, matches, apart, max_tries)
   Census {
     bounds,

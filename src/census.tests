@@ -216,3 +216,36 @@ test "digs of 30 pieces of real jaws get an exact count" {
 
   expect raised_by_search > 20
 }
+
+// Up to six neighboring places of a real jaw, with a ! for each that has no tooth.
+fn draw_find_with_gaps(edit rng: random.Rng) -> Note {
+  mammal = Mammal.all[rng.below(Mammal.all.size)]
+  (own, usual) = if rng.below(2) == 0 { (mammal.upper, "I1-M3") } else { (mammal.lower, "i1-m3") }
+  teeth = note.parse("L {own}").covered()
+  row = Set.of(teeth + note.parse("L {usual}").covered())
+    .keys()
+    .sorted_by(place => place.tooth.position())
+  codes = row[rng.below(row.size)..].first_items(1 + rng.below(6)).map(place => {
+    if rng.below(6) == 0 {
+      "..."
+    } else if teeth.has(place) {
+      "{place.tooth}"
+    } else {
+      "!{place.tooth}"
+    }
+  })
+
+  find = note.parse("{["L", "R"][rng.below(2)]} {codes.join(" ")}")
+  expect matching.possible_matches([animal.parse(mammal.name, mammal.formula)], find) == [0]
+  find
+}
+
+test "digs of pieces of real jaws get an exact count, gaps included" {
+  (size, rounds) = each((30, 500), (150, 40))
+  animals = Mammal.all.map(each => animal.parse(each.name, each.formula))
+  var rng = random.new(9)
+  for _ in 0..rounds {
+    count = of(List.filled_by(size, _ => draw_find_with_gaps(edit rng)), animals)
+    expect count.bounds.at_least == count.bounds.at_most
+  }
+}

@@ -118,6 +118,40 @@ pub spec fn are_needed(count: Int, notes: [Note], animals: [Animal]) -> Bool {
   }
 }
 
+// Says that no two of the fragments could be one animal.
+pub spec fn are_apart(fragments: [Int], notes: [Note], animals: [Animal]) -> Bool {
+  fragments.all_distinct(at => at)
+    and (every at in fragments { 0 <= at < notes.size })
+    and every a in fragments {
+      every b in fragments { a == b or not could_be_one_animal([a, b], notes, animals) }
+    }
+}
+
+spec fn owner_of(at: Int, groups: [List<Int>]) -> Int {
+  groups.find_where(group => group.has(at)) else 0
+}
+
+pub proof fn each_needs_an_animal(apart: [Int], notes: [Note], animals: [Animal]) {
+  require are_apart(apart, notes, animals)
+  claim are_needed(apart.size, notes, animals)
+
+  prove every way: Sharing {
+    if is_sharing(way.groups, notes, animals) { apart.size <= way.groups.size }
+  } by {
+    groups = way.groups
+
+    prove every a in apart {
+      every b in apart { a == b or owner_of(a, groups) != owner_of(b, groups) }
+    } by {
+      if owner_of(a, groups) == owner_of(b, groups) {
+        fewer_could_be_one_animal([a, b], groups[owner_of(a, groups)], notes, animals)
+      }
+    }
+
+    pigeonhole_in_range(apart, at => owner_of(at, groups), 0, groups.size)
+  }
+}
+
 pub spec fn are_each_ones_matches(matches: [List<Int>], notes: [Note], animals: [Animal]) -> Bool {
   matches.size == notes.size and every at in 0..notes.size {
     are_matches(matches[at], animals, observed_in(notes, at), absent_in(notes, at))

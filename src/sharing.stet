@@ -3,7 +3,7 @@
 import random
 import ./animal { Animal }
 import ./counting_laws {
-  Sharing, are_enough, are_needed, could_be_one_animal, is_in_a_group, is_sharing,
+  Sharing, are_apart, are_enough, are_needed, could_be_one_animal, is_in_a_group, is_sharing,
 }
 import ./note { Note, Place }
 import ./remains { Remains }
@@ -172,6 +172,50 @@ fn Search.enough_owners(edit self, order: [Int], goal: Int) -> Int {
   groups.size
 }
 
+// Says that there are two fragments, and that they can't be from one animal.
+fn Search.keeps_apart(edit self, one: Int, other: Int) -> Bool {
+  claim if result { are_apart([one, other], @notes, @animals) }
+
+  if one == other { return false }
+  @tries_left -= @fragments[one].tries_to_join(@fragments[other])
+  @fragments[one].joined(@fragments[other], @animals) is none
+}
+
+// Puts `newcomer` in place of those in `apart` that could be its animal, and then adds each
+// fragment in turn that is apart from them all.
+fn Search.swapped_in(edit self, newcomer: Int, apart: [Int], order: [Int]) -> List<Int> {
+  proved require are_apart(apart, @notes, @animals), 0 <= newcomer < @notes.size
+  claim are_apart(result, @notes, @animals)
+
+  var swapped: List<Int> = [newcomer]
+  for at in apart {
+    if @keeps_apart(newcomer, at) { swapped.push(at) }
+  }
+
+  is_decided = Set.of(apart)
+  for at in order {
+    if @tries_left <= 0 { break }
+    if not is_decided.has(at) and swapped.all(other => @keeps_apart(other, at)) { swapped.push(at) }
+  }
+
+  swapped
+}
+
+// Returns fragments that are all from different animals, aiming for `goal` of them.
+fn Search.more_apart(edit self, start: [Int], order: [Int], goal: Int) -> List<Int> {
+  proved require are_apart(start, @notes, @animals)
+  claim are_apart(result, @notes, @animals), result.size >= start.size
+
+  var apart = copy start, rng = random.new(0)
+  for _ in 0..order.size * deals_per_fragment {
+    if apart.size >= goal or @tries_left <= 0 { break }
+    swapped = @swapped_in(rng.below(@fragments.size), apart, order)
+    if swapped.size >= apart.size { apart = swapped }
+  }
+
+  apart
+}
+
 fn first_alike_in(notes: [Note]) -> List<Int> {
   var first_with = Map<(List<Place>, List<Place>, List<Place>), Int>()
   List.filled_by(notes.size, at => {
@@ -220,7 +264,7 @@ fn Search.narrow(
 const short_patience = 1000
 
 // `apart` has the positions of fragments that are known to be from different animals. The search
-// may take exponential time, so each of its three stages gives up within about `max_tries`.
+// may take exponential time, so each of its four stages gives up within about `max_tries`.
 pub fn fewest(
   notes: [Note],
   animals: [Animal],
@@ -229,8 +273,8 @@ pub fn fewest(
   max_tries: Int,
 ) -> Bounds {
   proved require counting_laws.are_each_ones_matches(matches, notes, animals)
-  claim are_enough(result.at_most, notes, animals)
-  claim if are_needed(apart.size, notes, animals) { are_needed(result.at_least, notes, animals) }
+  proved require are_apart(apart, notes, animals)
+  claim are_enough(result.at_most, notes, animals), are_needed(result.at_least, notes, animals)
   claim result.at_least >= apart.size
 
   fragments = List.filled_by(notes.size, at => Remains(notes[at], matches[at]))
@@ -241,7 +285,7 @@ pub fn fewest(
   _ = take matches  // The fragments have their own copies, and these can be large.
 
   // A dead end shows soonest if the fragments with the least choice go first.
-  is_apart = Set.of(apart)
+  var is_apart = Set.of(apart)
   var order = List.filled_by(fragments.size, at => at)
   order.sort_by(
     at => (not is_apart.has(at), fragments[at].matches.size, -fragments[at].observed.size)
@@ -256,7 +300,19 @@ pub fn fewest(
     notes: proof_only(notes),
   }
 
-  start = Bounds { at_least: apart.size, at_most: search.enough_owners(order, apart.size) }
+  proof counting_laws.each_needs_an_animal(apart, notes, animals)
+  var start = Bounds { at_least: apart.size, at_most: search.enough_owners(order, apart.size) }
+
+  // Absences keep fragments apart in ways that no repeat shows, and backing up is slow to find
+  // them.
+  if notes.any(each => not each.absent().is_empty()) {
+    search.tries_left = max_tries
+    more = search.more_apart(apart, order, goal: start.at_most)
+    proof counting_laws.each_needs_an_animal(more, notes, animals)
+    start.at_least = more.size
+    is_apart = Set.of(more)
+    order.sort_by(at => not is_apart.has(at))
+  }
 
   // Many short searches settle most digs, but some take one long one.
   search.tries_left = max_tries / 4

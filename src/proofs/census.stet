@@ -1,14 +1,6 @@
 // Why the search may start from the repeats: no two of their holders could be one animal.
 part of census
 
-spec fn are_apart(fragments: [Int], notes: [Note], animals: [Animal]) -> Bool {
-  fragments.all_distinct(at => at)
-    and (every at in fragments { 0 <= at < notes.size })
-    and every a in fragments {
-      every b in fragments { a == b or not could_be_one_animal([a, b], notes, animals) }
-    }
-}
-
 spec fn is_held(repeat: Repeat, notes: [Note]) -> Bool {
   repeat.holders.all_distinct(at => at)
     and every at in repeat.holders { covered_by(notes, at).has(repeat.place) }
@@ -77,30 +69,5 @@ proof fn separate_repeats_are_apart(
       prove every animal in matches_of(matches, a) { not matches_of(matches, b).has(animal) }
       different_species_are_apart(b, a, matches, notes, animals)
     }
-  }
-}
-
-spec fn owner_of(at: Int, groups: [List<Int>]) -> Int {
-  groups.find_where(group => group.has(at)) else 0
-}
-
-proof fn each_needs_an_animal(apart: [Int], notes: [Note], animals: [Animal]) {
-  require are_apart(apart, notes, animals)
-  claim are_needed(apart.size, notes, animals)
-
-  prove every way: counting_laws.Sharing {
-    if counting_laws.is_sharing(way.groups, notes, animals) { apart.size <= way.groups.size }
-  } by {
-    groups = way.groups
-
-    prove every a in apart {
-      every b in apart { a == b or owner_of(a, groups) != owner_of(b, groups) }
-    } by {
-      if owner_of(a, groups) == owner_of(b, groups) {
-        counting_laws.fewer_could_be_one_animal([a, b], groups[owner_of(a, groups)], notes, animals)
-      }
-    }
-
-    pigeonhole_in_range(apart, at => owner_of(at, groups), 0, groups.size)
   }
 }
