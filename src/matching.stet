@@ -52,10 +52,8 @@ pub fn is_missed(place: Place, animal: Animal, absent: [Place]) -> Bool {
     :listed(least, numbers) if tooth.kind == :molar => numbers.first_items(least).has(tooth.number)
     :counted(least, _) if tooth.kind == :molar => tooth.number <= least
     :listed(least, numbers) => {
-      numbers.has(tooth.number)
-        and numbers.count(number => {
-          not absent.any(other => in_same_row(other, place) and other.tooth.number == number)
-        }) < least
+      lost = absent.count(other => in_same_row(other, place) and numbers.has(other.tooth.number))
+      numbers.has(tooth.number) and numbers.size - lost < least
     }
     :counted(least, most) => {
       places = max(tooth.kind.usual_count, most)

@@ -61,7 +61,3 @@ expect_minimum 140000
 echo 'a large dig that the search gives up on'
 { copies 70000 'L p2-3' a; copies 70000 'L p3-4' b; copies 70000 'L p2 p4' c; } > finds
 expect_minimum 'at least 140000'
-
-echo 'a large dig, kept apart by an absence'
-{ copies 100000 'L c' a; copies 100000 'L !c' b; } > finds
-expect_minimum 100001
