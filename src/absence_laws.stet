@@ -1,8 +1,11 @@
 // What an exclusion by absent teeth must mean, stated apart from the code that decides it.
-import ./animal { Animal, Row }
+import ./animal { Animal, Row, is_consistent }
 import ./exclusion_laws { could_have }
-import ./note { Place }
-import ./tooth { Kind }
+import ./matching { in_same_row, is_missed, is_rising }
+import ./note { Place, Side }
+import ./tooth { Kind, Number }
+
+part proofs/absence_laws
 
 spec fn row_for(animal: Animal, place: Place) -> Row {
   rows = if place.tooth.jaw == :upper { animal.upper } else { animal.lower }

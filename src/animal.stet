@@ -16,6 +16,19 @@ pub type Animal {
   // More canines would mean that the formula's counts are out of order.
   claim not counts_several(@upper[Int(Kind.canine)])
   claim not counts_several(@lower[Int(Kind.canine)])
+  claim every row in @upper { is_consistent(row) }
+  claim every row in @lower { is_consistent(row) }
+
+// A row has room for its least count, and a list goes from front to back with no tooth twice.
+pub spec fn is_consistent(row: Row) -> Bool {
+  match row {
+    :counted(least, most) => least <= most
+    :listed(least, numbers) => {
+      least <= numbers.size and numbers.is_sorted() and numbers.all_distinct(number => number)
+    }
+    :unknown => true
+  }
+}
 
 spec fn counts_several(row: Row) -> Bool { row is :counted(_, most) and most > 1 }
 
@@ -30,6 +43,7 @@ pub fn count_text(count: Int, jaw: Jaw, kind: Kind) -> Text {
 
 // A count may vary within a species, as in a horse's 3-4.
 type Count { least: Size, most: Size }
+  claim @least <= @most
 
 type Formula { upper: [Count; 4], lower: [Count; 4] }
 
@@ -69,6 +83,8 @@ fn check_canines(counts: [Count; 4], jaw: Jaw) {
 }
 
 fn parse_tooth_list(text: Str, has_formula: Bool) -> List<Tooth> {
+  claim if succeeds { result.all_distinct(each => each) }
+
   var teeth = List<Tooth>()
   for word in tooth.words_of(text) {
     span = tooth.parse_span(word)
@@ -100,6 +116,8 @@ fn looks_like_a_formula(teeth: [Tooth], jaw: Jaw) -> Bool {
 // Beside a formula, a list need only name the kinds whose numbers are known. By itself, it's all of
 // each jaw that it mentions.
 fn row_of(formula: Formula?, teeth: [Tooth], jaw: Jaw, kind: Kind) -> Row {
+  claim if succeeds and teeth.all_distinct(each => each) { is_consistent(result) }
+
   in_jaw = teeth.filter(each => each.jaw == jaw)
   numbers = in_jaw.filter(each => each.kind == kind).map(each => each.number).sorted()
   counts = formula

@@ -1,9 +1,9 @@
 // The minimum number of animals that the fragments came from.
+import ./absence_laws { could_show }
 import ./animal { Animal }
 import ./counting_laws {
-  are_apart, are_enough, are_needed, could_be_one_animal, covered_by, observed_in,
+  absent_in, are_apart, are_enough, are_needed, could_be_one_animal, covered_by, observed_in,
 }
-import ./exclusion_laws { could_have }
 import ./matching
 import ./note { Note, Place }
 import ./repeats { Repeat }

@@ -65,14 +65,21 @@ pub spec fn leave_gaps_empty(group: [Int], notes: [Note]) -> Bool {
   }
 }
 
+pub spec fn has_all_teeth(animal: Animal, group: [Int], notes: [Note], animals: [Animal]) -> Bool {
+  any mouth: Teeth {
+    could_have(animal, mouth.places) and accounts_for(mouth.places, group, notes, animals)
+  }
+}
+
+pub spec fn has_all_gaps(animal: Animal, group: [Int], notes: [Note], animals: [Animal]) -> Bool {
+  any gaps: Teeth {
+    could_lack(animal, gaps.places) and include_absences(gaps.places, group, notes, animals)
+  }
+}
+
 pub spec fn are_one_species(group: [Int], notes: [Note], animals: [Animal]) -> Bool {
   (every at in group { not has_a_match(at, notes, animals) }) or any animal in animals {
-    (any mouth: Teeth {
-      could_have(animal, mouth.places) and accounts_for(mouth.places, group, notes, animals)
-    })
-      and any gaps: Teeth {
-        could_lack(animal, gaps.places) and include_absences(gaps.places, group, notes, animals)
-      }
+    has_all_teeth(animal, group, notes, animals) and has_all_gaps(animal, group, notes, animals)
   }
 }
 
@@ -89,6 +96,56 @@ pub spec fn could_be_one_animal(group: [Int], notes: [Note], animals: [Animal]) 
 pub proof fn fewer_could_be_one_animal(few: [Int], group: [Int], notes: [Note], animals: [Animal]) {
   require could_be_one_animal(group, notes, animals), every at in few { group.has(at) }
   claim could_be_one_animal(few, notes, animals)
+}
+
+pub proof fn has_some_teeth(
+  animal: Animal,
+  teeth: [Place],
+  group: [Int],
+  notes: [Note],
+  animals: [Animal],
+) {
+  require has_all_teeth(animal, group, notes, animals), teeth.all_distinct(place => place)
+  require every place in teeth {
+    any at in group {
+      has_a_match(at, notes, animals) and observed_in(notes, at).has(place)
+    }
+  }
+
+  claim could_have(animal, teeth)
+
+  prove every mouth: Teeth {
+    if could_have(animal, mouth.places) and accounts_for(mouth.places, group, notes, animals) {
+      could_have(animal, teeth)
+    }
+  } by {
+    exclusion_laws.could_have_any_piece(animal, mouth.places, teeth)
+  }
+}
+
+pub proof fn has_some_gaps(
+  animal: Animal,
+  few: [Place],
+  group: [Int],
+  notes: [Note],
+  animals: [Animal],
+) {
+  require has_all_gaps(animal, group, notes, animals)
+  require every place in few {
+    any at in group {
+      has_a_match(at, notes, animals) and absent_in(notes, at).has(place)
+    }
+  }
+
+  claim could_lack(animal, few)
+
+  prove every gaps: Teeth {
+    if could_lack(animal, gaps.places) and include_absences(gaps.places, group, notes, animals) {
+      could_lack(animal, few)
+    }
+  } by {
+    absence_laws.could_lack_fewer(animal, gaps.places, few)
+  }
 }
 
 // The fragments of each animal, for a claim to range over.
@@ -150,6 +207,12 @@ pub proof fn each_needs_an_animal(apart: [Int], notes: [Note], animals: [Animal]
 
     pigeonhole_in_range(apart, at => owner_of(at, groups), 0, groups.size)
   }
+}
+
+pub proof fn one_more_is_apart(apart: [Int], at: Int, notes: [Note], animals: [Animal]) {
+  require are_apart(apart, notes, animals), 0 <= at < notes.size
+  require every other in apart { are_apart([other, at], notes, animals) }
+  claim are_apart(apart + [at], notes, animals)
 }
 
 pub spec fn are_each_ones_matches(matches: [List<Int>], notes: [Note], animals: [Animal]) -> Bool {

@@ -68,6 +68,7 @@ pub fn absences_against(animal: Animal, absent: [Place]) -> List<Place> {
   proved require absent.all_distinct(place => place)
   claim are_needed_teeth(result, animal, absent)
 
+  proof absence_laws.only_a_missed_tooth_excludes(animal, absent)
   absent.filter(place => is_missed(place, animal, absent))
 }
 
@@ -75,6 +76,10 @@ pub fn absences_against(animal: Animal, absent: [Place]) -> List<Place> {
 pub fn is_match(animal: Animal, seen: [Place], absent: [Place]) -> Bool {
   claim if seen.all_distinct(place => place) and absent.all_distinct(place => place) {
     result == could_show(animal, seen, absent)
+  }
+
+  proof if absent.all_distinct(place => place) {
+    absence_laws.only_a_missed_tooth_excludes(animal, absent)
   }
 
   fits(animal, seen) and not absent.any(place => is_missed(place, animal, absent))

@@ -2,8 +2,8 @@
 import ./absence_laws { could_lack, could_show }
 import ./animal { Animal }
 import ./counting_laws {
-  absent_in, accounts_for, are_one_species, could_be_one_animal, covered_by, has_a_match,
-  observed_in, take_different_places,
+  absent_in, accounts_for, are_one_species, include_absences, could_be_one_animal, covered_by,
+  has_a_match, observed_in, take_different_places,
 }
 import ./exclusion_laws { Teeth, could_have }
 import ./matching { are_matches, is_rising }
@@ -175,6 +175,7 @@ pub fn Remains.joined(self, other: Remains, animals: [Animal]) -> Remains? {
   observed = @observed + other.observed
   absent = @absent + other.absent.filter(place => not @absent.has(place))
   prove observed.all_distinct(place => place)
+  prove absent.all_distinct(place => place) and absent == absent_from_either(self, other)
   matches = common.filter(at => matching.is_match(animals[at], observed, absent))
   prove if @has_its_matches(animals) and other.has_its_matches(animals) {
     are_matches(matches, animals, observed, absent)

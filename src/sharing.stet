@@ -178,7 +178,21 @@ fn Search.keeps_apart(edit self, one: Int, other: Int) -> Bool {
 
   if one == other { return false }
   @tries_left -= @fragments[one].tries_to_join(@fragments[other])
-  @fragments[one].joined(@fragments[other], @animals) is none
+  if @fragments[one].joined(@fragments[other], @animals) is not none { return false }
+  proof a_refused_pair_is_apart(@fragments, one, other, @notes, @animals)
+  true
+}
+
+fn Search.keeps_apart_from_all(edit self, others: [Int], at: Int) -> Bool {
+  claim if result {
+    every other in others { are_apart([other, at], @notes, @animals) }
+  }
+
+  for other in others {
+    if not @keeps_apart(other, at) { return false }
+  }
+
+  true
 }
 
 // Puts `newcomer` in place of those in `apart` that could be its animal, and then adds each
@@ -188,14 +202,25 @@ fn Search.swapped_in(edit self, newcomer: Int, apart: [Int], order: [Int]) -> Li
   claim are_apart(result, @notes, @animals)
 
   var swapped: List<Int> = [newcomer]
-  for at in apart {
-    if @keeps_apart(newcomer, at) { swapped.push(at) }
+  for done, at in apart {
+    invariant are_apart(swapped, @notes, @animals)
+    invariant every each in swapped { each == newcomer or apart[..done].has(each) }
+
+    if @keeps_apart(newcomer, at) {
+      proof counting_laws.one_more_is_apart(swapped, at, @notes, @animals)
+      swapped.push(at)
+    }
   }
 
   is_decided = Set.of(apart)
   for at in order {
+    invariant are_apart(swapped, @notes, @animals), not swapped.is_empty()
+
     if @tries_left <= 0 { break }
-    if not is_decided.has(at) and swapped.all(other => @keeps_apart(other, at)) { swapped.push(at) }
+    if not is_decided.has(at) and @keeps_apart_from_all(swapped, at) {
+      proof counting_laws.one_more_is_apart(swapped, at, @notes, @animals)
+      swapped.push(at)
+    }
   }
 
   swapped

@@ -1,9 +1,10 @@
 // Left and right copies of the same tooth never count as two animals, in a dig of any size.
+import ./absence_laws { could_lack, could_show }
 import ./animal { Animal }
 import ./census
 import ./counting_laws {
-  Sharing, accounts_for, are_enough, could_be_one_animal, covered_by, has_a_match, is_sharing,
-  observed_in,
+  Sharing, absent_in, accounts_for, has_all_gaps, has_all_teeth, include_absences, are_enough,
+  could_be_one_animal, covered_by, has_a_match, is_sharing, observed_in,
 }
 import ./exclusion_laws { Teeth, could_have }
 import ./note { Note, Place, Side }
@@ -29,6 +30,7 @@ spec fn are_copies(notes: [Note], origins: [Origin], lefts: [Note]) -> Bool {
       0 <= origin.at < lefts.size
         and is_copy(covered_by(notes, at), origin.side, covered_by(lefts, origin.at))
         and is_copy(observed_in(notes, at), origin.side, observed_in(lefts, origin.at))
+        and is_copy(absent_in(notes, at), origin.side, absent_in(lefts, origin.at))
     }
 }
 

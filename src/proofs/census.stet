@@ -23,20 +23,23 @@ proof fn different_species_are_apart(
   require every animal in matches_of(matches, a) { not matches_of(matches, b).has(animal) }
   claim not could_be_one_animal([a, b], notes, animals)
 
-  prove could_have(animals[matches[a][0]], observed_in(notes, a))
-  prove could_have(animals[matches[b][0]], observed_in(notes, b))
+  prove could_show(animals[matches[a][0]], observed_in(notes, a), absent_in(notes, a))
+  prove could_show(animals[matches[b][0]], observed_in(notes, b), absent_in(notes, b))
+  prove counting_laws.has_a_match(a, notes, animals)
+    and counting_laws.has_a_match(b, notes, animals)
+  prove observed_in(notes, a).all_distinct(place => place)
+  prove observed_in(notes, b).all_distinct(place => place)
   prove every animal in animals {
-    every mouth: exclusion_laws.Teeth {
-      if could_have(animal, mouth.places) {
-        not counting_laws.accounts_for(mouth.places, [a, b], notes, animals)
-      }
+    if counting_laws.has_all_teeth(animal, [a, b], notes, animals)
+        and counting_laws.has_all_gaps(animal, [a, b], notes, animals) {
+      could_show(animal, observed_in(notes, a), absent_in(notes, a))
+        and could_show(animal, observed_in(notes, b), absent_in(notes, b))
     }
   } by {
-    if could_have(animal, mouth.places)
-        and counting_laws.accounts_for(mouth.places, [a, b], notes, animals) {
-      exclusion_laws.could_have_any_piece(animal, mouth.places, observed_in(notes, a))
-      exclusion_laws.could_have_any_piece(animal, mouth.places, observed_in(notes, b))
-    }
+    counting_laws.has_some_teeth(animal, observed_in(notes, a), [a, b], notes, animals)
+    counting_laws.has_some_teeth(animal, observed_in(notes, b), [a, b], notes, animals)
+    counting_laws.has_some_gaps(animal, absent_in(notes, a), [a, b], notes, animals)
+    counting_laws.has_some_gaps(animal, absent_in(notes, b), [a, b], notes, animals)
   }
 }
 

@@ -3,9 +3,13 @@ part of remains
 
 proof fn a_match_for_both_is_one_for_each(a: Remains, b: Remains, animals: [Animal]) {
   claim every animal in animals {
-    if could_have(animal, a.observed + b.observed) {
-      could_have(animal, a.observed) and could_have(animal, b.observed)
+    if could_show(animal, a.observed + b.observed, absent_from_either(a, b)) {
+      could_show(animal, a.observed, a.absent) and could_show(animal, b.observed, b.absent)
     }
+  } by {
+    prove could_have(animal, a.observed) and could_have(animal, b.observed)
+    absence_laws.could_lack_fewer(animal, absent_from_either(a, b), a.absent)
+    absence_laws.could_lack_fewer(animal, absent_from_either(a, b), b.absent)
   }
 }
 
@@ -39,7 +43,14 @@ pub proof fn a_join_stands_for_both(
   grown = group + [at]
 
   prove are_all_covered(both.covered.places, grown, notes)
+  prove are_all_gaps(both.gaps.places, grown, notes)
+  prove take_different_places(grown, notes)
+  prove counting_laws.leave_gaps_empty(grown, notes)
   if both.matches.first() is some(species) {
+    prove are_all_absent(both.absent, grown, notes, animals)
+    gaps = Teeth { places: both.absent }
+    prove include_absences(gaps.places, grown, notes, animals)
+    prove could_lack(animals[species], gaps.places)
     prove are_all_observed(both.observed, grown, notes, animals)
     mouth = Teeth { places: both.observed }
     prove accounts_for(mouth.places, grown, notes, animals)
@@ -61,18 +72,28 @@ pub proof fn a_refused_join_is_no_animal(
 
   grown = group + [at]
 
-  if not share_a_place(a.covered.places, b.covered.places) {
+  if share_a_place(a.covered.places, b.covered.places) {
+    prove not take_different_places(grown, notes)
+  } else if share_a_place(a.covered.places, b.gaps.places)
+      or share_a_place(a.gaps.places, b.covered.places) {
+    prove not counting_laws.leave_gaps_empty(grown, notes)
+  } else {
     observed = a.observed + b.observed
+    absent = absent_from_either(a, b)
+    prove observed.all_distinct(place => place)
+    prove not a.matches.is_empty() and not b.matches.is_empty()
+    prove are_all_observed(observed, grown, notes, animals)
+    prove are_all_absent(absent, grown, notes, animals)
     prove every animal in animals {
-      every mouth: Teeth {
-        if accounts_for(mouth.places, grown, notes, animals) {
-          not could_have(animal, mouth.places)
-        }
-      }
+      if counting_laws.has_all_teeth(animal, grown, notes, animals) { could_have(animal, observed) }
     } by {
-      if could_have(animal, mouth.places) {
-        exclusion_laws.could_have_any_piece(animal, mouth.places, observed)
-      }
+      counting_laws.has_some_teeth(animal, observed, grown, notes, animals)
+    }
+
+    prove every animal in animals {
+      if counting_laws.has_all_gaps(animal, grown, notes, animals) { could_lack(animal, absent) }
+    } by {
+      counting_laws.has_some_gaps(animal, absent, grown, notes, animals)
     }
   }
 }

@@ -112,3 +112,28 @@ proof fn Task.replaying(self, padded: [List<Int>], moves: [Move], at: Int) {
 
   @earlier_moves(moves, at + 1)
 }
+
+proof fn a_refused_pair_is_apart(
+  fragments: [Remains],
+  one: Int,
+  other: Int,
+  notes: [Note],
+  animals: [Animal],
+) {
+  require fragments.size == notes.size, 0 <= one < notes.size, 0 <= other < notes.size, one != other
+  require every at, fragment in fragments { fragment.stands_for([at], notes, animals) }
+  require remains.is_join(none, fragments[one], fragments[other], animals)
+  claim are_apart([one, other], notes, animals)
+
+  remains.a_refused_join_is_no_animal(
+    fragments[one],
+    fragments[other],
+    [one],
+    other,
+    notes,
+    animals,
+  )
+  if could_be_one_animal([other, one], notes, animals) {
+    counting_laws.fewer_could_be_one_animal([one, other], [other, one], notes, animals)
+  }
+}

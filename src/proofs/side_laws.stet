@@ -8,8 +8,7 @@ spec fn symmetric(mouth: [Place]) -> [Place] {
 }
 
 proof fn symmetric_has_both_sides(mouth: [Place]) {
-  require mouth.all_distinct(place => place)
-  claim symmetric(mouth).all_distinct(place => place)
+  claim if mouth.all_distinct(place => place) { symmetric(mouth).all_distinct(place => place) }
   claim every place: Place { symmetric(mouth).has(place) == mouth.has(on(:left, place)) }
 }
 
@@ -29,10 +28,16 @@ proof fn a_copy_has_no_more_matches(
 
   origin = origins[at]
   prove every animal in animals {
-    if could_have(animal, observed_in(notes, at)) {
-      could_have(animal, observed_in(lefts, origin.at))
+    if could_show(animal, observed_in(notes, at), absent_in(notes, at)) {
+      could_show(animal, observed_in(lefts, origin.at), absent_in(lefts, origin.at))
     }
   } by {
+    absence_laws.the_sides_are_alike(
+      animal,
+      absent_in(notes, at),
+      origin.side,
+      absent_in(lefts, origin.at),
+    )
     exclusion_laws.the_sides_are_alike(
       animal,
       observed_in(notes, at),
@@ -52,6 +57,11 @@ proof fn copies_take_different_places(
   claim counting_laws.take_different_places(copies_of(group, origins), notes)
 }
 
+proof fn copies_leave_gaps_empty(group: [Int], notes: [Note], origins: [Origin], lefts: [Note]) {
+  require are_copies(notes, origins, lefts), counting_laws.leave_gaps_empty(group, lefts)
+  claim counting_laws.leave_gaps_empty(copies_of(group, origins), notes)
+}
+
 proof fn copies_could_be_one_animal(
   group: [Int],
   notes: [Note],
@@ -64,6 +74,7 @@ proof fn copies_could_be_one_animal(
 
   copies = copies_of(group, origins)
   copies_take_different_places(group, notes, origins, lefts)
+  copies_leave_gaps_empty(group, notes, origins, lefts)
   prove every at in copies {
     if has_a_match(at, notes, animals) { has_a_match(origins[at].at, lefts, animals) }
   } by {
@@ -73,7 +84,7 @@ proof fn copies_could_be_one_animal(
   prove every animal in animals {
     every mouth: Teeth {
       if could_have(animal, mouth.places) and accounts_for(mouth.places, group, lefts, animals) {
-        counting_laws.are_one_species(copies, notes, animals)
+        has_all_teeth(animal, copies, notes, animals)
       }
     }
   } by {
@@ -87,6 +98,25 @@ proof fn copies_could_be_one_animal(
     }
 
     prove accounts_for(whole.places, copies, notes, animals)
+  }
+
+  prove every animal in animals {
+    every gaps: Teeth {
+      if could_lack(animal, gaps.places) and include_absences(gaps.places, group, lefts, animals) {
+        has_all_gaps(animal, copies, notes, animals)
+      }
+    }
+  } by {
+    whole = Teeth { places: symmetric(gaps.places) }
+    symmetric_has_both_sides(gaps.places)
+    absence_laws.the_sides_are_alike(animal, gaps.places, :left, whole.places)
+    prove every at in copies {
+      if has_a_match(at, notes, animals) {
+        every place in absent_in(notes, at) { gaps.places.has(on(:left, place)) }
+      }
+    }
+
+    prove include_absences(whole.places, copies, notes, animals)
   }
 }
 
