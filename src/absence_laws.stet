@@ -1,7 +1,7 @@
 // What an exclusion by absent teeth must mean, stated apart from the code that decides it.
 import ./animal { Animal, Row, is_consistent }
-import ./exclusion_laws { could_have }
-import ./matching { in_same_row, is_missed, is_rising }
+import ./exclusion_laws { could_have, is_piece_of }
+import ./matching { in_same_row, is_match, is_missed, is_rising }
 import ./note { Place, Side }
 import ./tooth { Kind, Number }
 
@@ -69,4 +69,53 @@ pub spec fn could_show(animal: Animal, teeth: [Place], gaps: [Place]) -> Bool {
 // Says that the gaps leave this row too few places, and that this absence is in one of them.
 pub spec fn is_needed(animal: Animal, gaps: [Place], place: Place) -> Bool {
   not leave_enough(animal, gaps, place) and places_for_least(animal, place).has(place.tooth.number)
+}
+
+// Says that the mouth's teeth in this row are all that one such animal had there. It has its least
+// count or more, each in one of its places, and each molar has all those that go in front of it.
+spec fn is_whole_row(animal: Animal, mouth: [Place], place: Place) -> Bool {
+  row = row_for(animal, place)
+  places = places_of(row, place.tooth.kind)
+  teeth = mouth.filter(other => in_same_row(other, place))
+  row is :unknown
+    or (teeth.size >= least_of(row) and every each in teeth {
+      places.has(each.tooth.number) and every number in places {
+        if place.tooth.kind == :molar and number < each.tooth.number {
+          has_number(mouth, place, number)
+        }
+      }
+    })
+}
+
+pub proof fn no_piece_with_gaps_excludes_its_own_animal(
+  animal: Animal,
+  mouth: [Place],
+  teeth: [Place],
+  gaps: [Place],
+) {
+  require mouth.all_distinct(place => place), could_have(animal, mouth), is_piece_of(teeth, mouth)
+  require gaps.all_distinct(gap => gap)
+  require every gap in gaps { not mouth.has(gap) and is_whole_row(animal, mouth, gap) }
+  claim is_match(animal, teeth, gaps)
+
+  exclusion_laws.could_have_any_piece(animal, mouth, teeth)
+  prove every gap in gaps { leave_enough(animal, gaps, gap) } by {
+    a_whole_row_is_enough(animal, mouth, gaps, gap)
+  }
+}
+
+pub proof fn leaving_anything_out_never_excludes(
+  animal: Animal,
+  teeth: [Place],
+  gaps: [Place],
+  fewer_teeth: [Place],
+  fewer_gaps: [Place],
+) {
+  require teeth.all_distinct(place => place), gaps.all_distinct(gap => gap)
+  require is_match(animal, teeth, gaps)
+  require is_piece_of(fewer_teeth, teeth), is_piece_of(fewer_gaps, gaps)
+  claim is_match(animal, fewer_teeth, fewer_gaps)
+
+  exclusion_laws.could_have_any_piece(animal, teeth, fewer_teeth)
+  could_lack_fewer(animal, gaps, fewer_gaps)
 }

@@ -161,3 +161,41 @@ pub proof fn the_sides_are_alike(animal: Animal, gaps: [Place], side: Side, copi
     fewer_gaps_leave_enough(animal, gaps, Place { side, tooth: place.tooth }, copied, place)
   }
 }
+
+// If one of the first molars were missing, the rest would all be in front of it, and so too few.
+proof fn a_whole_row_has_its_first_molars(animal: Animal, mouth: [Place], place: Place, at: Int) {
+  require mouth.all_distinct(each => each), is_whole_row(animal, mouth, place)
+  require place.tooth.kind == :molar, 0 <= at < places_for_least(animal, place).size
+  claim has_number(mouth, place, places_for_least(animal, place)[at])
+
+  places_are_distinct(animal, place)
+  places = places_of(row_for(animal, place), place.tooth.kind)
+  teeth = mouth.filter(other => in_same_row(other, place))
+  prove places_for_least(animal, place)[at] == places[at]
+  if not has_number(mouth, place, places[at]) {
+    prove every each in teeth { each.tooth.number < places[at] }
+    prove every each in teeth { places[..at].has(each.tooth.number) }
+    pigeonhole(teeth, each => Int(each.tooth.number), places[..at])
+  }
+}
+
+proof fn a_whole_row_is_enough(animal: Animal, mouth: [Place], gaps: [Place], place: Place) {
+  require mouth.all_distinct(each => each), is_whole_row(animal, mouth, place)
+  require every gap in gaps { not mouth.has(gap) }
+  claim leave_enough(animal, gaps, place)
+
+  places_are_distinct(animal, place)
+  places = places_for_least(animal, place)
+  if place.tooth.kind == :molar {
+    prove every at in 0..places.size { has_number(mouth, place, places[at]) } by {
+      a_whole_row_has_its_first_molars(animal, mouth, place, at)
+    }
+
+    prove every number in places { not has_number(gaps, place, number) }
+  } else if row_for(animal, place) is not :unknown {
+    teeth = mouth.filter(other => in_same_row(other, place))
+    left = places.filter(number => not has_number(gaps, place, number))
+    prove every each in teeth { not has_number(gaps, place, each.tooth.number) }
+    pigeonhole(teeth, each => Int(each.tooth.number), left)
+  }
+}
