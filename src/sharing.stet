@@ -203,7 +203,6 @@ fn Search.swapped_in(edit self, newcomer: Int, apart: [Int], order: [Int]) -> Li
 
   var swapped: List<Int> = [newcomer]
   for done, at in apart {
-    invariant are_apart(swapped, @notes, @animals)
     invariant every each in swapped { each == newcomer or apart[..done].has(each) }
 
     if @keeps_apart(newcomer, at) {
@@ -333,6 +332,8 @@ pub fn fewest(
   if notes.any(each => not each.absent().is_empty()) {
     search.tries_left = max_tries
     more = search.more_apart(apart, order, goal: start.at_most)
+
+    // No two of them could be one animal, so each needs its own.
     proof counting_laws.each_needs_an_animal(more, notes, animals)
     start.at_least = more.size
     is_apart = Set.of(more)

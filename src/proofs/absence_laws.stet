@@ -5,8 +5,6 @@ proof fn places_are_distinct(animal: Animal, place: Place) {
   claim places_of(row_for(animal, place), place.tooth.kind).all_distinct(number => number)
   claim is_rising(places_of(row_for(animal, place), place.tooth.kind))
   claim places_for_least(animal, place).size >= least_of(row_for(animal, place))
-
-  prove is_consistent(row_for(animal, place))
 }
 
 proof fn each_gap_takes_a_place(places: [Int], gaps: [Place], place: Place) {
@@ -18,7 +16,6 @@ proof fn each_gap_takes_a_place(places: [Int], gaps: [Place], place: Place) {
   taken = places.filter(number => has_number(gaps, place, number))
   pigeonhole(lost, gap => Int(gap.tooth.number), taken)
   pigeonhole(taken, number => number, lost.map(gap => Int(gap.tooth.number)))
-  prove places.count(number => not has_number(gaps, place, number)) == places.size - taken.size
 }
 
 proof fn a_listed_molar_is_needed(numbers: [Number], least: Size, number: Number) {
@@ -30,16 +27,11 @@ proof fn a_missed_molar_is_needed(animal: Animal, gaps: [Place], place: Place) {
   require gaps.has(place), place.tooth.kind == :molar
   claim is_missed(place, animal, gaps) == is_needed(animal, gaps, place)
 
-  places_are_distinct(animal, place)
   places = places_for_least(animal, place)
-  prove has_number(gaps, place, place.tooth.number)
-  prove places.size == least_of(row_for(animal, place))
-  prove if places.has(place.tooth.number) { not leave_enough(animal, gaps, place) }
   match row_for(animal, place) {
     :unknown => {}
     :listed(least, numbers) => a_listed_molar_is_needed(numbers, least, place.tooth.number)
     :counted(least, _) => {
-      prove places == range_list(1, least + 1)
       if place.tooth.number <= least { prove places[place.tooth.number - 1] == place.tooth.number }
     }
   }
@@ -64,7 +56,6 @@ proof fn missed_is_needed(animal: Animal, gaps: [Place], place: Place) {
   if place.tooth.kind == :molar {
     a_missed_molar_is_needed(animal, gaps, place)
   } else {
-    places_are_distinct(animal, place)
     places = places_for_least(animal, place)
     match row_for(animal, place) {
       :unknown => {}
@@ -78,7 +69,6 @@ proof fn missed_is_needed(animal: Animal, gaps: [Place], place: Place) {
       }
       :counted(_, most) => {
         last = max(usual_end(place.tooth.kind), most)
-        prove usual_end(place.tooth.kind) == place.tooth.kind.usual_count
         gaps_in_a_count(last, gaps, place)
         if place.tooth.number <= last { prove places[place.tooth.number - 1] == place.tooth.number }
       }
@@ -86,24 +76,12 @@ proof fn missed_is_needed(animal: Animal, gaps: [Place], place: Place) {
   }
 }
 
-proof fn a_row_is_judged_as_one(animal: Animal, gaps: [Place], place: Place, other: Place) {
-  require in_same_row(other, place)
-  claim leave_enough(animal, gaps, other) == leave_enough(animal, gaps, place)
-  claim places_for_least(animal, other) == places_for_least(animal, place)
-}
-
 proof fn a_short_row_needs_a_tooth(animal: Animal, gaps: [Place], place: Place) {
   require not leave_enough(animal, gaps, place)
   claim any gap in gaps { is_needed(animal, gaps, gap) }
 
-  places_are_distinct(animal, place)
   places = places_for_least(animal, place)
   prove any number in places { has_number(gaps, place, number) }
-  if gaps.first_where(gap => in_same_row(gap, place) and places.has(gap.tooth.number))
-      is some(gap) {
-    a_row_is_judged_as_one(animal, gaps, place, gap)
-    prove is_needed(animal, gaps, gap)
-  }
 }
 
 pub proof fn only_a_missed_tooth_excludes(animal: Animal, gaps: [Place]) {
@@ -138,8 +116,6 @@ proof fn fewer_gaps_leave_enough(
   }
 
   claim leave_enough(animal, few, place)
-
-  prove places_for_least(animal, place) == places_for_least(animal, gap)
 }
 
 pub proof fn could_lack_fewer(animal: Animal, gaps: [Place], few: [Place]) {
@@ -171,10 +147,7 @@ proof fn a_whole_row_has_its_first_molars(animal: Animal, mouth: [Place], place:
   places_are_distinct(animal, place)
   places = places_of(row_for(animal, place), place.tooth.kind)
   teeth = mouth.filter(other => in_same_row(other, place))
-  prove places_for_least(animal, place)[at] == places[at]
   if not has_number(mouth, place, places[at]) {
-    prove every each in teeth { each.tooth.number < places[at] }
-    prove every each in teeth { places[..at].has(each.tooth.number) }
     pigeonhole(teeth, each => Int(each.tooth.number), places[..at])
   }
 }
@@ -184,18 +157,14 @@ proof fn a_whole_row_is_enough(animal: Animal, mouth: [Place], gaps: [Place], pl
   require every gap in gaps { not mouth.has(gap) }
   claim leave_enough(animal, gaps, place)
 
-  places_are_distinct(animal, place)
   places = places_for_least(animal, place)
   if place.tooth.kind == :molar {
     prove every at in 0..places.size { has_number(mouth, place, places[at]) } by {
       a_whole_row_has_its_first_molars(animal, mouth, place, at)
     }
-
-    prove every number in places { not has_number(gaps, place, number) }
   } else if row_for(animal, place) is not :unknown {
     teeth = mouth.filter(other => in_same_row(other, place))
     left = places.filter(number => not has_number(gaps, place, number))
-    prove every each in teeth { not has_number(gaps, place, each.tooth.number) }
     pigeonhole(teeth, each => Int(each.tooth.number), left)
   }
 }

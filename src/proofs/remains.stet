@@ -7,7 +7,7 @@ proof fn a_match_for_both_is_one_for_each(a: Remains, b: Remains, animals: [Anim
       could_show(animal, a.observed, a.absent) and could_show(animal, b.observed, b.absent)
     }
   } by {
-    prove could_have(animal, a.observed) and could_have(animal, b.observed)
+    // Each one's absences are some of the two's.
     absence_laws.could_lack_fewer(animal, absent_from_either(a, b), a.absent)
     absence_laws.could_lack_fewer(animal, absent_from_either(a, b), b.absent)
   }

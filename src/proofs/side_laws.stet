@@ -96,8 +96,6 @@ proof fn copies_could_be_one_animal(
         every place in observed_in(notes, at) { mouth.places.has(on(:left, place)) }
       }
     }
-
-    prove accounts_for(whole.places, copies, notes, animals)
   }
 
   prove every animal in animals {
@@ -115,8 +113,6 @@ proof fn copies_could_be_one_animal(
         every place in absent_in(notes, at) { gaps.places.has(on(:left, place)) }
       }
     }
-
-    prove include_absences(whole.places, copies, notes, animals)
   }
 }
 
