@@ -40,9 +40,10 @@ Each line is a note, with a label and a colon before it if you like. In both fil
 | `p2-4` | p2, p3 and p4 |
 | `p3-m1` | every tooth between them in the usual row, which is i1-3 c p1-4 m1-3 |
 | `[p2]`, `[p2-3]` | empty sockets, which count as teeth |
+| `!p1`, `!i2-p3` | teeth that were seen to be absent: the bone is intact, and has no socket |
 | `...` | a broken-off region. It's unknown, as is anything that the note leaves out |
 
-When a range runs from one kind of tooth into another, the teeth between its ends are only *implied*, since a marsupial's `p3-m1` has no p4. They never exclude an animal, but you get a caution if they would. If you saw the p4, write `p3-4 m1`.
+When a range runs from one kind of tooth into another, the teeth between its ends are only *implied*, since a marsupial's `p3-m1` has no p4. They never exclude an animal, but you get a caution if they would. If you saw the p4, write `p3-4 m1`. The whole of an absent range was seen, so none of it is implied.
 
 ## Reference animals
 Each line is a name, a colon, and then a formula, a tooth list or both.
@@ -61,39 +62,55 @@ Some lines are refused, since they could exclude an animal by its own teeth:
 
 A formula excludes an animal if one side shows too many teeth of a kind, or a molar beyond its last. It doesn't say which premolars or incisors the animal has, so it takes a list for a lone p2 to exclude the cat.
 
+## Absent teeth
+A beaver's jaw with its long gap, `L i1 !i2-p3 p4`, can't be a dog's. The `!` goes directly before a tooth or a range. It's refused anywhere else in a note, inside brackets, and in a formula or a tooth list.
+
+For each jaw and kind, an animal has:
+- a *least count*: its formula's count, or the bottom if that varies. With no formula, it's the number listed.
+- *places*: the listed teeth, if its list names that kind. Otherwise they're the numbers from 1 to the end of the usual row, or to the top of the formula's count if that's greater.
+
+Absent incisors, canines or premolars exclude it when they leave one side fewer places than its least count. Molars are lost from the back, so it always has the first of its places, as many as its least count, and an absence in any of those excludes it. Absent teeth are judged apart from present ones, and a jaw that a list alone doesn't mention excludes nothing.
+
+An absence can exclude the right animal, unless you keep to these:
+- **A healed socket is still `[p1]`.** The animal had that tooth, and lost it in life.
+- **A species that sometimes lacks a tooth needs a count that varies,** as in `human: 2.1.2.2-3/2.1.2.2-3`.
+- **Under a formula alone, absences assume that its teeth are numbered within the places above.** If you call an animal's only incisor I5, `!I1-3` excludes it, unless you list that I5.
+
 ## The minimum number of animals
-It's the fewest animals that the fragments can be shared among, such that none has the same tooth twice on one side, and each one's fragments together still match a reference animal. A fragment that matches nothing is only kept apart by its teeth. The report also names the most repeated tooth, which gives the traditional count and assumes nothing about species.
+It's the fewest animals that the fragments can be shared among, such that none has the same tooth twice on one side, or a tooth where it has an absence, and each one's fragments together still match a reference animal, absences included. Sockets and implied teeth count as teeth for the first two. Two fragments with the same absence may be one animal, since they may be the two ends of one gap. A fragment that matches nothing is only kept apart place by place, by its teeth and its absences. The report also names the most repeated tooth, which gives the traditional count and assumes nothing about species. An absent tooth is never a repeated one.
 
 **Noting loose teeth along with jaws can overcount.** Every note is taken as a piece of jaw, so `L [p2] p3` and `L p2` are two animals, even if that tooth fell out of that socket.
 
 The exact minimum takes a search. If that can't finish in a second or two, the report says "at least", and gives a number that would be enough. That's rare for an ordinary dig, but two dozen loose premolars can do it, if a formula has room for only some of them. Tens of thousands of notes that all differ can take longer.
 
 ## What's proved, and what's tested
-The proofs start from notes, ranges and references that have been read, and are about runs that finish. What an animal could have is defined in src/exclusion_laws.stet, and what could be one animal in src/counting_laws.stet.
+The proofs start from notes, ranges and references that have been read, and are about runs that finish. What an animal could have is defined in src/exclusion_laws.stet, what it could lack in src/absence_laws.stet, and what could be one animal in src/counting_laws.stet.
 
 Proved about notes:
-- A range has its ends and the usual teeth between them, from front to back. Just the teeth strictly inside a range from one kind into another are implied.
-- Adding a range to a note adds those teeth and no others, and no note has a tooth twice on one side.
-- What counts as observed is exactly a note's teeth and empty sockets, apart from implied ones. A broken-off region adds nothing.
+- A range has its ends and the usual teeth between them, from front to back. Just the teeth strictly inside a range from one kind into another are implied, and none if the range is absent.
+- Adding a range to a note adds those teeth and no others, and no note mentions a tooth twice on one side, even as absent.
+- What counts as observed is exactly a note's teeth and empty sockets, apart from implied ones. What counts as absent is exactly its absences, which take up no place. A broken-off region adds nothing.
 
 Proved about references:
 - No animal gets a count of more than one canine in a jaw from its formula.
+- Every animal has enough places for its least counts.
 
 Proved about matches:
-- An animal is excluded exactly when it couldn't have the observed teeth. It gets a caution exactly when it could have those, but not the implied ones as well.
-- No piece of a set of teeth that an animal could have excludes that animal, so breaking more off a fragment never excludes another.
-- The evidence for an exclusion is never empty. It's every observed tooth that is one too many, and no other: the animal never has that tooth, or has no room for it beside some others that were seen.
+- An animal is excluded exactly when it couldn't have the observed teeth, or couldn't lack the absent ones by the rule under "Absent teeth". It gets a caution exactly when it isn't excluded, but couldn't have the implied teeth as well.
+- No piece of a set of teeth that an animal could have excludes that animal. Nor do its gaps, if it has its least counts, within its places, and lacks molars only from the back.
+- Breaking more off a fragment, or leaving any of its observed or absent teeth out, never excludes another animal.
+- The evidence for an exclusion is never empty. It's every observed tooth that is one too many, and no other: the animal never has that tooth, or has no room for it beside some others that were seen. It's also every absence in a place that the animal needs for its least count, in a row that's left short, and no other.
 
 Proved about the minimum, including the counting by species and the search:
-- The number on the report's "Minimum" line is never more than there really were. That assumes that each fragment with possible matches is one of them, and that no two fragments of one animal take up the same place, even by an empty socket or an implied tooth.
-- Unless the line says "at least", that many animals are also enough, so it's exact. If it does, the larger number that the search found is enough. "Enough" is generous in two ways: a fragment that matches nothing may go with an animal of any species, and under a formula alone, an animal's two sides may have differently numbered incisors and premolars.
+- The number on the report's "Minimum" line is never more than there really were. That assumes that each fragment with possible matches is one of them, and that no fragment takes up a place that another of the same animal takes up or has an absence in, even by an empty socket or an implied tooth.
+- Unless the line says "at least", that many animals are also enough, so it's exact. If it does, the larger number that the search found is enough. "Enough" is generous in three ways: a fragment that matches nothing may go with an animal of any species, an animal's two sides may differ in which teeth they have, and its absent teeth are judged apart from its present ones.
 - It's never less than the number of fragments that have any one tooth on one side, and no tooth is in more fragments than the one that's found as most repeated.
 - Adding right copies of any of a dig's left fragments never takes the minimum above what was enough for the left ones alone.
 
 These are only tested:
-- Reading the files, including tooth codes, sides, brackets, formulas and tooth lists, which reference lines are refused, and that no line is skipped.
+- Reading the files, including tooth codes, sides, brackets, the `!`, formulas, least counts and tooth lists, which reference lines are refused, and that no line is skipped.
 - Putting the matches and the evidence into words, the lines under the minimum and the repeats that they name, and writing the report out.
 - That the program doesn't crash, and that the search stops in time.
-- That the minimum is usually exact, since the proofs would let it say "at least" for any dig. It's exact for each of 500 made-up digs of 30 pieces of real jaws.
+- That the minimum is usually exact, since the proofs would let it say "at least" for any dig. It's exact for each of 500 made-up digs of 30 pieces of real jaws, for 500 more with their gaps noted, and for 40 of 150 such pieces.
 
-Thousands of small made-up digs, with both jaws, every kind and number of tooth, sockets and ranges, go from text to an answer and are compared with a slow model. Its minimum comes from trying every grouping.
+Thousands of small made-up digs, with both jaws, every kind and number of tooth, sockets, absences and ranges, go from text to an answer and are compared with a slow model. Its minimum comes from trying every grouping.
