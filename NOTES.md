@@ -1,7 +1,7 @@
 # Notes
 
 ## Open questions
-- Should a `!` be refused in a label, an animal's name or a comment? The ticket on absent teeth refuses it "anywhere else" and "in a reference line". That's taken to mean in a note, a formula or a tooth list, so `J1!: L p3` is still read.
+None.
 
 ## Rules that must always hold
 1. An animal is excluded only by something that was observed. A piece of a real jaw, gaps included, never excludes the animal that it came from.
@@ -9,12 +9,14 @@
 3. An empty socket counts as a tooth.
 4. A broken-off region is unknown, so breaking more off a jaw, or leaving anything out of a note, never excludes another animal.
 5. Left and right copies of the same tooth never count as two animals.
-6. The minimum number of animals is never more than there really were, as long as each fragment with possible matches is one of them, no two fragments of one animal take up the same place, and none takes up a place where another has an absence. An empty socket takes up its place, and so does a tooth that a range only implies. An absent tooth doesn't.
+6. The minimum number of animals is never more than there really were, as long as each fragment with possible matches is one of them, no two fragments of one animal take up the same place, and none takes up a place where another has an absence. An empty socket takes up its place, and so does a tooth that a range only implies. An absent tooth doesn't. A fragment marked `?` may have been on either side.
 7. A line that can't be understood is refused, and never guessed at or skipped.
 8. A reference line of any of these kinds is refused, and never used to exclude an animal:
    - a tooth list with no formula that names, in either jaw, three or four kinds and just one tooth of each
    - a tooth list with no formula that has a range from one kind of tooth into another
    - a formula that allows more than one canine in a jaw, even at the top of a count that varies
+9. Writing `?` for a one-sided note's `L` or `R` never changes which animals are possible for it.
+10. No fragment is left out of the report or the count for want of a side.
 
 ## Other rules
 - In a fragment, the teeth inside a range across kinds are implied, and give only a caution. So the spec's own example, whose p4 is implied, leaves a human's formula possible.
@@ -29,10 +31,13 @@
 - Milk teeth such as `dp4` are refused, since formulas count adult teeth.
 - A tooth that's noted or listed twice is refused, even if one mention is a socket, an absence or inside a range.
 - A `!` starts a code, so `! p1`, `i1!c`, `p1-!p2`, `![p1]` and `[!p1]` are refused.
+- A `?` is set apart as `L` is, so `?[p2]` and `? ...` are read, and `?`, `?p3`, `L? p3` and `L p3?` are refused.
+- In a label, an animal's name or a comment, `?` and `!` are plain text.
 - Commas may separate codes, and `–` and `…` may stand for `-` and `...`.
 - A tooth list that names a kind has to name as many as its formula's count, or the most if that varies. Every tooth in a list's ranges counts as listed.
 - In the count of animals, a range takes up the teeth that it implies, so `L p3-m1` and `L p4` are two animals.
 - If a dig has any absent tooth, the line that begins "any fewer" also gives "a tooth where it has none" as a reason.
+- The lines under the minimum leave out the teeth of `?` fragments. So three of `? m1` are two animals, with "no tooth is repeated on the same side" and the line that begins "any fewer".
 - A fragment with no teeth, `L ...`, matches every animal and counts as one animal at least.
 - A name or a label ends at the first colon, so `L p3 J2: L p3` is one fragment with a long label. It can't be used twice in a file. Case matters. A fragment without one is called `line N`.
 - `# 12: L p3` is a comment and `#12: L p3` is a fragment, since a comment's `#` stands by itself. A comment takes a whole line.
