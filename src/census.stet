@@ -32,10 +32,13 @@ pub fn of(notes: [Note], animals: [Animal], max_tries: Int = usual_max_tries) ->
 
   // Even if the search gives up, each copy of a tooth on one side counts.
   claim every place: Place {
-    notes.count(each => each.covered_places().has(place)) <= result.bounds.at_least
+    if place.side != :unknown {
+      notes.count(each => each.covered_places().has(place)) <= result.bounds.at_least
+    }
   }
 
-  covered = notes.map(each => each.covered())
+  // The repeats are named in the report, so they're only of teeth whose side is known.
+  covered = notes.map(each => if each.is_unsided() { List<Place>() } else { each.covered() })
   matches = notes.map(each => matching.possible_matches(animals, each))
   most_repeated = repeats.most_repeated(covered)
   by_teeth = most_repeated?.holders else []

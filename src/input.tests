@@ -23,7 +23,7 @@ test "a file from a word processor is read" {
 
 test "every bad line is reported" {
   expect fragments_in("A: L p3\nB: p3\n: L c\nA: R p3\nC: L c D: L c\n") == [
-    "2: a note starts with its side, L or R",
+    "2: a note starts with its side: L, R, or ? if it isn't known",
     "3: there's no name before the colon",
     "4: the name \"A\" is already used on line 1",
     "5: \"D:\" isn't a tooth such as p3, or a range such as p3-m1",
@@ -125,14 +125,21 @@ test "a stray character is refused wherever it is in a description" {
   expect read_fragments("A: {shorthand}").size == 1 and read_animals("A: {reference}").size == 1
 }
 
-test "a ! is refused wherever it is in a formula or a tooth list" {
+test "a ! or a ? is refused wherever it is in a formula or a tooth list" {
+  stray = each("!", "?", " ? ")
   reference = each("3.0-1.3.1/3.1.2.1 P2-4, p3 p4", "3.1.4.2/3.1.4.3", "i1 p4 m1-3")
   for at in 0..=reference.size {
-    expect read_animals(with_stray(reference, "!", at)) fails BadLines { .. }
+    expect read_animals(with_stray(reference, stray, at)) fails BadLines { .. }
   }
 }
 
 test "a label, a name or a comment may have a !" {
   expect fragments_in("# Look!\n!J1: L !p1") == ["!J1 = L !p1"]
   expect read_animals("# Check!\ndog!: 3.1.4.2/3.1.4.3").map(each => each.name) == ["dog!"]
+}
+
+test "a label, a name or a comment may have a ?" {
+  expect fragments_in("# ? p3\n?: L p1\nJ8?: ? p1\n? p2")
+    == ["? = L p1", "J8? = ? p1", "line 4 = ? p2"]
+  expect read_animals("# Dog?\ndog?: 3.1.4.2/3.1.4.3").map(each => each.name) == ["dog?"]
 }

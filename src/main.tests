@@ -72,8 +72,8 @@ test "bad lines are named, and there is no report" with scenarios {
     expect run_command("animals bad") == CommandResult {
       exit_code: 1,
       stderr: """
-        dental-match: bad:1: a note starts with its side, L or R
-        dental-match: bad:3: a note starts with its side, L or R
+        dental-match: bad:1: a note starts with its side: L, R, or ? if it isn't known
+        dental-match: bad:3: a note starts with its side: L, R, or ? if it isn't known
 
         """,
     }
@@ -370,6 +370,113 @@ test "absences that together exclude a species are two animals" with scenarios {
           any fewer would give an animal the same tooth twice, a tooth where it has none, or teeth that exclude its species
 
         """,
+    }
+  })
+}
+
+const dog_cat_and_beaver = """
+  dog: 3.1.4.2/3.1.4.3
+  cat: 3.1.3.1/3.1.2.1 P2-4 p3-4
+  beaver: 1.0.1.3/1.0.1.3 P4 p4
+  """
+
+test "a fragment with no known side gets the lines that it would with an L" with scenarios {
+  references = "{dog_cat_and_beaver}\nhuman: 2.1.2.3/2.1.2.3"
+  with_tool(() => {
+    expect run_on(references, "J7: ? [p2] p3-m1\n") == CommandResult {
+      stdout: """
+        J7: ? [p2] p3 p4 m1
+          implied by a range: ? p4
+          possible: dog, human
+          caution: if the implied teeth are there, human is excluded by ? [p2] p3 p4 (it has at most 2 lower premolars)
+          excluded: cat, by ? [p2] (its lower premolars are p3 p4)
+          excluded: beaver, by ? [p2] p3 (its only lower premolar is p4)
+
+        Minimum number of animals: 1
+          no tooth is repeated on the same side
+
+        """,
+    }
+  })
+}
+
+test "a ? may go with absences, with no teeth, and in a label" with scenarios {
+  references = dog_cat_and_beaver
+  with_tool(() => {
+    expect run_on(references, "J8?: ? !c-p3 p4 ... m2\nJ9!: ? ...\n") == CommandResult {
+      stdout: """
+        J8?: ? !c !p1 !p2 !p3 p4 ... m2
+          possible: beaver
+          excluded: dog, by ? !c (it has at least 1 lower canine) and ? !p1 !p2 !p3 (it has at least 4 lower premolars)
+          excluded: cat, by ? m2 (it has at most 1 lower molar) and ? !c (it has at least 1 lower canine) and ? !p3 (its lower premolars are p3 p4)
+
+        J9!: ? ...
+          possible: dog, cat, beaver
+
+        Minimum number of animals: 1
+          no tooth is repeated on the same side
+
+        """,
+    }
+  })
+}
+
+test "a fragment with no known side may join either animal" with scenarios {
+  references = dog_cat_and_beaver
+  with_tool(() => {
+    expect run_on(references, "A: L m1\nB: ? P3-4\nC: L [m1] m2\n") == CommandResult {
+      stdout: """
+        A: L m1
+          possible: dog, cat, beaver
+
+        B: ? P3 P4
+          possible: dog, cat
+          excluded: beaver, by ? P3 (its only upper premolar is P4)
+
+        C: L [m1] m2
+          possible: dog, beaver
+          excluded: cat, by L m2 (it has at most 1 lower molar)
+
+        Minimum number of animals: 2
+          most repeated tooth: L m1 in A, C
+
+        """,
+    }
+  })
+}
+
+test "a fragment with no known side is counted, but isn't named under the minimum" with scenarios {
+  references = "dog: 3.1.4.2/3.1.4.3\nopossum: 5.1.3.4/4.1.3.4"
+  with_tool(() => {
+    expect run_on(references, "A: R p1-4\nB: ? m4\n") == CommandResult {
+      stdout: """
+        A: R p1 p2 p3 p4
+          possible: dog
+          excluded: opossum, by R p1 p2 p3 p4 (it has at most 3 lower premolars)
+
+        B: ? m4
+          possible: opossum
+          excluded: dog, by ? m4 (it has at most 3 lower molars)
+
+        Minimum number of animals: 2
+          no tooth is repeated on the same side
+          any fewer would give an animal the same tooth twice, or teeth that exclude its species
+
+        """,
+    }
+  })
+}
+
+test "a ? can't go with another side mark, and a note with no side is told of it" with scenarios {
+  second_side = "a ? stands for the side of a whole note, so the note can't have another side mark"
+  with_tool(() => {
+    expect run_on(dog_cat_and_beaver, "A: ? m1\nB: ? p3 L p4\n")
+      == CommandResult { exit_code: 1, stderr: "dental-match: -:2: {second_side}\n" }
+    expect run_on(dog_cat_and_beaver, "A: ? m1\nB: R m2\nC: L p3 ? p4\n")
+      == CommandResult { exit_code: 1, stderr: "dental-match: -:3: {second_side}\n" }
+    expect run_on(dog_cat_and_beaver, "A: p3-m1\n") == CommandResult {
+      exit_code: 1,
+      stderr: "dental-match: -:1: a note starts with its side: L, R, or ? if it isn't known\n",
     }
   })
 }

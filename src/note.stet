@@ -4,6 +4,7 @@ import ./tooth { Span, Tooth, mistake }
 pub table Side | letter: Str {
   left         | "L"
   right        | "R"
+  unknown      | "?"
 }
 
 // A place in the mouth. No animal has two teeth in the same one.
@@ -11,6 +12,11 @@ pub data Place { side: Side, tooth: Tooth }
 
 pub Place is Shown {
   fn text(self) -> Text { "{@side.letter} {@tooth}" }
+}
+
+// Where this place is, if a ? stands for `side`.
+pub fn Place.read_as(self, side: Side) -> Place {
+  if @side == :unknown { Place { side, tooth: @tooth } } else { self }
 }
 
 // What a place holds. An absence is intact bone with no socket.
@@ -29,6 +35,13 @@ pub type Mark = side(Side) | tooth(Sighting) | broken_off
 pub type Note { pub readonly marks: List<Mark> }
   // No place is noted twice. The matching rules count teeth, so they rely on this.
   claim sightings_in(@marks).all_distinct(sighting => sighting.place)
+  // A note that starts with ? has no tooth on a known side, and any other has none on an unknown
+  // one.
+  claim every seen in sightings_in(@marks) { (seen.place.side == :unknown) == lacks_a_side(@marks) }
+
+fn lacks_a_side(marks: [Mark]) -> Bool { marks.first() is some(:side(:unknown)) }
+
+pub fn Note.is_unsided(self) -> Bool { lacks_a_side(@marks) }
 
 pub spec fn sightings_in(marks: [Mark]) -> [Sighting] {
   marks.filter_map(mark => if mark is :tooth(sighting) { sighting } else { none })
@@ -180,8 +193,14 @@ fn Note.add_sockets(edit self, side: Side, tokens: [Text]) -> Int {
   end + 1
 }
 
-// Adds what's noted between one L or R and the next.
+// Adds what's noted between one side mark and the next.
 fn Note.add_side(edit self, side: Side, tokens: [Text]) {
+  if @is_unsided() or (side == :unknown and not @marks.is_empty()) {
+    fail mistake(
+      "a ? stands for the side of a whole note, so the note can't have another side mark"
+    )
+  }
+
   if tokens.is_empty() {
     fail mistake("nothing follows {side.letter}: for bone with no teeth, write {side.letter} ...")
   }
@@ -204,7 +223,8 @@ pub fn parse(text: Str) -> Note {
   tokens = tokens_of(text)
   var note = Note { marks: [] }, rest = tokens[..]
   loop {
-    side = side_named(rest.first() else "") else fail mistake("a note starts with its side, L or R")
+    side = side_named(rest.first() else "")
+      else fail mistake("a note starts with its side: L, R, or ? if it isn't known")
     end = 1 + (rest[1..].find_where(token => side_named(token) is not none) else rest.size - 1)
     note.add_side(side, rest[1..end])
     rest = rest[end..]

@@ -33,7 +33,8 @@ test "a fragment may have both sides and both jaws" {
 }
 
 test "a note that can't be understood is refused" {
-  expect refusal(each("", "p3 L", "l p3", "Lp3")) == "a note starts with its side, L or R"
+  expect refusal(each("", "p3 L", "l p3", "Lp3"))
+    == "a note starts with its side: L, R, or ? if it isn't known"
   expect refusal(each("R", "L p3 R", "R L p3"))
     == "nothing follows R: for bone with no teeth, write R ..."
   expect refusal(each("L [p2", "L [p2 R p2]")) == "a [ is never closed"
@@ -60,7 +61,8 @@ test "a ! is refused anywhere else" {
   code = each("!", "! p1", "!,p1", "!!p1", "p1!", "i1!c", "p1-!p2", "!p1-!p2", "![p1]", "!...")
   expect refusal("L {code}").contains("a ! goes directly before a tooth or a range")
   expect refusal(each("L [!p1]", "L [p1 !p2]", "L [p1!]")).starts_with("a ! can't be in brackets")
-  expect refusal(each("!L p1", "L!p1", "!p1")) == "a note starts with its side, L or R"
+  expect refusal(each("!L p1", "L!p1", "!p1"))
+    == "a note starts with its side: L, R, or ? if it isn't known"
   expect refusal("L p1 !R p1").contains("isn't a tooth")
 }
 
@@ -69,9 +71,30 @@ test "an absent tooth counts as a mention" {
   expect refusal(text) == "L p4 is noted twice"
 }
 
+test "a ? stands for a side that isn't known, and is set apart as an L is" {
+  note = parse(each("? [p2] p3-m1 !m2", "?[p2]p3-m1 !m2", " ?, [p2] p3-m1 !m2"))
+  expect "{note}" == "? [p2] p3 p4 m1 !m2" and note.is_unsided()
+  expect listed(note.observed()) == "? p2, ? p3, ? m1"
+  expect listed(note.implied()) == "? p4" and listed(note.absent()) == "? m2"
+  expect "{parse(each("? ...", "?...", "?…"))}" == "? ..."
+  expect not parse(each("L p3", "R ...", "L p3 R p3")).is_unsided()
+}
+
+test "a ? is refused anywhere else" {
+  text = each("? p3 L p4", "L p3 ? p4", "? p3 ? p4", "? ... R ...", "L ... ? ...", "L p3 ?")
+  expect refusal(text).starts_with("a ? stands for the side of a whole note")
+  expect refusal(each("?", "? L p3", "? ? p3"))
+    == "nothing follows ?: for bone with no teeth, write ? ..."
+  expect refusal(each("?p3", "L? p3", "?L p3", "?? p3", "?!p3", "p3 ?"))
+    .starts_with("a note starts with its side")
+  expect refusal(each("L p3?", "L ?p3", "? p3?", "L [p3?]", "L !?")).contains("isn't a tooth")
+  expect refusal("? p3-m1 [p4]") == "? p4 is noted twice"
+}
+
 table Piece | text: Str {
   left      | " L "
   right     | " R "
+  unknown   | " ? "
   open      | "["
   close     | "]"
   gap       | "..."
@@ -96,6 +119,18 @@ test "a note that's accepted has no place twice, and its expansion reads back" (
   expect Set.of(noted).size == noted.size
   expect parse("{note}").absent() == note.absent()
   expect parse("{note}").observed() == note.covered()
+}
+
+test "a note is read or refused with a ? as it is with an L, unless it has a second side" (
+  pieces: List<Piece>,
+) {
+  is_side = pieces.map(piece => piece is :left | :right | :unknown)
+  rest = pieces.map(piece => piece.text).join("")
+  if is_side.has(true) {
+    expect refusal("? {rest}") != "accepted"
+  } else {
+    expect refusal("? {rest}") == refusal("L {rest}").replace("L", "?")
+  }
 }
 
 test "a made-up note has the observed, implied and absent teeth that it was written from" {

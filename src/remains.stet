@@ -68,11 +68,11 @@ spec fn are_all_absent(places: [Place], group: [Int], notes: [Note], animals: [A
 pub fn Remains.new(fragment: Note, take matches: List<Int>) -> Remains {
   claim result.is_made_of(fragment, matches)
 
-  absent = fragment.absent()
+  absent = fragment.absent().map(place => place.read_as(:left))
   Remains {
-    covered: PlaceSet.of(fragment.covered()),
+    covered: PlaceSet.of(fragment.covered().map(place => place.read_as(:left))),
     gaps: PlaceSet.of(absent),
-    observed: fragment.observed(),
+    observed: fragment.observed().map(place => place.read_as(:left)),
     absent,
     matches,
   }

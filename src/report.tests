@@ -134,6 +134,22 @@ test "the printed matches, cautions and reasons agree with a model, over the who
   expect exclusions > 500 and cautions > 50 and (by_absence > 500) == has_gaps
 }
 
+test "a fragment's lines with a ? are those with an L or an R, but for that mark" {
+  has_gaps = each(false, true)
+  var rng = random.new(10)
+  for _ in 0..500 {
+    dig = digs.draw(edit rng, has_gaps)
+    references = List.filled_by(dig.species.size, at => "s{at}: {dig.species[at].text}").join("\n")
+    for piece in dig.pieces.filter(piece => not piece.text.contains("R")) {
+      codes = piece.text.replace("L", "")
+      unsided = lines_on("?{codes}", references)
+      for side in ["L", "R"] {
+        expect unsided == lines_on("{side}{codes}", references).map(line => line.replace(side, "?"))
+      }
+    }
+  }
+}
+
 fn count_of(notes: Str, references: Str = "") -> Text {
   fragments = input.read_fragments(notes)
   count = census.of(fragments.map(fragment => fragment.note), input.read_animals(references))
