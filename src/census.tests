@@ -61,6 +61,27 @@ test "left and right copies never count as two animals" (teeth: List<Tooth>, has
   expect bounds_of(["L {codes.join(" ")}", "R {codes.join(" ")}"], references) == exactly(1)
 }
 
+test "a fragment with no known side goes on whichever side has room" {
+  references: List<Str> = if each(false, true) { [dog, human] } else { [] }
+  expect bounds_of(["? m1", each("L m1", "R m1", "? m1", "L !m1", "? !m1")], references)
+    == exactly(1)
+  expect bounds_of(["? m1", "L m1", "R m1"], references) == exactly(2)
+  expect bounds_of(["? m1", each("L m1 R m1", "L m1 R !m1")], references) == exactly(2)
+  expect bounds_of(["? m1", "? m1", "? m1"], references) == exactly(2)
+  expect bounds_of(["? ..."], references) == exactly(1)
+}
+
+test "all of a fragment's teeth go on the same side" {
+  expect bounds_of(["? p3-4", "L p3", "R p4"], [dog]) == exactly(2)
+  expect bounds_of(["? p2-3", "? p3-4", "? p2 p4"], [dog]) == exactly(2)
+}
+
+test "teeth that are too many for one side may be on two" {
+  expect bounds_of(["? p1-2", "? p3-4"], [cat]) == exactly(1)
+  expect bounds_of(["? p1-2", "L p3", "R p4"], [cat]) == exactly(2)
+  expect bounds_of(["? !p1-2", "L !p3", "R !p4"], [cat]) == exactly(2)
+}
+
 // The rest is a slow model of a small world, which calls none of the program's rules. A piece is
 // the teeth that it has, each written with its side, as in "L p1".
 const places: List<Text> = ["L p1", "L p2", "L p3", "L p4", "L m1", "L m2", "R p1", "R p4", "R m2"]
@@ -171,6 +192,32 @@ test "the count agrees with trying every grouping, over the whole mouth" {
   }
 
   expect raised_by_species > 20 and raised_by_search > 20 and gave_up > 20 and implied > 200
+}
+
+fn bounds_of_dig(texts: [Text], dig: digs.Dig, max_tries: Int = usual_max_tries) -> Bounds {
+  bounds_of(texts.map(text => text[..]), dig.species.map(each => each.text[..]), max_tries)
+}
+
+test "the count agrees with trying every grouping and both sides of each ?" {
+  has_gaps = each(false, true)
+  var rng = random.new(11), lower_than_left = 0, higher_than_without = 0
+  for _ in 0..2000 {
+    dig = digs.draw_unsided(edit rng, has_gaps)
+    texts = dig.pieces.map(piece => piece.text)
+    fewest = digs.fewest_animals(dig.pieces, dig.species)
+    expect bounds_of_dig(texts, dig) == exactly(fewest)
+    hurried = bounds_of_dig(texts, dig, max_tries: rng.below(30))
+    expect hurried.at_least <= fewest <= hurried.at_most
+
+    // A made-up side can only raise the count, and leaving the pieces out can only lower it.
+    as_left = bounds_of_dig(texts.map(text => text.replace("?", "L")), dig).at_least
+    without = bounds_of_dig(texts.filter(text => not text.contains("?")), dig).at_least
+    expect without <= fewest <= as_left
+    if fewest < as_left { lower_than_left += 1 }
+    if fewest > max(without, 1) { higher_than_without += 1 }
+  }
+
+  expect lower_than_left > 200 and higher_than_without > 200
 }
 
 test "a dig has the same count as one with both sides of every fragment" {

@@ -1,36 +1,55 @@
 // What the minimum number of animals must mean, stated apart from the code that finds it. Fragments
-// are named by their positions in `notes`.
+// are named by their positions in `notes`, and an animal's by their readings, which give each a
+// side.
 import ./absence_laws { could_lack, could_show }
 import ./animal { Animal }
 import ./exclusion_laws { Teeth, could_have }
 import ./matching { are_matches }
 import ./note { Note, Place }
 import ./place_set { share_a_place }
+import ./reading { Reading, is_reading, placed_on }
 
 // The places that a fragment takes up, those where a tooth or a socket was seen, and its absences.
-pub spec fn covered_by(notes: [Note], at: Int) -> [Place] {
-  if 0 <= at < notes.size { notes[at].covered_places() } else { [] }
+pub spec fn covered_by(notes: [Note], reading: Reading) -> [Place] {
+  if 0 <= reading.at < notes.size {
+    placed_on(reading.side(), notes[reading.at].covered_places())
+  } else {
+    []
+  }
 }
 
-pub spec fn observed_in(notes: [Note], at: Int) -> [Place] {
-  if 0 <= at < notes.size { notes[at].observed_places() } else { [] }
+pub spec fn observed_in(notes: [Note], reading: Reading) -> [Place] {
+  if 0 <= reading.at < notes.size {
+    placed_on(reading.side(), notes[reading.at].observed_places())
+  } else {
+    []
+  }
 }
 
-pub spec fn absent_in(notes: [Note], at: Int) -> [Place] {
-  if 0 <= at < notes.size { notes[at].absent_places() } else { [] }
+pub spec fn absent_in(notes: [Note], reading: Reading) -> [Place] {
+  if 0 <= reading.at < notes.size {
+    placed_on(reading.side(), notes[reading.at].absent_places())
+  } else {
+    []
+  }
 }
 
-pub spec fn has_a_match(at: Int, notes: [Note], animals: [Animal]) -> Bool {
+pub spec fn has_a_match(reading: Reading, notes: [Note], animals: [Animal]) -> Bool {
   any animal in animals {
-    could_show(animal, observed_in(notes, at), absent_in(notes, at))
+    could_show(animal, observed_in(notes, reading), absent_in(notes, reading))
   }
 }
 
 // Says that the mouth has, once, the observed teeth of each fragment in the group that has a match.
-pub spec fn accounts_for(mouth: [Place], group: [Int], notes: [Note], animals: [Animal]) -> Bool {
-  mouth.all_distinct(place => place) and every at in group {
-    if has_a_match(at, notes, animals) {
-      every place in observed_in(notes, at) { mouth.has(place) }
+pub spec fn accounts_for(
+  mouth: [Place],
+  group: [Reading],
+  notes: [Note],
+  animals: [Animal],
+) -> Bool {
+  mouth.all_distinct(place => place) and every reading in group {
+    if has_a_match(reading, notes, animals) {
+      every place in observed_in(notes, reading) { mouth.has(place) }
     }
   }
 }
@@ -38,18 +57,18 @@ pub spec fn accounts_for(mouth: [Place], group: [Int], notes: [Note], animals: [
 // Says that the gaps include the absences of each fragment in the group that has a match.
 pub spec fn include_absences(
   gaps: [Place],
-  group: [Int],
+  group: [Reading],
   notes: [Note],
   animals: [Animal],
 ) -> Bool {
-  every at in group {
-    if has_a_match(at, notes, animals) {
-      every place in absent_in(notes, at) { gaps.has(place) }
+  every reading in group {
+    if has_a_match(reading, notes, animals) {
+      every place in absent_in(notes, reading) { gaps.has(place) }
     }
   }
 }
 
-pub spec fn take_different_places(group: [Int], notes: [Note]) -> Bool {
+pub spec fn take_different_places(group: [Reading], notes: [Note]) -> Bool {
   every a in group {
     every b in group {
       a == b or not share_a_place(covered_by(notes, a), covered_by(notes, b))
@@ -57,7 +76,7 @@ pub spec fn take_different_places(group: [Int], notes: [Note]) -> Bool {
   }
 }
 
-pub spec fn leave_gaps_empty(group: [Int], notes: [Note]) -> Bool {
+pub spec fn leave_gaps_empty(group: [Reading], notes: [Note]) -> Bool {
   every a in group {
     every b in group {
       a == b or not share_a_place(absent_in(notes, a), covered_by(notes, b))
@@ -65,20 +84,30 @@ pub spec fn leave_gaps_empty(group: [Int], notes: [Note]) -> Bool {
   }
 }
 
-pub spec fn has_all_teeth(animal: Animal, group: [Int], notes: [Note], animals: [Animal]) -> Bool {
+pub spec fn has_all_teeth(
+  animal: Animal,
+  group: [Reading],
+  notes: [Note],
+  animals: [Animal],
+) -> Bool {
   any mouth: Teeth {
     could_have(animal, mouth.places) and accounts_for(mouth.places, group, notes, animals)
   }
 }
 
-pub spec fn has_all_gaps(animal: Animal, group: [Int], notes: [Note], animals: [Animal]) -> Bool {
+pub spec fn has_all_gaps(
+  animal: Animal,
+  group: [Reading],
+  notes: [Note],
+  animals: [Animal],
+) -> Bool {
   any gaps: Teeth {
     could_lack(animal, gaps.places) and include_absences(gaps.places, group, notes, animals)
   }
 }
 
-pub spec fn are_one_species(group: [Int], notes: [Note], animals: [Animal]) -> Bool {
-  (every at in group { not has_a_match(at, notes, animals) }) or any animal in animals {
+pub spec fn are_one_species(group: [Reading], notes: [Note], animals: [Animal]) -> Bool {
+  (every reading in group { not has_a_match(reading, notes, animals) }) or any animal in animals {
     has_all_teeth(animal, group, notes, animals) and has_all_gaps(animal, group, notes, animals)
   }
 }
@@ -86,29 +115,34 @@ pub spec fn are_one_species(group: [Int], notes: [Note], animals: [Animal]) -> B
 // No two of the fragments take up the same place, and none takes up a place where another has an
 // absence. Those with a possible match are all pieces of one mouth that a reference animal could
 // have, and it could lack all of their absent teeth.
-pub spec fn could_be_one_animal(group: [Int], notes: [Note], animals: [Animal]) -> Bool {
+pub spec fn could_be_one_animal(group: [Reading], notes: [Note], animals: [Animal]) -> Bool {
   opaque
   take_different_places(group, notes)
     and leave_gaps_empty(group, notes)
     and are_one_species(group, notes, animals)
 }
 
-pub proof fn fewer_could_be_one_animal(few: [Int], group: [Int], notes: [Note], animals: [Animal]) {
-  require could_be_one_animal(group, notes, animals), every at in few { group.has(at) }
+pub proof fn fewer_could_be_one_animal(
+  few: [Reading],
+  group: [Reading],
+  notes: [Note],
+  animals: [Animal],
+) {
+  require could_be_one_animal(group, notes, animals), every reading in few { group.has(reading) }
   claim could_be_one_animal(few, notes, animals)
 }
 
 pub proof fn has_some_teeth(
   animal: Animal,
   teeth: [Place],
-  group: [Int],
+  group: [Reading],
   notes: [Note],
   animals: [Animal],
 ) {
   require has_all_teeth(animal, group, notes, animals), teeth.all_distinct(place => place)
   require every place in teeth {
-    any at in group {
-      has_a_match(at, notes, animals) and observed_in(notes, at).has(place)
+    any reading in group {
+      has_a_match(reading, notes, animals) and observed_in(notes, reading).has(place)
     }
   }
 
@@ -126,14 +160,14 @@ pub proof fn has_some_teeth(
 pub proof fn has_some_gaps(
   animal: Animal,
   few: [Place],
-  group: [Int],
+  group: [Reading],
   notes: [Note],
   animals: [Animal],
 ) {
   require has_all_gaps(animal, group, notes, animals)
   require every place in few {
-    any at in group {
-      has_a_match(at, notes, animals) and absent_in(notes, at).has(place)
+    any reading in group {
+      has_a_match(reading, notes, animals) and absent_in(notes, reading).has(place)
     }
   }
 
@@ -149,15 +183,20 @@ pub proof fn has_some_gaps(
 }
 
 // The fragments of each animal, for a claim to range over.
-pub spec data Sharing { groups: List<List<Int>> }
+pub spec data Sharing { groups: List<List<Reading>> }
 
-pub spec fn is_in_a_group(at: Int, groups: [List<Int>]) -> Bool {
-  any group in groups { group.has(at) }
+pub spec fn is_in_a_group(at: Int, groups: [List<Reading>]) -> Bool {
+  any group in groups {
+    any reading in group { reading.at == at }
+  }
 }
 
 // Says that the dig could have come from animals whose fragments were these.
-pub spec fn is_sharing(groups: [List<Int>], notes: [Note], animals: [Animal]) -> Bool {
+pub spec fn is_sharing(groups: [List<Reading>], notes: [Note], animals: [Animal]) -> Bool {
   (every at in 0..notes.size { is_in_a_group(at, groups) })
+    and (every group in groups {
+      every reading in group { is_reading(reading, notes) }
+    })
     and every group in groups { could_be_one_animal(group, notes, animals) }
 }
 
@@ -175,17 +214,34 @@ pub spec fn are_needed(count: Int, notes: [Note], animals: [Animal]) -> Bool {
   }
 }
 
+// Says that the two couldn't be one animal, whichever sides they were on.
+pub spec fn are_two_animals(a: Int, b: Int, notes: [Note], animals: [Animal]) -> Bool {
+  every one: Reading {
+    every other: Reading {
+      if one.at == a and other.at == b and is_reading(one, notes) and is_reading(other, notes) {
+        not could_be_one_animal([one, other], notes, animals)
+      }
+    }
+  }
+}
+
 // Says that no two of the fragments could be one animal.
 pub spec fn are_apart(fragments: [Int], notes: [Note], animals: [Animal]) -> Bool {
   fragments.all_distinct(at => at)
     and (every at in fragments { 0 <= at < notes.size })
     and every a in fragments {
-      every b in fragments { a == b or not could_be_one_animal([a, b], notes, animals) }
+      every b in fragments { a == b or are_two_animals(a, b, notes, animals) }
     }
 }
 
-spec fn owner_of(at: Int, groups: [List<Int>]) -> Int {
-  groups.find_where(group => group.has(at)) else 0
+pub spec fn owner_of(at: Int, groups: [List<Reading>]) -> Int {
+  groups.find_where(group => group.any(reading => reading.at == at)) else 0
+}
+
+// How the fragment was read, for its owner to take it.
+pub spec fn reading_of(at: Int, groups: [List<Reading>]) -> Reading {
+  group = groups.get(owner_of(at, groups)) else []
+  group.first_where(reading => reading.at == at) else Reading { at }
 }
 
 pub proof fn each_needs_an_animal(apart: [Int], notes: [Note], animals: [Animal]) {
@@ -201,7 +257,12 @@ pub proof fn each_needs_an_animal(apart: [Int], notes: [Note], animals: [Animal]
       every b in apart { a == b or owner_of(a, groups) != owner_of(b, groups) }
     } by {
       if owner_of(a, groups) == owner_of(b, groups) {
-        fewer_could_be_one_animal([a, b], groups[owner_of(a, groups)], notes, animals)
+        fewer_could_be_one_animal(
+          [reading_of(a, groups), reading_of(b, groups)],
+          groups[owner_of(a, groups)],
+          notes,
+          animals,
+        )
       }
     }
 
@@ -216,7 +277,14 @@ pub proof fn one_more_is_apart(apart: [Int], at: Int, notes: [Note], animals: [A
 }
 
 pub spec fn are_each_ones_matches(matches: [List<Int>], notes: [Note], animals: [Animal]) -> Bool {
-  matches.size == notes.size and every at in 0..notes.size {
-    are_matches(matches[at], animals, observed_in(notes, at), absent_in(notes, at))
+  matches.size == notes.size and every reading: Reading {
+    if is_reading(reading, notes) {
+      are_matches(
+        matches[reading.at],
+        animals,
+        observed_in(notes, reading),
+        absent_in(notes, reading),
+      )
+    }
   }
 }

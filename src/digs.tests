@@ -149,7 +149,10 @@ pub data Dig { species: List<Species>, pieces: List<Piece> }
 
 // Each dig keeps to a few spots around three points in the mouth, so that its pieces often clash.
 pub fn draw(edit rng: Rng, has_gaps: Bool = false) -> Dig {
-  spots = every_spot()
+  draw_among(edit rng, every_spot(), has_gaps)
+}
+
+fn draw_among(edit rng: Rng, spots: [Spot], has_gaps: Bool) -> Dig {
   var pool = List<Int>()
   for _ in 0..3 {
     center = rng.below(spots.size)
@@ -163,11 +166,53 @@ pub fn draw(edit rng: Rng, has_gaps: Bool = false) -> Dig {
   }
 }
 
+fn spots_on(side: Str, spots: [Spot]) -> List<Spot> { spots.map(spot => Spot { ..spot, side }) }
+
+// Moves a piece that's all on the left to another side, which may be "?".
+fn Piece.moved_to(self, side: Str) -> Piece {
+  Piece {
+    text: side + @text.replace("L", ""),
+    seen: spots_on(side, @seen),
+    implied: spots_on(side, @implied),
+    absent: spots_on(side, @absent),
+  }
+}
+
+// About half of the pieces have a ?. The rest have the same few teeth on the left, the right or
+// both.
+pub fn draw_unsided(edit rng: Rng, has_gaps: Bool) -> Dig {
+  dig = draw_among(edit rng, every_spot().filter(spot => spot.side == "L"), has_gaps)
+  pieces = dig.pieces.map(piece => match rng.below(7) {
+    0 => piece
+    1 => piece.moved_to("R")
+    2 => {
+      right = dig.pieces[rng.below(dig.pieces.size)].moved_to("R")
+      Piece {
+        text: "{piece.text} {right.text}",
+        seen: piece.seen + right.seen,
+        implied: piece.implied + right.implied,
+        absent: piece.absent + right.absent,
+      }
+    }
+    else => piece.moved_to("?")
+  })
+
+  Dig { species: dig.species, pieces }
+}
+
 pub fn Species.matches(self, seen: [Spot], absent: [Spot]) -> Bool {
   @could_have(seen) and not absent.any(spot => @misses(spot, absent))
 }
 
 fn could_be_one_animal(group: [Piece], species: [Species]) -> Bool {
+  if group.find_where(piece => piece.text.starts_with("?")) is some(at) {
+    return ["L", "R"].any(side => {
+      var placed = copy group
+      placed[at] = Piece { ..group[at].moved_to(side), text: side }
+      could_be_one_animal(placed, species)
+    })
+  }
+
   taken = group.flat_map(piece => piece.seen + piece.implied)
   if Set.of(taken).size < taken.size { return false }
   if group.any(piece => piece.absent.any(spot => taken.has(spot))) { return false }

@@ -7,8 +7,9 @@ import ./counting_laws {
 }
 import ./exclusion_laws { Teeth, could_have }
 import ./matching { are_matches, is_rising }
-import ./note { Note, Place }
+import ./note { Note, Place, Side }
 import ./place_set { PlaceSet, share_a_place }
+import ./reading { Reading, is_reading, placed_on }
 
 part proofs/remains
 
@@ -26,63 +27,74 @@ pub type Remains {
   claim @absent.all_distinct(place => place)
 
 // Says that these are the remains of just the fragments in `group`, which could be one animal.
-pub spec fn Remains.stands_for(self, group: [Int], notes: [Note], animals: [Animal]) -> Bool {
+pub spec fn Remains.stands_for(self, group: [Reading], notes: [Note], animals: [Animal]) -> Bool {
   opaque
   could_be_one_animal(group, notes, animals)
     and are_matches(@matches, animals, @observed, @absent)
-    and @matches.is_empty() == (every at in group { not has_a_match(at, notes, animals) })
+    and @matches.is_empty() == (every reading in group { not has_a_match(reading, notes, animals) })
     and are_all_covered(@covered.places, group, notes)
     and are_all_gaps(@gaps.places, group, notes)
     and (@matches.is_empty() or are_all_observed(@observed, group, notes, animals))
     and (@matches.is_empty() or are_all_absent(@absent, group, notes, animals))
 }
 
-spec fn are_all_covered(places: [Place], group: [Int], notes: [Note]) -> Bool {
+spec fn are_all_covered(places: [Place], group: [Reading], notes: [Note]) -> Bool {
   every place: Place {
-    places.has(place) == any at in group { covered_by(notes, at).has(place) }
+    places.has(place) == any reading in group { covered_by(notes, reading).has(place) }
   }
 }
 
-spec fn are_all_gaps(places: [Place], group: [Int], notes: [Note]) -> Bool {
+spec fn are_all_gaps(places: [Place], group: [Reading], notes: [Note]) -> Bool {
   every place: Place {
-    places.has(place) == any at in group { absent_in(notes, at).has(place) }
+    places.has(place) == any reading in group { absent_in(notes, reading).has(place) }
   }
 }
 
-spec fn are_all_observed(places: [Place], group: [Int], notes: [Note], animals: [Animal]) -> Bool {
+spec fn are_all_observed(
+  places: [Place],
+  group: [Reading],
+  notes: [Note],
+  animals: [Animal],
+) -> Bool {
   every place: Place {
-    places.has(place) == any at in group {
-      has_a_match(at, notes, animals) and observed_in(notes, at).has(place)
+    places.has(place) == any reading in group {
+      has_a_match(reading, notes, animals) and observed_in(notes, reading).has(place)
     }
   }
 }
 
-spec fn are_all_absent(places: [Place], group: [Int], notes: [Note], animals: [Animal]) -> Bool {
+spec fn are_all_absent(
+  places: [Place],
+  group: [Reading],
+  notes: [Note],
+  animals: [Animal],
+) -> Bool {
   every place: Place {
-    places.has(place) == any at in group {
-      has_a_match(at, notes, animals) and absent_in(notes, at).has(place)
+    places.has(place) == any reading in group {
+      has_a_match(reading, notes, animals) and absent_in(notes, reading).has(place)
     }
   }
 }
 
-pub fn Remains.new(fragment: Note, take matches: List<Int>) -> Remains {
-  claim result.is_made_of(fragment, matches)
+// Any ? in the note is read as `side`.
+pub fn Remains.new(fragment: Note, side: Side, take matches: List<Int>) -> Remains {
+  claim result.is_made_of(fragment, side, matches)
 
-  absent = fragment.absent().map(place => place.read_as(:left))
+  absent = fragment.absent().map(place => place.read_as(side))
   Remains {
-    covered: PlaceSet.of(fragment.covered().map(place => place.read_as(:left))),
+    covered: PlaceSet.of(fragment.covered().map(place => place.read_as(side))),
     gaps: PlaceSet.of(absent),
-    observed: fragment.observed().map(place => place.read_as(:left)),
+    observed: fragment.observed().map(place => place.read_as(side)),
     absent,
     matches,
   }
 }
 
-pub spec fn Remains.is_made_of(self, fragment: Note, matches: [Int]) -> Bool {
-  @covered.places == fragment.covered_places()
-    and @gaps.places == fragment.absent_places()
-    and @observed == fragment.observed_places()
-    and @absent == fragment.absent_places()
+pub spec fn Remains.is_made_of(self, fragment: Note, side: Side, matches: [Int]) -> Bool {
+  @covered.places == placed_on(side, fragment.covered_places())
+    and @gaps.places == placed_on(side, fragment.absent_places())
+    and @observed == placed_on(side, fragment.observed_places())
+    and @absent == placed_on(side, fragment.absent_places())
     and @matches == matches
 }
 

@@ -185,20 +185,27 @@ fn holders_in(line: Str, after: Str, dig: digs.Dig) -> List<digs.Piece> {
   positions = tooth.words_of(labels else panic("it has holders"))
   expect Set.of(positions).size == positions.size
   holders = positions.map(label => dig.pieces[label.to_int() else panic("a label is a number")])
+  expect not place.contains("?")
   expect holders.all(piece => digs.names_of(piece.seen + piece.implied).has(place))
   holders
 }
 
 test "the repeats that are printed under the minimum agree with a model" (seed: u32) {
   var rng = random.new(seed)
-  for round in 0..40 {
-    dig = digs.draw(edit rng, has_gaps: round >= 20)
+  for round in 0..60 {
+    dig = if round < 40 {
+      digs.draw(edit rng, has_gaps: round >= 20)
+    } else {
+      digs.draw_unsided(edit rng, has_gaps: round >= 50)
+    }
+
     report = count_of(
       List.filled_by(dig.pieces.size, at => "{at}: {dig.pieces[at].text}").join("\n"),
       List.filled_by(dig.species.size, at => "s{at}: {dig.species[at].text}").join("\n"),
     )
     lines = report.lines()
-    spots = dig.pieces.flat_map(piece => piece.seen + piece.implied)
+    spots =
+      dig.pieces.flat_map(piece => piece.seen + piece.implied).filter(spot => spot.side != "?")
     most = spots.map(spot => spots.count(other => other == spot)).max() else 0
     if most > 1 {
       expect holders_in(lines[1], "  most repeated tooth: ", dig).size == most
@@ -234,6 +241,17 @@ test "any absence in the dig changes what the search is said to have ruled out" 
     == "  any fewer would give an animal the same tooth twice, a tooth where it has none,"
       + " or teeth that exclude its species"
   expect count_of("{triangle}\nwow!: R C") == count_of(triangle)
+}
+
+test "the lines under the minimum name no tooth whose side is unknown" {
+  any_fewer =
+    "  any fewer would give an animal the same tooth twice, or teeth that exclude its species"
+  expect count_of("? m1\n? m1\n? m1").lines()
+    == ["Minimum number of animals: 2", "  no tooth is repeated on the same side", any_fewer]
+  expect count_of("A: L m1\nB: ? m1\nC: L m1\nD: ? m1").lines()
+    == ["Minimum number of animals: 2", "  most repeated tooth: L m1 in A, C"]
+  expect count_of("A: L m1\nB: L m1\nC: ? m1\nD: ? m1\nE: ? m1").lines()
+    == ["Minimum number of animals: 3", "  most repeated tooth: L m1 in A, B", any_fewer]
 }
 
 test "the count says when the search gave up" {

@@ -6,20 +6,22 @@ import ./counting_laws {
   Sharing, are_apart, are_enough, are_needed, could_be_one_animal, is_in_a_group, is_sharing,
 }
 import ./note { Note, Place }
+import ./reading { Reading, is_reading }
 import ./remains { Remains }
 
 part proofs/sharing, proofs/dead_ends
 
 // A fragment was given to `owner`, which had `before`, or none if the fragment was its first.
-type Move { owner: Int, before: Remains? }
+type Move { reading: Reading, owner: Int, before: Remains? }
 
 // `:shared` has each owner's fragments, and `:stuck` has the fragment that was never got past.
-type Outcome = shared(List<List<Int>>) | impossible | stuck(Int)
+type Outcome = shared(List<List<Reading>>) | impossible | stuck(Int)
 
 // Fragments are named by their positions. Each try at placing one uses up some of `tries_left`,
 // according to the work that it takes.
 type Search {
-  fragments: [Remains],
+  // Each fragment's remains, and then those of its second reading if it has one.
+  fragments: [List<Remains>],
   // For each fragment, the first one that has just the same teeth and absences.
   first_alike: [Int],
   animals: [Animal],
@@ -27,7 +29,27 @@ type Search {
   notes: ProofOnly<List<Note>>,
 }
   claim @fragments.size == @notes.size
-  claim every at, fragment in @fragments { fragment.stands_for([at], @notes, @animals) }
+  claim are_each_ones_remains(@fragments, @notes, @animals)
+
+fn Search.remains_of(self, reading: Reading) -> read Remains {
+  @fragments[reading.at][Int(reading.is_right)]
+}
+
+fn Search.is_unsided(self, at: Int) -> Bool { @fragments[at].size > 1 }
+
+spec fn are_each_ones_remains(
+  fragments: [List<Remains>],
+  notes: [Note],
+  animals: [Animal],
+) -> Bool {
+  every at in 0..fragments.size {
+    at < notes.size
+      and fragments[at].size == 1 + Int(notes[at].is_unsided())
+      and every nth, each in fragments[at] {
+        each.stands_for([Reading { at, is_right: nth == 1 }], notes, animals)
+      }
+  }
+}
 
 spec fn names_every_fragment(order: [Int], notes: [Note]) -> Bool {
   every at in 0..notes.size { order.has(at) }
@@ -38,8 +60,14 @@ spec fn names_none_twice(order: [Int], notes: [Note]) -> Bool {
   order.all_distinct(at => at) and every at in order { 0 <= at < notes.size }
 }
 
-// Gives each fragment in turn to the first owner that can take it, and backs up when that would
-// need more than `limit` owners. It stops after `patience` tries, or when there are none left.
+// Returns the owner to try next, and whether on the right. Each is offered both sides of a ?.
+fn Search.choice_after(self, owner: Int, tried: Reading) -> (Int, Bool) {
+  if not tried.is_right and @is_unsided(tried.at) { (owner, true) } else { (owner + 1, false) }
+}
+
+// Gives each fragment in turn to the first owner that can take it, on either side if it has a ?,
+// and backs up when that would need more than `limit` owners. It stops after `patience` tries, or
+// when there are none left.
 fn Search.share(edit self, order: [Int], limit: Int, patience: Int) -> Outcome {
   proved require names_every_fragment(order, @notes)
   claim if result is :shared(groups) { is_sharing(groups, @notes, @animals) }
@@ -49,102 +77,119 @@ fn Search.share(edit self, order: [Int], limit: Int, patience: Int) -> Outcome {
 
   spec task = Task { notes: @notes, animals: @animals, order, limit }
   tries_to_keep = max(@tries_left - patience, 0)
-  var owners = List<Remains>(), moves = List<Move>(), owner = 0, furthest = 0
+  var owners = List<Remains>(), moves = List<Move>(), owner = 0, is_right = false
+  var furthest = 0
   while moves.size < order.size {
     invariant moves.size <= order.size, task.is_state(owners, moves)
-    invariant if names_none_twice(order, @notes) { task.has_missed_nothing(moves, owner) }
+    invariant if names_none_twice(order, @notes) { task.has_missed_nothing(moves, owner, is_right) }
 
     furthest = max(furthest, moves.size)
     if @tries_left <= tries_to_keep { return :stuck(order[furthest]) }
-    fragment = @fragments[order[moves.size]]
+    reading = Reading { at: order[moves.size], is_right }
+    fragment = @remains_of(reading)
     @tries_left -= if owner < owners.size { owners[owner].tries_to_join(fragment) } else { 1 }
     if owner < owners.size {
       joined = owners[owner].joined(fragment, @animals) else {
-        proof task.a_refusal_misses_nothing(owners, moves, owner, fragment)
-        owner += 1
+        proof task.a_refusal_misses_nothing(owners, moves, owner, reading, fragment)
+        (owner, is_right) = @choice_after(owner, reading)
         continue
       }
 
-      proof task.after_a_join(owners, moves, owner, fragment, joined)
-      moves.push(Move { owner, before: replace(edit owners[owner], joined) })
-      owner = 0
+      proof task.after_a_join(owners, moves, owner, reading, fragment, joined)
+      moves.push(Move { reading, owner, before: replace(edit owners[owner], joined) })
+      (owner, is_right) = (0, false)
     } else if owner == owners.size and owner < limit {
       owners.push(fragment)
-      moves.push(Move { owner, before: none })
-      owner = 0
+      moves.push(Move { reading, owner, before: none })
+      (owner, is_right) = (0, false)
     } else {
-      proof task.backing_up_misses_nothing(owners, moves, owner)
+      proof task.backing_up_misses_nothing(owners, moves, owner, is_right)
       move = moves.pop() else return :impossible
       if move.before is some(before) { owners[move.owner] = before } else { _ = owners.pop() }
-      owner = move.owner + 1
+      (owner, is_right) = @choice_after(move.owner, move.reading)
     }
   }
 
-  var groups = List.filled(owners.size, List<Int>())
+  var groups = List.filled(owners.size, List<Reading>())
   proof task.at_the_end(owners, moves)
   for at, move in moves {
     // Replaying the moves rebuilds the groups that the proof has followed.
     invariant groups.size == owners.size, is_padded(groups, task.groups_after(moves[..at]))
 
     proof task.replaying(groups, moves, at)
-    groups[move.owner].push(order[at])
+    groups[move.owner].push(move.reading)
   }
 
   :shared(groups)
 }
 
-// Returns the first owner from `start` on that can take the fragment, and what it then has.
+// Returns the first owner from `start` on that can take the fragment, how it's read, and what the
+// owner then has. Each is offered `preferred` before the fragment's other side.
 fn Search.first_taker(
   edit self,
   owners: [Remains],
   start: Size,
-  fragment: Remains,
-) -> (Size, Remains)? {
-  proved require fragment.has_its_matches(@animals)
+  preferred: Reading,
+) -> (Size, Reading, Remains)? {
+  proved require is_reading(preferred, @notes)
   proved require every owner in owners { owner.has_its_matches(@animals) }
-  claim if result is some((owner, joined)) {
-    owner < owners.size and remains.is_join(joined, owners[owner], fragment, @animals)
+  claim if result is some((owner, reading, joined)) {
+    owner < owners.size
+      and reading.at == preferred.at
+      and is_reading(reading, @notes)
+      and remains.is_join(joined, owners[owner], @remains_of(reading), @animals)
   }
 
+  readings = [preferred, preferred.flipped()]
   for owner in start..owners.size {
-    @tries_left -= owners[owner].tries_to_join(fragment)
-    if owners[owner].joined(fragment, @animals) is some(joined) { return (owner, joined) }
+    for reading in readings[..@fragments[preferred.at].size] {
+      fragment = @remains_of(reading)
+      @tries_left -= owners[owner].tries_to_join(fragment)
+      if owners[owner].joined(fragment, @animals) is some(joined) {
+        return (owner, reading, joined)
+      }
+    }
   }
 
   none
 }
 
+spec fn reads_every_fragment(order: [Reading], notes: [Note]) -> Bool {
+  (every reading in order { is_reading(reading, notes) }) and every at in 0..notes.size {
+    any reading in order { reading.at == at }
+  }
+}
+
 // Gives each fragment in turn to the first owner that can take it, or else to a new one. Owners
 // only gain teeth and gaps, so those that refused a fragment aren't asked about one just like it.
-fn Search.first_fit(edit self, order: [Int]) -> List<List<Int>> {
-  proved require names_every_fragment(order, @notes)
+fn Search.first_fit(edit self, order: [Reading]) -> List<List<Reading>> {
+  proved require reads_every_fragment(order, @notes)
   claim is_sharing(result, @notes, @animals)
 
-  var owners = List<Remains>(), groups = List<List<Int>>()
+  var owners = List<Remains>(), groups = List<List<Reading>>()
   var refusals = List.filled(@fragments.size, Size(0))
-  for at in order {
+  for preferred in order {
     invariant owners.size == groups.size
     invariant every owner, held in owners { held.stands_for(groups[owner], @notes, @animals) }
 
-    fragment = @fragments[at]
-    alike = @first_alike[at]
-    if @first_taker(owners, refusals[alike], fragment) is some((owner, joined)) {
+    alike = @first_alike[preferred.at]
+    if @first_taker(owners, refusals[alike], preferred) is some((owner, reading, joined)) {
       proof remains.a_join_stands_for_both(
         joined,
         owners[owner],
-        fragment,
+        @remains_of(reading),
         groups[owner],
-        at,
+        reading,
         @notes,
         @animals,
       )
       refusals[alike] = owner
       owners[owner] = joined
-      groups[owner].push(at)
+      groups[owner].push(reading)
     } else {
       refusals[alike] = owners.size
-      owners.push(fragment)
-      groups.push([at])
+      owners.push(@remains_of(preferred))
+      groups.push([preferred])
     }
   }
 
@@ -160,7 +205,8 @@ fn Search.enough_owners(edit self, order: [Int], goal: Int) -> Int {
   proved require names_every_fragment(order, @notes)
   claim are_enough(result, @notes, @animals)
 
-  var groups = @first_fit(order), rng = random.new(0)  // A fixed seed keeps reports repeatable.
+  var groups = @first_fit(order.map(at => Reading { at }))
+  var rng = random.new(0)  // A fixed seed keeps reports repeatable.
   for _ in 0..order.size * deals_per_fragment {
     invariant is_sharing(groups, @notes, @animals)
 
@@ -177,8 +223,13 @@ fn Search.keeps_apart(edit self, one: Int, other: Int) -> Bool {
   claim if result { are_apart([one, other], @notes, @animals) }
 
   if one == other { return false }
-  @tries_left -= @fragments[one].tries_to_join(@fragments[other])
-  if @fragments[one].joined(@fragments[other], @animals) is not none { return false }
+  for mine in @fragments[one] {
+    for theirs in @fragments[other] {
+      @tries_left -= mine.tries_to_join(theirs)
+      if mine.joined(theirs, @animals) is not none { return false }
+    }
+  }
+
   proof a_refused_pair_is_apart(@fragments, one, other, @notes, @animals)
   true
 }
@@ -238,6 +289,11 @@ fn Search.more_apart(edit self, start: [Int], order: [Int], goal: Int) -> List<I
   }
 
   apart
+}
+
+fn remains_of_each_reading(fragment: Note, matches: List<Int>) -> List<Remains> {
+  left = Remains(fragment, :left, matches)
+  if fragment.is_unsided() { [left, Remains(fragment, :right, matches)] } else { [left] }
 }
 
 fn first_alike_in(notes: [Note]) -> List<Int> {
@@ -301,18 +357,14 @@ pub fn fewest(
   claim are_enough(result.at_most, notes, animals), are_needed(result.at_least, notes, animals)
   claim result.at_least >= apart.size
 
-  fragments = List.filled_by(notes.size, at => Remains(notes[at], matches[at]))
-  prove every at, fragment in fragments { fragment.stands_for([at], notes, animals) } by {
-    remains.one_fragment(fragment, matches[at], at, notes, animals)
-  }
-
+  fragments = List.filled_by(notes.size, at => remains_of_each_reading(notes[at], matches[at]))
   _ = take matches  // The fragments have their own copies, and these can be large.
 
   // A dead end shows soonest if the fragments with the least choice go first.
   var is_apart = Set.of(apart)
   var order = List.filled_by(fragments.size, at => at)
   order.sort_by(
-    at => (not is_apart.has(at), fragments[at].matches.size, -fragments[at].observed.size)
+    at => (not is_apart.has(at), fragments[at][0].matches.size, -fragments[at][0].observed.size)
   )
 
   first_alike = first_alike_in(notes)

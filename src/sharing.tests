@@ -1,17 +1,23 @@
 import ./digs
 import ./matching
 
-fn dealt(notes: [Note], animals: [Animal], first_alike: [Int]) -> List<List<Int>> {
-  fragments = notes.map(each => Remains(each, matching.possible_matches(animals, each)))
+fn dealt(notes: [Note], animals: [Animal], first_alike: [Int]) -> List<List<Reading>> {
+  fragments =
+    notes.map(each => remains_of_each_reading(each, matching.possible_matches(animals, each)))
   var search = Search { fragments, first_alike, animals, tries_left: 0, notes: proof_only(notes) }
-  search.first_fit(List.filled_by(notes.size, at => at))
+  search.first_fit(List.filled_by(notes.size, at => Reading { at }))
 }
 
 test "passing over the owners that refused a like fragment changes no group" {
-  has_gaps = each(false, true)
+  (has_gaps, has_unsided) = (each(false, true), each(false, true))
   var rng = random.new(6)
   for _ in 0..500 {
-    dig = digs.draw(edit rng, has_gaps)
+    dig = if has_unsided {
+      digs.draw_unsided(edit rng, has_gaps)
+    } else {
+      digs.draw(edit rng, has_gaps)
+    }
+
     animals = dig.species.map(each => animal.parse("animal", each.text))
     written = dig.pieces.map(piece => note.parse(piece.text))
 

@@ -8,6 +8,7 @@ import ./counting_laws {
 }
 import ./exclusion_laws { Teeth, could_have }
 import ./note { Note, Place, Side }
+import ./reading { Reading, is_reading }
 
 part proofs/side_laws
 
@@ -28,9 +29,9 @@ spec fn are_copies(notes: [Note], origins: [Origin], lefts: [Note]) -> Bool {
     and origins.all_distinct(origin => origin)
     and every at, origin in origins {
       0 <= origin.at < lefts.size
-        and is_copy(covered_by(notes, at), origin.side, covered_by(lefts, origin.at))
-        and is_copy(observed_in(notes, at), origin.side, observed_in(lefts, origin.at))
-        and is_copy(absent_in(notes, at), origin.side, absent_in(lefts, origin.at))
+        and is_copy(notes[at].covered_places(), origin.side, lefts[origin.at].covered_places())
+        and is_copy(notes[at].observed_places(), origin.side, lefts[origin.at].observed_places())
+        and is_copy(notes[at].absent_places(), origin.side, lefts[origin.at].absent_places())
     }
 }
 

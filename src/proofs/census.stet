@@ -2,8 +2,11 @@
 part of census
 
 spec fn is_held(repeat: Repeat, notes: [Note]) -> Bool {
-  repeat.holders.all_distinct(at => at)
-    and every at in repeat.holders { covered_by(notes, at).has(repeat.place) }
+  repeat.holders.all_distinct(at => at) and every at in repeat.holders {
+    0 <= at < notes.size
+      and not notes[at].is_unsided()
+      and notes[at].covered_places().has(repeat.place)
+  }
 }
 
 proof fn a_repeat_is_apart(repeat: Repeat, notes: [Note], animals: [Animal]) {
@@ -12,19 +15,20 @@ proof fn a_repeat_is_apart(repeat: Repeat, notes: [Note], animals: [Animal]) {
 }
 
 proof fn different_species_are_apart(
-  a: Int,
-  b: Int,
+  a: Reading,
+  b: Reading,
   matches: [List<Int>],
   notes: [Note],
   animals: [Animal],
 ) {
   require counting_laws.are_each_ones_matches(matches, notes, animals)
-  require not matches_of(matches, a).is_empty(), not matches_of(matches, b).is_empty()
-  require every animal in matches_of(matches, a) { not matches_of(matches, b).has(animal) }
+  require is_reading(a, notes), is_reading(b, notes)
+  require not matches[a.at].is_empty(), not matches[b.at].is_empty()
+  require every animal in matches[a.at] { not matches[b.at].has(animal) }
   claim not could_be_one_animal([a, b], notes, animals)
 
-  prove could_show(animals[matches[a][0]], observed_in(notes, a), absent_in(notes, a))
-  prove could_show(animals[matches[b][0]], observed_in(notes, b), absent_in(notes, b))
+  prove could_show(animals[matches[a.at][0]], observed_in(notes, a), absent_in(notes, a))
+  prove could_show(animals[matches[b.at][0]], observed_in(notes, b), absent_in(notes, b))
   prove counting_laws.has_a_match(a, notes, animals)
     and counting_laws.has_a_match(b, notes, animals)
   prove observed_in(notes, a).all_distinct(place => place)
@@ -63,14 +67,12 @@ proof fn separate_repeats_are_apart(
     a_repeat_is_apart(last, notes, animals)
     prove every a in holders {
       every b in last.holders {
-        a != b
-          and not could_be_one_animal([a, b], notes, animals)
-          and not could_be_one_animal([b, a], notes, animals)
+        a != b and are_two_animals(a, b, notes, animals) and are_two_animals(b, a, notes, animals)
       }
     } by {
       prove not matches_of(matches, a).is_empty()
       prove every animal in matches_of(matches, a) { not matches_of(matches, b).has(animal) }
-      different_species_are_apart(b, a, matches, notes, animals)
+      different_species_are_apart(Reading { at: b }, Reading { at: a }, matches, notes, animals)
     }
   }
 }

@@ -16,31 +16,33 @@ proof fn a_match_for_both_is_one_for_each(a: Remains, b: Remains, animals: [Anim
 pub proof fn one_fragment(
   made: Remains,
   matches: [Int],
-  at: Int,
+  reading: Reading,
   notes: [Note],
   animals: [Animal],
 ) {
-  require 0 <= at < notes.size, made.is_made_of(notes[at], matches)
-  require are_matches(matches, animals, observed_in(notes, at), absent_in(notes, at))
-  claim made.stands_for([at], notes, animals)
+  require is_reading(reading, notes), made.is_made_of(notes[reading.at], reading.side(), matches)
+  require are_matches(matches, animals, observed_in(notes, reading), absent_in(notes, reading))
+  claim made.stands_for([reading], notes, animals)
 
-  if matches.first() is some(species) { prove could_have(animals[species], observed_in(notes, at)) }
+  if matches.first() is some(species) {
+    prove could_have(animals[species], observed_in(notes, reading))
+  }
 }
 
 pub proof fn a_join_stands_for_both(
   both: Remains,
   a: Remains,
   b: Remains,
-  group: [Int],
-  at: Int,
+  group: [Reading],
+  reading: Reading,
   notes: [Note],
   animals: [Animal],
 ) {
-  require a.stands_for(group, notes, animals), b.stands_for([at], notes, animals)
+  require a.stands_for(group, notes, animals), b.stands_for([reading], notes, animals)
   require is_join(both, a, b, animals)
-  claim both.stands_for(group + [at], notes, animals)
+  claim both.stands_for(group + [reading], notes, animals)
 
-  grown = group + [at]
+  grown = group + [reading]
 
   prove are_all_covered(both.covered.places, grown, notes)
   prove are_all_gaps(both.gaps.places, grown, notes)
@@ -61,16 +63,16 @@ pub proof fn a_join_stands_for_both(
 pub proof fn a_refused_join_is_no_animal(
   a: Remains,
   b: Remains,
-  group: [Int],
-  at: Int,
+  group: [Reading],
+  reading: Reading,
   notes: [Note],
   animals: [Animal],
 ) {
-  require a.stands_for(group, notes, animals), b.stands_for([at], notes, animals)
-  require is_join(none, a, b, animals), not group.has(at)
-  claim not could_be_one_animal(group + [at], notes, animals)
+  require a.stands_for(group, notes, animals), b.stands_for([reading], notes, animals)
+  require is_join(none, a, b, animals), not group.has(reading)
+  claim not could_be_one_animal(group + [reading], notes, animals)
 
-  grown = group + [at]
+  grown = group + [reading]
 
   if share_a_place(a.covered.places, b.covered.places) {
     prove not take_different_places(grown, notes)

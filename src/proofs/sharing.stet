@@ -8,19 +8,19 @@ spec data Task { notes: List<Note>, animals: List<Animal>, order: List<Int>, lim
 spec fn Task.next(self, moves: [Move]) -> Int { @order.get(moves.size) else 0 }
 
 // Gives a fragment to an owner, who may be a new one.
-spec fn given(groups: [List<Int>], owner: Int, at: Int) -> [List<Int>] {
+spec fn given(groups: [List<Reading>], owner: Int, reading: Reading) -> [List<Reading>] {
   if 0 <= owner < groups.size {
-    groups.with_item_at(owner, groups[owner] + [at])
+    groups.with_item_at(owner, groups[owner] + [reading])
   } else {
-    groups + [[at]]
+    groups + [[reading]]
   }
 }
 
 // Each owner's fragments.
-spec fn Task.groups_after(self, moves: [Move]) -> [List<Int>] {
+spec fn Task.groups_after(self, moves: [Move]) -> [List<Reading>] {
   last = moves.last() else return []
   earlier = moves[..moves.size - 1]
-  given(@groups_after(earlier), last.owner, @next(earlier))
+  given(@groups_after(earlier), last.owner, last.reading)
 }
 
 // Says that each move has kept what its owner had before.
@@ -28,12 +28,15 @@ spec fn Task.can_undo(self, moves: [Move]) -> Bool {
   last = moves.last() else return true
   earlier = moves[..moves.size - 1]
   groups = @groups_after(earlier)
-  @can_undo(earlier) and match last.before {
-    some(before) => {
-      0 <= last.owner < groups.size and before.stands_for(groups[last.owner], @notes, @animals)
+  @can_undo(earlier)
+    and last.reading.at == @next(earlier)
+    and is_reading(last.reading, @notes)
+    and match last.before {
+      some(before) => {
+        0 <= last.owner < groups.size and before.stands_for(groups[last.owner], @notes, @animals)
+      }
+      none => last.owner == groups.size
     }
-    none => last.owner == groups.size
-  }
 }
 
 spec fn Task.is_state(self, owners: [Remains], moves: [Move]) -> Bool {
@@ -49,27 +52,21 @@ proof fn Task.after_a_join(
   owners: [Remains],
   moves: [Move],
   owner: Int,
+  reading: Reading,
   fragment: Remains,
   joined: Remains,
 ) {
   require @is_state(owners, moves), 0 <= owner < owners.size
-  require fragment.stands_for([@next(moves)], @notes, @animals)
+  require reading.at == @next(moves), is_reading(reading, @notes)
+  require fragment.stands_for([reading], @notes, @animals)
   require remains.is_join(joined, owners[owner], fragment, @animals)
   claim @is_state(
     owners.with_item_at(owner, joined),
-    moves + [Move { owner, before: owners[owner] }],
+    moves + [Move { reading, owner, before: owners[owner] }],
   )
 
   group = @groups_after(moves)[owner]
-  remains.a_join_stands_for_both(
-    joined,
-    owners[owner],
-    fragment,
-    group,
-    @next(moves),
-    @notes,
-    @animals,
-  )
+  remains.a_join_stands_for_both(joined, owners[owner], fragment, group, reading, @notes, @animals)
 }
 
 proof fn Task.groups_have_what_was_placed(self, moves: [Move], at: Int) {
@@ -93,7 +90,7 @@ proof fn Task.at_the_end(self, owners: [Remains], moves: [Move]) {
 }
 
 // Says that `padded` is `groups`, and then groups that are still empty.
-spec fn is_padded(padded: [List<Int>], groups: [List<Int>]) -> Bool {
+spec fn is_padded(padded: [List<Reading>], groups: [List<Reading>]) -> Bool {
   groups.size <= padded.size and every at, group in padded { group == (groups.get(at) else []) }
 }
 
@@ -104,36 +101,43 @@ proof fn Task.earlier_moves(self, moves: [Move], count: Int) {
   if count < moves.size { @earlier_moves(moves[..moves.size - 1], count) }
 }
 
-proof fn Task.replaying(self, padded: [List<Int>], moves: [Move], at: Int) {
+proof fn Task.replaying(self, padded: [List<Reading>], moves: [Move], at: Int) {
   require @can_undo(moves), 0 <= at < moves.size, moves.size == @order.size
   require padded.size == @groups_after(moves).size, is_padded(padded, @groups_after(moves[..at]))
   claim 0 <= moves[at].owner < padded.size
-  claim is_padded(given(padded, moves[at].owner, @order[at]), @groups_after(moves[..at + 1]))
+  claim is_padded(given(padded, moves[at].owner, moves[at].reading), @groups_after(moves[..at + 1]))
 
   @earlier_moves(moves, at + 1)
 }
 
 proof fn a_refused_pair_is_apart(
-  fragments: [Remains],
+  fragments: [List<Remains>],
   one: Int,
   other: Int,
   notes: [Note],
   animals: [Animal],
 ) {
   require fragments.size == notes.size, 0 <= one < notes.size, 0 <= other < notes.size, one != other
-  require every at, fragment in fragments { fragment.stands_for([at], notes, animals) }
-  require remains.is_join(none, fragments[one], fragments[other], animals)
+  require are_each_ones_remains(fragments, notes, animals)
+  require every mine in fragments[one] {
+    every theirs in fragments[other] { remains.is_join(none, mine, theirs, animals) }
+  }
+
   claim are_apart([one, other], notes, animals)
 
-  remains.a_refused_join_is_no_animal(
-    fragments[one],
-    fragments[other],
-    [one],
-    other,
-    notes,
-    animals,
-  )
-  if could_be_one_animal([other, one], notes, animals) {
-    counting_laws.fewer_could_be_one_animal([one, other], [other, one], notes, animals)
+  prove every a: Reading {
+    every b: Reading {
+      if a.at == one and b.at == other and is_reading(a, notes) and is_reading(b, notes) {
+        not could_be_one_animal([a, b], notes, animals)
+          and not could_be_one_animal([b, a], notes, animals)
+      }
+    }
+  } by {
+    mine = fragments[one][Int(a.is_right)]
+    theirs = fragments[other][Int(b.is_right)]
+    remains.a_refused_join_is_no_animal(mine, theirs, [a], b, notes, animals)
+    if could_be_one_animal([b, a], notes, animals) {
+      counting_laws.fewer_could_be_one_animal([a, b], [b, a], notes, animals)
+    }
   }
 }

@@ -12,43 +12,51 @@ proof fn symmetric_has_both_sides(mouth: [Place]) {
   claim every place: Place { symmetric(mouth).has(place) == mouth.has(on(:left, place)) }
 }
 
-spec fn copies_of(group: [Int], origins: [Origin]) -> [Int] {
-  range_list(0, origins.size).filter(at => origins.get(at) is some(origin) and group.has(origin.at))
+spec fn copies_of(group: [Reading], origins: [Origin]) -> [Reading] {
+  range_list(0, origins.size)
+    .filter(at => origins.get(at) is some(origin) and group.any(each => each.at == origin.at))
+    .map(at => Reading { at })
 }
 
 proof fn a_copy_has_no_more_matches(
-  at: Int,
+  at: Reading,
   notes: [Note],
   origins: [Origin],
   lefts: [Note],
   animals: [Animal],
 ) {
-  require are_copies(notes, origins, lefts), 0 <= at < origins.size, has_a_match(at, notes, animals)
-  claim has_a_match(origins[at].at, lefts, animals)
+  require are_copies(notes, origins, lefts),
+    0 <= at.at < origins.size,
+    has_a_match(at, notes, animals)
+  claim has_a_match(Reading { at: origins[at.at].at }, lefts, animals)
 
-  origin = origins[at]
+  origin = origins[at.at]
   prove every animal in animals {
     if could_show(animal, observed_in(notes, at), absent_in(notes, at)) {
-      could_show(animal, observed_in(lefts, origin.at), absent_in(lefts, origin.at))
+      could_show(
+        animal,
+        observed_in(lefts, Reading { at: origin.at }),
+        absent_in(lefts, Reading { at: origin.at }),
+      )
     }
   } by {
     absence_laws.the_sides_are_alike(
       animal,
       absent_in(notes, at),
       origin.side,
-      absent_in(lefts, origin.at),
+      absent_in(lefts, Reading { at: origin.at }),
     )
     exclusion_laws.the_sides_are_alike(
       animal,
       observed_in(notes, at),
       origin.side,
-      observed_in(lefts, origin.at),
+      observed_in(lefts, Reading { at: origin.at }),
     )
   }
 }
 
 proof fn copies_take_different_places(
-  group: [Int],
+  group: [Reading],
   notes: [Note],
   origins: [Origin],
   lefts: [Note],
@@ -57,13 +65,18 @@ proof fn copies_take_different_places(
   claim counting_laws.take_different_places(copies_of(group, origins), notes)
 }
 
-proof fn copies_leave_gaps_empty(group: [Int], notes: [Note], origins: [Origin], lefts: [Note]) {
+proof fn copies_leave_gaps_empty(
+  group: [Reading],
+  notes: [Note],
+  origins: [Origin],
+  lefts: [Note],
+) {
   require are_copies(notes, origins, lefts), counting_laws.leave_gaps_empty(group, lefts)
   claim counting_laws.leave_gaps_empty(copies_of(group, origins), notes)
 }
 
 proof fn copies_could_be_one_animal(
-  group: [Int],
+  group: [Reading],
   notes: [Note],
   origins: [Origin],
   lefts: [Note],
@@ -76,7 +89,9 @@ proof fn copies_could_be_one_animal(
   copies_take_different_places(group, notes, origins, lefts)
   copies_leave_gaps_empty(group, notes, origins, lefts)
   prove every at in copies {
-    if has_a_match(at, notes, animals) { has_a_match(origins[at].at, lefts, animals) }
+    if has_a_match(at, notes, animals) {
+      has_a_match(Reading { at: origins[at.at].at }, lefts, animals)
+    }
   } by {
     a_copy_has_no_more_matches(at, notes, origins, lefts, animals)
   }
