@@ -22,8 +22,18 @@ pub data Census {
   most_repeated: Repeat?,
   // Repeats in different species. It's empty unless they add up to more than `most_repeated`.
   by_species: List<Repeat>,
-  // Whether it took the search to raise `bounds.at_least` above what the repeats show.
+  // Whether `bounds.at_least` is above what these repeats show.
   is_raised_by_search: Bool,
+}
+
+// Returns repeats that take many animals, whichever sides the ? fragments were on. The search would
+// be slow to find that 21 copies of a tooth don't fit in 10 animals.
+fn repeats_on_any_side(notes: [Note], by_place: [Repeat], matches: [List<Int>]) -> List<Repeat> {
+  if not notes.any(each => each.is_unsided()) { return [] }
+  by_tooth = repeats.by_tooth(notes.map(each => each.covered()))
+  separate = species.separate_repeats(by_place + by_tooth, matches)
+  most = by_tooth.max_by(repeat => repeat.animals()) else return separate
+  if species.animal_count(separate) > most.animals() { separate } else { [most] }
 }
 
 pub fn of(notes: [Note], animals: [Animal], max_tries: Int = usual_max_tries) -> Census {
@@ -46,7 +56,7 @@ pub fn of(notes: [Note], animals: [Animal], max_tries: Int = usual_max_tries) ->
   by_teeth = most_repeated?.holders else []
   by_place = repeats.by_place(covered)
   separate = species.separate_repeats(by_place, matches)
-  by_species: List<Repeat> = if species.holder_count(separate) > by_teeth.size {
+  by_species: List<Repeat> = if species.animal_count(separate) > by_teeth.size {
     separate
   } else {
     []
@@ -64,7 +74,8 @@ pub fn of(notes: [Note], animals: [Animal], max_tries: Int = usual_max_tries) ->
     separate_repeats_are_apart(by_species, by_place, matches, notes, animals)
   }
 
-  bounds = sharing.fewest(notes, animals, matches, apart, max_tries)
+  needed = species.animal_count(repeats_on_any_side(notes, by_place, matches))
+  bounds = sharing.fewest(notes, animals, matches, apart, needed, max_tries)
   Census {
     bounds,
     most_repeated,

@@ -82,6 +82,20 @@ test "teeth that are too many for one side may be on two" {
   expect bounds_of(["? !p1-2", "L !p3", "R !p4"], [cat]) == exactly(2)
 }
 
+fn copies(count: Size, text: Str) -> List<Str> { List.filled(count, text) }
+
+test "many copies of a tooth with no known side take half as many animals, with no search" {
+  references: List<Str> = if each(false, true) { [dog, human] } else { [] }
+  (others, count) = each(("? ...", 21), ("L m1", 26), ("R [m1]", 26), ("L m1 R m1", 31))
+  notes = copies(41, "? m1") + copies(10, others)
+  expect bounds_of(notes, references, max_tries: 0) == exactly(count)
+}
+
+test "each species has its own odd animal, and a side that's known still counts in full" {
+  expect bounds_of(copies(21, "? p1-4") + copies(21, "? M3"), [dog, human]) == exactly(22)
+  expect bounds_of(copies(21, "R p1-4") + copies(21, "? M3"), [dog, human]) == exactly(32)
+}
+
 // The rest is a slow model of a small world, which calls none of the program's rules. A piece is
 // the teeth that it has, each written with its side, as in "L p1".
 const places: List<Text> = ["L p1", "L p2", "L p3", "L p4", "L m1", "L m2", "R p1", "R p4", "R m2"]
@@ -294,5 +308,25 @@ test "digs of pieces of real jaws get an exact count, gaps included" {
   for _ in 0..rounds {
     count = of(List.filled_by(size, _ => draw_find_with_gaps(edit rng)), animals)
     expect count.bounds.at_least == count.bounds.at_most
+  }
+}
+
+// Writes a ? for the side of about `percent` of the notes, each of which has just one.
+fn with_sides_lost(edit rng: random.Rng, notes: [Note], percent: Int) -> List<Note> {
+  notes.map(each => {
+    text = "{each}"
+    note.parse(if rng.below(100) < percent { "?{text[1..]}" } else { text })
+  })
+}
+
+test "digs of 30 pieces of real jaws get an exact count, with some or all of their sides unknown" {
+  percent = each(20, 50, 100)
+  animals = Mammal.all.map(each => animal.parse(each.name, each.formula))
+  var rng = random.new(12)
+  for _ in 0..100 {
+    notes = List.filled_by(30, _ => draw_find(edit rng))
+    count = of(with_sides_lost(edit rng, notes, percent), animals)
+    expect count.bounds.at_least == count.bounds.at_most
+    expect count.bounds.at_least <= of(notes, animals).bounds.at_most
   }
 }

@@ -2,8 +2,20 @@
 // each of those fragments came from a different animal.
 import ./note { Place }
 
-// `holders` are the positions of the fragments that cover `place`.
-pub data Repeat { place: Place, holders: List<Int> }
+// `holders` are the positions of the fragments that cover `place`. If its side is unknown, they
+// have its tooth on any side, and those in `on_both_sides` have two of it.
+pub data Repeat { place: Place, holders: List<Int>, on_both_sides: Set<Int> = Set() }
+
+// How many animals it takes for the holders that are counted. Each has two sides for a tooth.
+pub fn Repeat.animals_among(self, is_counted: fn(Int) -> Bool) -> Int {
+  if @place.side != :unknown { return @holders.count(is_counted) }
+  twice = @holders.count(at => is_counted(at) and @on_both_sides.has(at))
+  (@holders.count(is_counted) + twice).ceil_div(2)
+}
+
+pub fn Repeat.animals(self) -> Int {
+  if @place.side != :unknown { @holders.size } else { @animals_among(_ => true) }
+}
 
 // Says that `holders` names each fragment that covers the place, once, and no others.
 spec fn are_holders(holders: [Int], place: Place, fragments: [List<Place>]) -> Bool {
@@ -36,6 +48,16 @@ pub fn by_place(fragments: [List<Place>]) -> List<Repeat> {
   var places = Set.of(fragments.flatten()).keys()
   places.sort_by(place => (place.tooth.position(), Int(place.tooth.jaw), Int(place.side)))
   places.map(place => Repeat { place, holders: holders_of(place, fragments) })
+}
+
+// The repeats of each tooth, whichever side it's on.
+pub fn by_tooth(fragments: [List<Place>]) -> List<Repeat> {
+  sideless = fragments.map(covered => covered.map(place => Place { ..place, side: :unknown }))
+  by_place(sideless).map(repeat => {
+    (left, right) = (repeat.place.read_as(:left), repeat.place.read_as(:right))
+    twice = repeat.holders.filter(at => fragments[at].has(left) and fragments[at].has(right))
+    Repeat { ..repeat, on_both_sides: Set.of(twice) }
+  })
 }
 
 // Returns none if no fragment has a tooth.

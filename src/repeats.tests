@@ -28,3 +28,10 @@ test "a tie goes to a tooth that was seen" {
 
 expect most_in([]) == "none"
 expect most_in(["L ...", "R ..."]) == "none"
+
+test "a tooth's copies on any side take half as many animals, rounded up" {
+  notes: List<Str> = ["L m1 R m1", "? m1-2", "R [m1]", "L p3-m1 R m2", "? !m1 M1"]
+  found = by_tooth(notes.map(text => note.parse(text).covered()))
+  expect found.map(repeat => "{repeat.place} in {repeat.holders}: {repeat.animals()}")[2..]
+    == ["? M1 in [4]: 1", "? m1 in [0, 1, 2, 3]: 3", "? m2 in [1, 3]: 1"]
+}

@@ -343,19 +343,21 @@ fn Search.narrow(
 
 const short_patience = 1000
 
-// `apart` has the positions of fragments that are known to be from different animals. The search
-// may take exponential time, so each of its four stages gives up within about `max_tries`.
+// `apart` has the positions of fragments that are known to be from different animals, and it's
+// known to take `needed` animals or more. The search may take exponential time, so each of its four
+// stages gives up within about `max_tries`.
 pub fn fewest(
   notes: [Note],
   animals: [Animal],
   take matches: List<List<Int>>,
   apart: [Int],
+  needed: Int,
   max_tries: Int,
 ) -> Bounds {
   proved require counting_laws.are_each_ones_matches(matches, notes, animals)
-  proved require are_apart(apart, notes, animals)
+  proved require are_apart(apart, notes, animals), are_needed(needed, notes, animals)
   claim are_enough(result.at_most, notes, animals), are_needed(result.at_least, notes, animals)
-  claim result.at_least >= apart.size
+  claim result.at_least >= apart.size, result.at_least >= needed
 
   fragments = List.filled_by(notes.size, at => remains_of_each_reading(notes[at], matches[at]))
   _ = take matches  // The fragments have their own copies, and these can be large.
@@ -377,7 +379,8 @@ pub fn fewest(
   }
 
   proof counting_laws.each_needs_an_animal(apart, notes, animals)
-  var start = Bounds { at_least: apart.size, at_most: search.enough_owners(order, apart.size) }
+  at_least = max(apart.size, needed)
+  var start = Bounds { at_least, at_most: search.enough_owners(order, goal: at_least) }
 
   // Absences keep fragments apart in ways that no repeat shows, and backing up is slow to find
   // them.
@@ -387,7 +390,7 @@ pub fn fewest(
 
     // No two of them could be one animal, so each needs its own.
     proof counting_laws.each_needs_an_animal(more, notes, animals)
-    start.at_least = more.size
+    start.at_least = max(at_least, more.size)
     is_apart = Set.of(more)
     order.sort_by(at => not is_apart.has(at))
   }

@@ -10,7 +10,9 @@ spec fn is_among(repeat: Repeat, by_place: [Repeat], matches: [List<Int>]) -> Bo
   repeat.holders.all_distinct(at => at)
     and (every at in repeat.holders { not matches_of(matches, at).is_empty() })
     and any whole in by_place {
-      whole.place == repeat.place and every at in repeat.holders { whole.holders.has(at) }
+      whole.place == repeat.place
+        and whole.on_both_sides == repeat.on_both_sides
+        and every at in repeat.holders { whole.holders.has(at) }
     }
 }
 
@@ -71,10 +73,10 @@ fn tallies_of(by_place: [Repeat], matches: [List<Int>]) -> List<Tally> {
 
   sets.filter_map(animals => {
     is_within = sets.map(other => not other.is_empty() and animals.has_all(other))
-    most = try by_place.max_by(repeat => repeat.holders.count(at => is_within[set_numbers[at]]))
+    most = try by_place.max_by(repeat => repeat.animals_among(at => is_within[set_numbers[at]]))
     holders = most.holders.filter(at => is_within[set_numbers[at]])
     if holders.is_empty() { return none }
-    tally = Tally { animals, repeat: Repeat { place: most.place, holders } }
+    tally = Tally { animals, repeat: Repeat { ..most, holders } }
     prove every at in tally.repeat.holders { not matches_of(matches, at).is_empty() }
     prove is_among(tally.repeat, by_place, matches)
     prove can_only_be(animals, tally.repeat, matches)
@@ -106,23 +108,23 @@ fn chosen_from(
   chosen
 }
 
-pub fn holder_count(repeats: [Repeat]) -> Int { repeats.sum(repeat => repeat.holders.size) }
+pub fn animal_count(repeats: [Repeat]) -> Int { repeats.sum(repeat => repeat.animals()) }
 
 // Returns repeats whose holders have no possible match in common with another repeat's holders. It
-// looks for many holders, but may miss the most. `matches` has the positions of each fragment's
+// looks for many animals, but may miss the most. `matches` has the positions of each fragment's
 // possible matches, in rising order.
 pub fn separate_repeats(by_place: [Repeat], matches: [List<Int>]) -> List<Repeat> {
   proved require name_fragments_once(by_place, matches.size)
   claim are_separate(result, by_place, matches)
 
   tallies = tallies_of(by_place, matches)
-  largest_first = tallies.sorted_by(tally => (-tally.repeat.holders.size, tally.animals.size))
+  largest_first = tallies.sorted_by(tally => (-tally.repeat.animals(), tally.animals.size))
   narrowest_first = largest_first.sorted_by(tally => tally.animals.size)
   var best = List<Repeat>()
   for first in largest_first {
     for order in [largest_first[..], narrowest_first[..]] {
       chosen = chosen_from(first, order, proof_only(by_place), proof_only(matches))
-      if holder_count(chosen) > holder_count(best) { best = chosen }
+      if animal_count(chosen) > animal_count(best) { best = chosen }
     }
   }
 
