@@ -2,8 +2,7 @@
 import ./absence_laws { could_show }
 import ./animal { Animal }
 import ./counting_laws {
-  absent_in, are_apart, are_enough, are_needed, are_two_animals, could_be_one_animal, covered_by,
-  observed_in,
+  absent_in, are_apart, are_enough, are_needed, could_be_one_animal, covered_by, observed_in,
 }
 import ./matching
 import ./note { Note, Place }

@@ -96,6 +96,14 @@ test "each species has its own odd animal, and a side that's known still counts 
   expect bounds_of(copies(21, "R p1-4") + copies(21, "? M3"), [dog, human]) == exactly(32)
 }
 
+test "fragments that can't share a side are counted, though no one tooth shows it" {
+  expect bounds_of(copies(40, "? c") + copies(40, "? !c"), []) == exactly(21)
+  expect bounds_of(["? p2-3", "? p3-4", "? p2 p4"].flat_map(text => copies(20, text)), [dog])
+    == exactly(30)
+  expect bounds_of(["? p3-4", "L p3", "R p4"].flat_map(text => copies(20, text)), [dog])
+    == exactly(30)
+}
+
 // The rest is a slow model of a small world, which calls none of the program's rules. A piece is
 // the teeth that it has, each written with its side, as in "L p1".
 const places: List<Text> = ["L p1", "L p2", "L p3", "L p4", "L m1", "L m2", "R p1", "R p4", "R m2"]
@@ -320,11 +328,16 @@ fn with_sides_lost(edit rng: random.Rng, notes: [Note], percent: Int) -> List<No
 }
 
 test "digs of 30 pieces of real jaws get an exact count, with some or all of their sides unknown" {
-  percent = each(20, 50, 100)
+  (has_gaps, percent) = (each(false, true), each(20, 50, 100))
   animals = Mammal.all.map(each => animal.parse(each.name, each.formula))
   var rng = random.new(12)
   for _ in 0..100 {
-    notes = List.filled_by(30, _ => draw_find(edit rng))
+    notes = List.filled_by(30, _ => if has_gaps {
+      draw_find_with_gaps(edit rng)
+    } else {
+      draw_find(edit rng)
+    })
+
     count = of(with_sides_lost(edit rng, notes, percent), animals)
     expect count.bounds.at_least == count.bounds.at_most
     expect count.bounds.at_least <= of(notes, animals).bounds.at_most

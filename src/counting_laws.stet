@@ -5,9 +5,9 @@ import ./absence_laws { could_lack, could_show }
 import ./animal { Animal }
 import ./exclusion_laws { Teeth, could_have }
 import ./matching { are_matches }
-import ./note { Note, Place }
+import ./note { Note, Place, Side }
 import ./place_set { share_a_place }
-import ./reading { Reading, is_reading, placed_on }
+import ./reading { Half, Reading, is_half, is_reading, placed_on }
 
 // The places that a fragment takes up, those where a tooth or a socket was seen, and its absences.
 pub spec fn covered_by(notes: [Note], reading: Reading) -> [Place] {
@@ -214,23 +214,34 @@ pub spec fn are_needed(count: Int, notes: [Note], animals: [Animal]) -> Bool {
   }
 }
 
-// Says that the two couldn't be one animal, whichever sides they were on.
-pub spec fn are_two_animals(a: Int, b: Int, notes: [Note], animals: [Animal]) -> Bool {
-  every one: Reading {
-    every other: Reading {
-      if one.at == a and other.at == b and is_reading(one, notes) and is_reading(other, notes) {
-        not could_be_one_animal([one, other], notes, animals)
-      }
-    }
-  }
+pub spec fn differ_on(side: Side, a: Half, b: Half, notes: [Note], animals: [Animal]) -> Bool {
+  not a.may_be(side)
+    or not b.may_be(side)
+    or (a.at != b.at
+      and not could_be_one_animal([a.reading(side), b.reading(side)], notes, animals))
 }
 
-// Says that no two of the fragments could be one animal.
+// Says that the two can't be the same half of one animal.
+pub spec fn differ(a: Half, b: Half, notes: [Note], animals: [Animal]) -> Bool {
+  differ_on(:left, a, b, notes, animals) and differ_on(:right, a, b, notes, animals)
+}
+
+pub spec fn all_differ(halves: [Half], notes: [Note], animals: [Animal]) -> Bool {
+  halves.all_distinct(half => half)
+    and (every half in halves { is_half(half, notes) })
+    and every a in halves {
+      every b in halves { a == b or differ(a, b, notes, animals) }
+    }
+}
+
+// Says that the fragments' sides are known, and that no two of them could be one animal.
 pub spec fn are_apart(fragments: [Int], notes: [Note], animals: [Animal]) -> Bool {
   fragments.all_distinct(at => at)
-    and (every at in fragments { 0 <= at < notes.size })
+    and (every at in fragments { 0 <= at < notes.size and not notes[at].is_unsided() })
     and every a in fragments {
-      every b in fragments { a == b or are_two_animals(a, b, notes, animals) }
+      every b in fragments {
+        a == b or not could_be_one_animal([Reading { at: a }, Reading { at: b }], notes, animals)
+      }
     }
 }
 
@@ -244,36 +255,54 @@ pub spec fn reading_of(at: Int, groups: [List<Reading>]) -> Reading {
   group.first_where(reading => reading.at == at) else Reading { at }
 }
 
-pub proof fn each_needs_an_animal(apart: [Int], notes: [Note], animals: [Animal]) {
-  require are_apart(apart, notes, animals)
-  claim are_needed(apart.size, notes, animals)
+// The side that this half is on, once its fragment has been read.
+spec fn side_of(half: Half, groups: [List<Reading>]) -> Side {
+  if half.side == :unknown { reading_of(half.at, groups).side() } else { half.side }
+}
+
+// An animal has two halves, and only one of them is its left.
+pub proof fn different_halves_need_animals(halves: [Half], notes: [Note], animals: [Animal]) {
+  require all_differ(halves, notes, animals)
+  claim are_needed(halves.size.ceil_div(2), notes, animals)
+  claim if every half in halves { half.side == :left } { are_needed(halves.size, notes, animals) }
 
   prove every way: Sharing {
-    if is_sharing(way.groups, notes, animals) { apart.size <= way.groups.size }
+    if is_sharing(way.groups, notes, animals) {
+      halves.size <= 2 * way.groups.size
+        and (halves.size <= way.groups.size or any half in halves { half.side != :left })
+    }
   } by {
     groups = way.groups
 
-    prove every a in apart {
-      every b in apart { a == b or owner_of(a, groups) != owner_of(b, groups) }
+    prove every a in halves {
+      every b in halves {
+        a == b
+          or owner_of(a.at, groups) != owner_of(b.at, groups)
+          or side_of(a, groups) != side_of(b, groups)
+      }
     } by {
-      if owner_of(a, groups) == owner_of(b, groups) {
-        fewer_could_be_one_animal(
-          [reading_of(a, groups), reading_of(b, groups)],
-          groups[owner_of(a, groups)],
-          notes,
-          animals,
-        )
+      if owner_of(a.at, groups) == owner_of(b.at, groups) {
+        pair = [reading_of(a.at, groups), reading_of(b.at, groups)]
+        fewer_could_be_one_animal(pair, groups[owner_of(a.at, groups)], notes, animals)
       }
     }
 
-    pigeonhole_in_range(apart, at => owner_of(at, groups), 0, groups.size)
+    pigeonhole_in_range(
+      halves,
+      half => 2 * owner_of(half.at, groups) + Int(side_of(half, groups)),
+      0,
+      2 * groups.size,
+    )
+    if every half in halves { half.side == :left } {
+      pigeonhole_in_range(halves, half => owner_of(half.at, groups), 0, groups.size)
+    }
   }
 }
 
-pub proof fn one_more_is_apart(apart: [Int], at: Int, notes: [Note], animals: [Animal]) {
-  require are_apart(apart, notes, animals), 0 <= at < notes.size
-  require every other in apart { are_apart([other, at], notes, animals) }
-  claim are_apart(apart + [at], notes, animals)
+pub proof fn one_more_differs(halves: [Half], half: Half, notes: [Note], animals: [Animal]) {
+  require all_differ(halves, notes, animals), is_half(half, notes)
+  require every other in halves { all_differ([other, half], notes, animals) }
+  claim all_differ(halves + [half], notes, animals)
 }
 
 pub spec fn are_each_ones_matches(matches: [List<Int>], notes: [Note], animals: [Animal]) -> Bool {

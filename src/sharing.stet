@@ -3,10 +3,11 @@
 import random
 import ./animal { Animal }
 import ./counting_laws {
-  Sharing, are_apart, are_enough, are_needed, could_be_one_animal, is_in_a_group, is_sharing,
+  Sharing, all_differ, are_apart, are_enough, are_needed, could_be_one_animal, differ_on,
+  is_in_a_group, is_sharing,
 }
-import ./note { Note, Place }
-import ./reading { Reading, is_reading }
+import ./note { Note, Place, Side }
+import ./reading { Half, Reading, is_half, is_reading }
 import ./remains { Remains }
 
 part proofs/sharing, proofs/dead_ends
@@ -218,73 +219,104 @@ fn Search.enough_owners(edit self, order: [Int], goal: Int) -> Int {
   groups.size
 }
 
-// Says that there are two fragments, and that they can't be from one animal.
-fn Search.keeps_apart(edit self, one: Int, other: Int) -> Bool {
-  claim if result { are_apart([one, other], @notes, @animals) }
+// Says that the two can't be the same half of one animal.
+fn Search.keeps_apart(edit self, one: Half, other: Half) -> Bool {
+  proved require is_half(one, @notes), is_half(other, @notes)
+  claim if result { all_differ([one, other], @notes, @animals) }
 
   if one == other { return false }
-  for mine in @fragments[one] {
-    for theirs in @fragments[other] {
-      @tries_left -= mine.tries_to_join(theirs)
-      if mine.joined(theirs, @animals) is not none { return false }
-    }
+  if one.side != other.side { @tries_left -= 1 }  // A left and a right take no other try.
+  @keeps_apart_on(:left, one, other) and @keeps_apart_on(:right, one, other)
+}
+
+fn Search.keeps_apart_on(edit self, side: Side, one: Half, other: Half) -> Bool {
+  proved require is_half(one, @notes), is_half(other, @notes), one != other, side != :unknown
+  claim if result {
+    differ_on(side, one, other, @notes, @animals) and differ_on(side, other, one, @notes, @animals)
   }
 
-  proof a_refused_pair_is_apart(@fragments, one, other, @notes, @animals)
+  if not one.may_be(side) or not other.may_be(side) { return true }
+  (mine, theirs) = (one.reading(side), other.reading(side))
+  @tries_left -= @remains_of(mine).tries_to_join(@remains_of(theirs))
+  if @remains_of(mine).joined(@remains_of(theirs), @animals) is not none { return false }
+  proof a_refused_pair_is_two_animals(
+    mine,
+    theirs,
+    @remains_of(mine),
+    @remains_of(theirs),
+    @notes,
+    @animals,
+  )
   true
 }
 
-fn Search.keeps_apart_from_all(edit self, others: [Int], at: Int) -> Bool {
+fn Search.keeps_apart_from_all(edit self, others: [Half], half: Half) -> Bool {
+  proved require is_half(half, @notes), every other in others { is_half(other, @notes) }
   claim if result {
-    every other in others { are_apart([other, at], @notes, @animals) }
+    every other in others { all_differ([other, half], @notes, @animals) }
   }
 
   for other in others {
-    if not @keeps_apart(other, at) { return false }
+    if not @keeps_apart(other, half) { return false }
   }
 
   true
 }
 
-// Puts `newcomer` in place of those in `apart` that could be its animal, and then adds each
-// fragment in turn that is apart from them all.
-fn Search.swapped_in(edit self, newcomer: Int, apart: [Int], order: [Int]) -> List<Int> {
-  proved require are_apart(apart, @notes, @animals), 0 <= newcomer < @notes.size
-  claim are_apart(result, @notes, @animals)
+// Puts `newcomer` in place of those in `apart` that could be the same half, and then adds each one
+// in turn that is apart from them all.
+fn Search.swapped_in(edit self, newcomer: Half, apart: [Half], order: [Half]) -> List<Half> {
+  proved require all_differ(apart, @notes, @animals), is_half(newcomer, @notes)
+  proved require every half in order { is_half(half, @notes) }
+  claim all_differ(result, @notes, @animals)
+  claim every half in result { half == newcomer or apart.has(half) or order.has(half) }
 
-  var swapped: List<Int> = [newcomer]
-  for done, at in apart {
+  var swapped: List<Half> = [newcomer]
+  for done, half in apart {
     invariant every each in swapped { each == newcomer or apart[..done].has(each) }
 
-    if @keeps_apart(newcomer, at) {
-      proof counting_laws.one_more_is_apart(swapped, at, @notes, @animals)
-      swapped.push(at)
+    if @keeps_apart(newcomer, half) {
+      proof counting_laws.one_more_differs(swapped, half, @notes, @animals)
+      swapped.push(half)
     }
   }
 
   is_decided = Set.of(apart)
-  for at in order {
-    invariant are_apart(swapped, @notes, @animals), not swapped.is_empty()
+  for half in order {
+    invariant all_differ(swapped, @notes, @animals), not swapped.is_empty()
 
     if @tries_left <= 0 { break }
-    if not is_decided.has(at) and @keeps_apart_from_all(swapped, at) {
-      proof counting_laws.one_more_is_apart(swapped, at, @notes, @animals)
-      swapped.push(at)
+    if not is_decided.has(half) and @keeps_apart_from_all(swapped, half) {
+      proof counting_laws.one_more_differs(swapped, half, @notes, @animals)
+      swapped.push(half)
     }
   }
 
   swapped
 }
 
-// Returns fragments that are all from different animals, aiming for `goal` of them.
-fn Search.more_apart(edit self, start: [Int], order: [Int], goal: Int) -> List<Int> {
-  proved require are_apart(start, @notes, @animals)
-  claim are_apart(result, @notes, @animals), result.size >= start.size
+// The halves that a fragment names, if those on `sides` are counted.
+fn Search.halves_of(self, at: Int, sides: [Side]) -> List<Half> {
+  if @is_unsided(at) { [Half { at, side: :unknown }] } else { sides.map(side => Half { at, side }) }
+}
 
-  var apart = copy start, rng = random.new(0)
-  for _ in 0..order.size * deals_per_fragment {
+// Returns halves of animals that are all different, aiming for `goal` of them.
+fn Search.more_apart(
+  edit self,
+  start: [Int],
+  order: [Int],
+  sides: [Side],
+  goal: Int,
+) -> List<Half> {
+  proved require are_apart(start, @notes, @animals)
+  claim all_differ(result, @notes, @animals)
+
+  halves = List.filled_by(@fragments.size, at => at).flat_map(at => @halves_of(at, sides))
+  in_order = order.flat_map(at => @halves_of(at, sides))
+  var apart = start.flat_map(at => @halves_of(at, sides)), rng = random.new(0)
+  for _ in 0..halves.size * deals_per_fragment {
     if apart.size >= goal or @tries_left <= 0 { break }
-    swapped = @swapped_in(rng.below(@fragments.size), apart, order)
+    swapped = @swapped_in(halves[rng.below(halves.size)], apart, in_order)
     if swapped.size >= apart.size { apart = swapped }
   }
 
@@ -378,20 +410,25 @@ pub fn fewest(
     notes: proof_only(notes),
   }
 
-  proof counting_laws.each_needs_an_animal(apart, notes, animals)
+  proof counting_laws.different_halves_need_animals(
+    apart.map(at => Half { at, side: :left }),
+    notes,
+    animals,
+  )
   at_least = max(apart.size, needed)
   var start = Bounds { at_least, at_most: search.enough_owners(order, goal: at_least) }
 
   // Absences keep fragments apart in ways that no repeat shows, and backing up is slow to find
-  // them.
-  if notes.any(each => not each.absent().is_empty()) {
+  // them. With a ?, it's slow to find any.
+  has_unsided = notes.any(each => each.is_unsided())
+  if has_unsided or notes.any(each => not each.absent().is_empty()) {
+    // If every side is known, it's enough to count the animals' left halves.
+    sides: List<Side> = if has_unsided { [:left, :right] } else { [:left] }
     search.tries_left = max_tries
-    more = search.more_apart(apart, order, goal: start.at_most)
-
-    // No two of them could be one animal, so each needs its own.
-    proof counting_laws.each_needs_an_animal(more, notes, animals)
-    start.at_least = max(at_least, more.size)
-    is_apart = Set.of(more)
+    more = search.more_apart(apart, order, sides, goal: (start.at_most - 1) * sides.size + 1)
+    proof counting_laws.different_halves_need_animals(more, notes, animals)
+    start.at_least = max(at_least, more.size.ceil_div(sides.size))
+    is_apart = Set.of(more.map(half => half.at))
     order.sort_by(at => not is_apart.has(at))
   }
 

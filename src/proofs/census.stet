@@ -67,7 +67,9 @@ proof fn separate_repeats_are_apart(
     a_repeat_is_apart(last, notes, animals)
     prove every a in holders {
       every b in last.holders {
-        a != b and are_two_animals(a, b, notes, animals) and are_two_animals(b, a, notes, animals)
+        a != b
+          and not could_be_one_animal([Reading { at: a }, Reading { at: b }], notes, animals)
+          and not could_be_one_animal([Reading { at: b }, Reading { at: a }], notes, animals)
       }
     } by {
       prove not matches_of(matches, a).is_empty()

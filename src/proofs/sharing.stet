@@ -110,34 +110,21 @@ proof fn Task.replaying(self, padded: [List<Reading>], moves: [Move], at: Int) {
   @earlier_moves(moves, at + 1)
 }
 
-proof fn a_refused_pair_is_apart(
-  fragments: [List<Remains>],
-  one: Int,
-  other: Int,
+proof fn a_refused_pair_is_two_animals(
+  a: Reading,
+  b: Reading,
+  mine: Remains,
+  theirs: Remains,
   notes: [Note],
   animals: [Animal],
 ) {
-  require fragments.size == notes.size, 0 <= one < notes.size, 0 <= other < notes.size, one != other
-  require are_each_ones_remains(fragments, notes, animals)
-  require every mine in fragments[one] {
-    every theirs in fragments[other] { remains.is_join(none, mine, theirs, animals) }
-  }
+  require mine.stands_for([a], notes, animals), theirs.stands_for([b], notes, animals), a != b
+  require remains.is_join(none, mine, theirs, animals)
+  claim not could_be_one_animal([a, b], notes, animals)
+  claim not could_be_one_animal([b, a], notes, animals)
 
-  claim are_apart([one, other], notes, animals)
-
-  prove every a: Reading {
-    every b: Reading {
-      if a.at == one and b.at == other and is_reading(a, notes) and is_reading(b, notes) {
-        not could_be_one_animal([a, b], notes, animals)
-          and not could_be_one_animal([b, a], notes, animals)
-      }
-    }
-  } by {
-    mine = fragments[one][Int(a.is_right)]
-    theirs = fragments[other][Int(b.is_right)]
-    remains.a_refused_join_is_no_animal(mine, theirs, [a], b, notes, animals)
-    if could_be_one_animal([b, a], notes, animals) {
-      counting_laws.fewer_could_be_one_animal([a, b], [b, a], notes, animals)
-    }
+  remains.a_refused_join_is_no_animal(mine, theirs, [a], b, notes, animals)
+  if could_be_one_animal([b, a], notes, animals) {
+    counting_laws.fewer_could_be_one_animal([a, b], [b, a], notes, animals)
   }
 }
