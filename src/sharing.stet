@@ -21,35 +21,31 @@ type Outcome = shared(List<List<Reading>>) | impossible | stuck(Int)
 // Fragments are named by their positions. Each try at placing one uses up some of `tries_left`,
 // according to the work that it takes.
 type Search {
-  // Each fragment's remains, and then those of its second reading if it has one.
-  fragments: [List<Remains>],
+  // A fragment with a ? is here as a left one, and in `on_the_right` as a right one.
+  fragments: List<Remains>,
+  on_the_right: Map<Int, Remains>,
+  is_unsided: List<Bool>,
   // For each fragment, the first one that has just the same teeth and absences.
-  first_alike: [Int],
+  first_alike: List<Int>,
   animals: [Animal],
   tries_left: Int,
   notes: ProofOnly<List<Note>>,
 }
   claim @fragments.size == @notes.size
-  claim are_each_ones_remains(@fragments, @notes, @animals)
+  claim every at, fragment in @fragments { fragment.stands_for([Reading { at }], @notes, @animals) }
+  claim @is_unsided == @notes.map(each => each.is_unsided())
+  claim every at, each in @notes { @on_the_right.has(at) == each.is_unsided() }
+  claim every at, fragment in @on_the_right {
+    fragment.stands_for([Reading { at, is_right: true }], @notes, @animals)
+  }
 
 fn Search.remains_of(self, reading: Reading) -> read Remains {
-  @fragments[reading.at][Int(reading.is_right)]
+  if reading.is_right { @on_the_right[reading.at] } else { @fragments[reading.at] }
 }
 
-fn Search.is_unsided(self, at: Int) -> Bool { @fragments[at].size > 1 }
-
-spec fn are_each_ones_remains(
-  fragments: [List<Remains>],
-  notes: [Note],
-  animals: [Animal],
-) -> Bool {
-  every at in 0..fragments.size {
-    at < notes.size
-      and fragments[at].size == 1 + Int(notes[at].is_unsided())
-      and every nth, each in fragments[at] {
-        each.stands_for([Reading { at, is_right: nth == 1 }], notes, animals)
-      }
-  }
+inline fn Search.try_to_join(edit self, held: Remains, reading: Reading) -> Remains? {
+  @tries_left -= held.tries_to_join(@remains_of(reading))
+  held.joined(@remains_of(reading), @animals)
 }
 
 spec fn names_every_fragment(order: [Int], notes: [Note]) -> Bool {
@@ -63,7 +59,7 @@ spec fn names_none_twice(order: [Int], notes: [Note]) -> Bool {
 
 // Returns the owner to try next, and whether on the right. Each is offered both sides of a ?.
 fn Search.choice_after(self, owner: Int, tried: Reading) -> (Int, Bool) {
-  if not tried.is_right and @is_unsided(tried.at) { (owner, true) } else { (owner + 1, false) }
+  if not tried.is_right and @is_unsided[tried.at] { (owner, true) } else { (owner + 1, false) }
 }
 
 // Gives each fragment in turn to the first owner that can take it, on either side if it has a ?,
@@ -87,10 +83,9 @@ fn Search.share(edit self, order: [Int], limit: Int, patience: Int) -> Outcome {
     furthest = max(furthest, moves.size)
     if @tries_left <= tries_to_keep { return :stuck(order[furthest]) }
     reading = Reading { at: order[moves.size], is_right }
-    fragment = @remains_of(reading)
-    @tries_left -= if owner < owners.size { owners[owner].tries_to_join(fragment) } else { 1 }
     if owner < owners.size {
-      joined = owners[owner].joined(fragment, @animals) else {
+      spec fragment = @remains_of(reading)
+      joined = @try_to_join(owners[owner], reading) else {
         proof task.a_refusal_misses_nothing(owners, moves, owner, reading, fragment)
         (owner, is_right) = @choice_after(owner, reading)
         continue
@@ -100,10 +95,12 @@ fn Search.share(edit self, order: [Int], limit: Int, patience: Int) -> Outcome {
       moves.push(Move { reading, owner, before: replace(edit owners[owner], joined) })
       (owner, is_right) = (0, false)
     } else if owner == owners.size and owner < limit {
-      owners.push(fragment)
+      @tries_left -= 1
+      owners.push(@remains_of(reading))
       moves.push(Move { reading, owner, before: none })
       (owner, is_right) = (0, false)
     } else {
+      @tries_left -= 1
       proof task.backing_up_misses_nothing(owners, moves, owner, is_right)
       move = moves.pop() else return :impossible
       if move.before is some(before) { owners[move.owner] = before } else { _ = owners.pop() }
@@ -141,14 +138,11 @@ fn Search.first_taker(
       and remains.is_join(joined, owners[owner], @remains_of(reading), @animals)
   }
 
-  readings = [preferred, preferred.flipped()]
+  both = [preferred, preferred.flipped()]
+  readings = if @is_unsided[preferred.at] { both[..] } else { both[..1] }
   for owner in start..owners.size {
-    for reading in readings[..@fragments[preferred.at].size] {
-      fragment = @remains_of(reading)
-      @tries_left -= owners[owner].tries_to_join(fragment)
-      if owners[owner].joined(fragment, @animals) is some(joined) {
-        return (owner, reading, joined)
-      }
+    for reading in readings {
+      if @try_to_join(owners[owner], reading) is some(joined) { return (owner, reading, joined) }
     }
   }
 
@@ -297,7 +291,7 @@ fn Search.swapped_in(edit self, newcomer: Half, apart: [Half], order: [Half]) ->
 
 // The halves that a fragment names, if those on `sides` are counted.
 fn Search.halves_of(self, at: Int, sides: [Side]) -> List<Half> {
-  if @is_unsided(at) { [Half { at, side: :unknown }] } else { sides.map(side => Half { at, side }) }
+  if @is_unsided[at] { [Half { at, side: :unknown }] } else { sides.map(side => Half { at, side }) }
 }
 
 // Returns halves of animals that are all different, aiming for `goal` of them.
@@ -323,9 +317,30 @@ fn Search.more_apart(
   apart
 }
 
-fn remains_of_each_reading(fragment: Note, matches: List<Int>) -> List<Remains> {
-  left = Remains(fragment, :left, matches)
-  if fragment.is_unsided() { [left, Remains(fragment, :right, matches)] } else { [left] }
+// It takes `matches` to free them, since the fragments get their own copies and these can be large.
+fn Search.new(
+  notes: [Note],
+  animals: [Animal],
+  take matches: List<List<Int>>,
+  tries_left: Int,
+) -> Search {
+  proved require counting_laws.are_each_ones_matches(matches, notes, animals)
+  claim result.notes == notes, identical(result.animals, animals)
+
+  var on_the_right = Map<Int, Remains>()
+  for at, each in notes {
+    if each.is_unsided() { on_the_right[at] = Remains(each, :right, matches[at]) }
+  }
+
+  Search {
+    fragments: List.filled_by(notes.size, at => Remains(notes[at], :left, matches[at])),
+    on_the_right,
+    is_unsided: notes.map(each => each.is_unsided()),
+    first_alike: first_alike_in(notes),
+    animals,
+    tries_left,
+    notes: proof_only(notes),
+  }
 }
 
 fn first_alike_in(notes: [Note]) -> List<Int> {
@@ -391,24 +406,15 @@ pub fn fewest(
   claim are_enough(result.at_most, notes, animals), are_needed(result.at_least, notes, animals)
   claim result.at_least >= apart.size, result.at_least >= needed
 
-  fragments = List.filled_by(notes.size, at => remains_of_each_reading(notes[at], matches[at]))
-  _ = take matches  // The fragments have their own copies, and these can be large.
+  var search = Search(notes, animals, matches, max_tries)
 
   // A dead end shows soonest if the fragments with the least choice go first.
   var is_apart = Set.of(apart)
-  var order = List.filled_by(fragments.size, at => at)
-  order.sort_by(
-    at => (not is_apart.has(at), fragments[at][0].matches.size, -fragments[at][0].observed.size)
-  )
-
-  first_alike = first_alike_in(notes)
-  var search = Search {
-    fragments,
-    first_alike,
-    animals,
-    tries_left: max_tries,
-    notes: proof_only(notes),
-  }
+  var order = List.filled_by(notes.size, at => at)
+  order.sort_by(at => {
+    fragment = search.fragments[at]
+    (not is_apart.has(at), fragment.matches.size, -fragment.observed.size)
+  })
 
   proof counting_laws.different_halves_need_animals(
     apart.map(at => Half { at, side: :left }),

@@ -2,9 +2,9 @@ import ./digs
 import ./matching
 
 fn dealt(notes: [Note], animals: [Animal], first_alike: [Int]) -> List<List<Reading>> {
-  fragments =
-    notes.map(each => remains_of_each_reading(each, matching.possible_matches(animals, each)))
-  var search = Search { fragments, first_alike, animals, tries_left: 0, notes: proof_only(notes) }
+  matches = notes.map(each => matching.possible_matches(animals, each))
+  var search = Search(notes, animals, matches, tries_left: 0)
+  search.first_alike = first_alike
   search.first_fit(List.filled_by(notes.size, at => Reading { at }))
 }
 
