@@ -255,6 +255,33 @@ pub spec fn reading_of(at: Int, groups: [List<Reading>]) -> Reading {
   group.first_where(reading => reading.at == at) else Reading { at }
 }
 
+pub proof fn its_owner_has_it(at: Int, groups: [List<Reading>], notes: [Note], animals: [Animal]) {
+  require is_sharing(groups, notes, animals), 0 <= at < notes.size
+  claim 0 <= owner_of(at, groups) < groups.size
+  claim groups[owner_of(at, groups)].has(reading_of(at, groups))
+  claim reading_of(at, groups).at == at, is_reading(reading_of(at, groups), notes)
+}
+
+pub proof fn one_owner_is_one_animal(
+  a: Int,
+  b: Int,
+  groups: [List<Reading>],
+  notes: [Note],
+  animals: [Animal],
+) {
+  require is_sharing(groups, notes, animals), 0 <= a < notes.size, 0 <= b < notes.size
+  claim if owner_of(a, groups) == owner_of(b, groups) {
+    could_be_one_animal([reading_of(a, groups), reading_of(b, groups)], notes, animals)
+  }
+
+  its_owner_has_it(a, groups, notes, animals)
+  its_owner_has_it(b, groups, notes, animals)
+  if owner_of(a, groups) == owner_of(b, groups) {
+    pair = [reading_of(a, groups), reading_of(b, groups)]
+    fewer_could_be_one_animal(pair, groups[owner_of(a, groups)], notes, animals)
+  }
+}
+
 // The side that this half is on, once its fragment has been read.
 spec fn side_of(half: Half, groups: [List<Reading>]) -> Side {
   if half.side == :unknown { reading_of(half.at, groups).side() } else { half.side }
@@ -281,10 +308,13 @@ pub proof fn different_halves_need_animals(halves: [Half], notes: [Note], animal
           or side_of(a, groups) != side_of(b, groups)
       }
     } by {
-      if owner_of(a.at, groups) == owner_of(b.at, groups) {
-        pair = [reading_of(a.at, groups), reading_of(b.at, groups)]
-        fewer_could_be_one_animal(pair, groups[owner_of(a.at, groups)], notes, animals)
-      }
+      its_owner_has_it(a.at, groups, notes, animals)
+      its_owner_has_it(b.at, groups, notes, animals)
+      one_owner_is_one_animal(a.at, b.at, groups, notes, animals)
+    }
+
+    prove every half in halves { 0 <= owner_of(half.at, groups) < groups.size } by {
+      its_owner_has_it(half.at, groups, notes, animals)
     }
 
     pigeonhole_in_range(
@@ -297,6 +327,26 @@ pub proof fn different_halves_need_animals(halves: [Half], notes: [Note], animal
       pigeonhole_in_range(halves, half => owner_of(half.at, groups), 0, groups.size)
     }
   }
+}
+
+pub proof fn halves_of_different_animals_differ(
+  halves: [Half],
+  apart: [Int],
+  notes: [Note],
+  animals: [Animal],
+) {
+  require are_apart(apart, notes, animals), halves.all_distinct(half => half)
+  require every half in halves { is_half(half, notes) and apart.has(half.at) }
+  claim all_differ(halves, notes, animals)
+}
+
+pub proof fn each_needs_an_animal(apart: [Int], notes: [Note], animals: [Animal]) {
+  require are_apart(apart, notes, animals)
+  claim are_needed(apart.size, notes, animals)
+
+  lefts = apart.map(at => Half { at, side: :left })
+  halves_of_different_animals_differ(lefts, apart, notes, animals)
+  different_halves_need_animals(lefts, notes, animals)
 }
 
 pub proof fn one_more_differs(halves: [Half], half: Half, notes: [Note], animals: [Animal]) {

@@ -152,6 +152,9 @@ spec fn is_mark_for(mark: Mark, side: Side, span: Span, finding: Finding) -> Boo
 }
 
 fn Note.add_teeth(edit self, side: Side, span: Span, finding: Finding) {
+  proved require (side == :unknown) == @is_unsided()
+  claim @is_unsided() == (old self).is_unsided()
+
   // The note gains the range's teeth and no others, whatever was found in their places.
   claim if succeeds {
     every mark: Mark {
@@ -169,6 +172,8 @@ fn Note.add_teeth(edit self, side: Side, span: Span, finding: Finding) {
 
 // Adds a tooth or a range, which is absent if a ! comes directly before it.
 fn Note.add_code(edit self, side: Side, token: Str) {
+  proved require (side == :unknown) == @is_unsided()
+
   code = token.trim_prefix("!")
   if code.is_empty() or code.contains("!") {
     fail mistake("\"{token}\": a ! goes directly before a tooth or a range, as in !p1 or !i2-p3")
@@ -180,6 +185,9 @@ fn Note.add_code(edit self, side: Side, token: Str) {
 // Adds the sockets that follow an opening bracket, and returns how many tokens they and the closing
 // bracket take.
 fn Note.add_sockets(edit self, side: Side, tokens: [Text]) -> Int {
+  proved require (side == :unknown) == @is_unsided()
+  claim @is_unsided() == (old self).is_unsided()
+
   end = tokens.find_where(token => token == "]") else fail mistake("a [ is never closed")
   if end == 0 { fail mistake("[] has to name a socket, as in [p2]") }
   for token in tokens[..end] {

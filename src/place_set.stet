@@ -3,7 +3,7 @@ import ./note { Place }
 
 // A bit for each place, with a word for each side of each jaw.
 pub type PlaceSet { words: [u64; 4], pub readonly places: ProofOnly<List<Place>> }
-  claim are_bits_of(@words, @places)
+  claim are_bits_of(@words, @places), every place in @places { place.side != :unknown }
 
 fn word_of(place: Place) -> Int { 2 * Int(place.side) + Int(place.tooth.jaw) }
 fn bit_of(place: Place) -> Int { 16 * Int(place.tooth.kind) + place.tooth.number }
@@ -22,6 +22,7 @@ pub spec fn share_a_place(a: [Place], b: [Place]) -> Bool {
 }
 
 pub fn PlaceSet.of(places: [Place]) -> PlaceSet {
+  proved require every place in places { place.side != :unknown }
   claim result.places == places
 
   var words: [u64; 4] = [0; 4]

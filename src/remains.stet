@@ -78,6 +78,7 @@ spec fn are_all_absent(
 
 // Any ? in the note is read as `side`.
 pub fn Remains.new(fragment: Note, side: Side, take matches: List<Int>) -> Remains {
+  proved require side != :unknown
   claim result.is_made_of(fragment, side, matches)
 
   absent = fragment.absent().map(place => place.read_as(side))

@@ -49,7 +49,7 @@ inline fn Search.try_to_join(edit self, held: Remains, reading: Reading) -> Rema
 }
 
 spec fn names_every_fragment(order: [Int], notes: [Note]) -> Bool {
-  every at in 0..notes.size { order.has(at) }
+  (every at in 0..notes.size { order.has(at) }) and every at in order { 0 <= at < notes.size }
 }
 
 spec fn names_none_twice(order: [Int], notes: [Note]) -> Bool {
@@ -78,6 +78,7 @@ fn Search.share(edit self, order: [Int], limit: Int, patience: Int) -> Outcome {
   var furthest = 0
   while moves.size < order.size {
     invariant moves.size <= order.size, task.is_state(owners, moves)
+    invariant if is_right { moves.size < order.size and @is_unsided[order[moves.size]] }
     invariant if names_none_twice(order, @notes) { task.has_missed_nothing(moves, owner, is_right) }
 
     furthest = max(furthest, moves.size)
@@ -207,6 +208,7 @@ fn Search.enough_owners(edit self, order: [Int], goal: Int) -> Int {
 
     if groups.size <= goal or @tries_left <= 0 { break }
     rng.shuffle(edit groups)
+    proof a_sharing_reads_every_fragment(groups, @notes, @animals)
     groups = @first_fit(groups.flatten())
   }
 
@@ -289,9 +291,30 @@ fn Search.swapped_in(edit self, newcomer: Half, apart: [Half], order: [Half]) ->
   swapped
 }
 
-// The halves that a fragment names, if those on `sides` are counted.
-fn Search.halves_of(self, at: Int, sides: [Side]) -> List<Half> {
-  if @is_unsided[at] { [Half { at, side: :unknown }] } else { sides.map(side => Half { at, side }) }
+spec fn are_counted(halves: [Half], sides: [Side]) -> Bool {
+  every half in halves { half.side == :unknown or sides.has(half.side) }
+}
+
+// The halves that the fragments name, if those on `sides` are counted.
+fn Search.halves_of(self, fragments: [Int], sides: [Side]) -> List<Half> {
+  proved require sides.all_distinct(side => side), not sides.has(:unknown)
+  claim every half in result { is_half(half, @notes) and fragments.has(half.at) }
+  claim are_counted(result, sides)
+  claim if fragments.all_distinct(at => at) { result.all_distinct(half => half) }
+
+  var halves = List<Half>()
+  for done, at in fragments {
+    invariant every half in halves { is_half(half, @notes) and fragments[..done].has(half.at) }
+    invariant if fragments.all_distinct(each => each) { halves.all_distinct(half => half) }
+
+    if @is_unsided[at] {
+      halves.push(Half { at, side: :unknown })
+    } else {
+      halves += sides.map(side => Half { at, side })
+    }
+  }
+
+  halves
 }
 
 // Returns halves of animals that are all different, aiming for `goal` of them.
@@ -302,13 +325,17 @@ fn Search.more_apart(
   sides: [Side],
   goal: Int,
 ) -> List<Half> {
-  proved require are_apart(start, @notes, @animals)
-  claim all_differ(result, @notes, @animals)
+  proved require are_apart(start, @notes, @animals), names_every_fragment(order, @notes)
+  proved require sides.all_distinct(side => side), not sides.has(:unknown)
+  claim all_differ(result, @notes, @animals), are_counted(result, sides)
 
-  halves = List.filled_by(@fragments.size, at => at).flat_map(at => @halves_of(at, sides))
-  in_order = order.flat_map(at => @halves_of(at, sides))
-  var apart = start.flat_map(at => @halves_of(at, sides)), rng = random.new(0)
+  halves = @halves_of(List.filled_by(@fragments.size, at => at), sides)
+  in_order = @halves_of(order, sides)
+  var apart = @halves_of(start, sides), rng = random.new(0)
+  proof counting_laws.halves_of_different_animals_differ(apart, start, @notes, @animals)
   for _ in 0..halves.size * deals_per_fragment {
+    invariant all_differ(apart, @notes, @animals), are_counted(apart, sides)
+
     if apart.size >= goal or @tries_left <= 0 { break }
     swapped = @swapped_in(halves[rng.below(halves.size)], apart, in_order)
     if swapped.size >= apart.size { apart = swapped }
@@ -327,13 +354,21 @@ fn Search.new(
   proved require counting_laws.are_each_ones_matches(matches, notes, animals)
   claim result.notes == notes, identical(result.animals, animals)
 
+  fragments = List.filled_by(notes.size, at => Remains(notes[at], :left, matches[at]))
+  prove every at, left in fragments { left.stands_for([Reading { at }], notes, animals) } by {
+    remains.one_fragment(left, matches[at], Reading { at }, notes, animals)
+  }
+
   var on_the_right = Map<Int, Remains>()
   for at, each in notes {
-    if each.is_unsided() { on_the_right[at] = Remains(each, :right, matches[at]) }
+    if not each.is_unsided() { continue }
+    right = Remains(each, :right, matches[at])
+    proof remains.one_fragment(right, matches[at], Reading { at, is_right: true }, notes, animals)
+    on_the_right[at] = right
   }
 
   Search {
-    fragments: List.filled_by(notes.size, at => Remains(notes[at], :left, matches[at])),
+    fragments,
     on_the_right,
     is_unsided: notes.map(each => each.is_unsided()),
     first_alike: first_alike_in(notes),
@@ -416,11 +451,7 @@ pub fn fewest(
     (not is_apart.has(at), fragment.matches.size, -fragment.observed.size)
   })
 
-  proof counting_laws.different_halves_need_animals(
-    apart.map(at => Half { at, side: :left }),
-    notes,
-    animals,
-  )
+  proof counting_laws.each_needs_an_animal(apart, notes, animals)
   at_least = max(apart.size, needed)
   var start = Bounds { at_least, at_most: search.enough_owners(order, goal: at_least) }
 

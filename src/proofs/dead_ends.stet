@@ -20,12 +20,12 @@ spec fn Task.is_dead_end(self, start: [List<Reading>]) -> Bool {
 // Says that it's a dead end to give the next fragment to any owner before `owner`, however it's
 // read. If its right side is being tried, it's also a dead end to give its left to `owner`.
 spec fn Task.has_tried(self, moves: [Move], owner: Int, is_right: Bool) -> Bool {
-  left = Reading { at: @next(moves) }
   groups = @groups_after(moves)
-  (not is_right or @is_dead_end(given(groups, owner, left))) and every earlier in 0..owner {
-    @is_dead_end(given(groups, earlier, left))
-      and (not is_reading(left.flipped(), @notes)
-        or @is_dead_end(given(groups, earlier, left.flipped())))
+  every reading: Reading {
+    if reading.at == @next(moves) and is_reading(reading, @notes) {
+      (every earlier in 0..owner { @is_dead_end(given(groups, earlier, reading)) })
+        and (not is_right or reading.is_right or @is_dead_end(given(groups, owner, reading)))
+    }
   }
 }
 
@@ -107,6 +107,7 @@ proof fn Task.no_owner_is_left(self, moves: [Move], owner: Int, is_right: Bool) 
   at = @next(moves)
   prove every way: Sharing { not @is_finished_by(start, way.groups) } by {
     if @is_finished_by(start, way.groups) {
+      counting_laws.its_owner_has_it(at, way.groups, @notes, @animals)
       reading = counting_laws.reading_of(at, way.groups)
       @some_owner_takes_it(start, way.groups, reading, counting_laws.owner_of(at, way.groups))
     }

@@ -70,7 +70,7 @@ proof fn Task.after_a_join(
 }
 
 proof fn Task.groups_have_what_was_placed(self, moves: [Move], at: Int) {
-  require moves.size <= @order.size
+  require @can_undo(moves), moves.size <= @order.size
   claim is_in_a_group(at, @groups_after(moves)) == @order[..moves.size].has(at)
 
   if moves.last() is some(last) {
@@ -79,11 +79,21 @@ proof fn Task.groups_have_what_was_placed(self, moves: [Move], at: Int) {
   }
 }
 
+proof fn Task.groups_have_readings(self, moves: [Move]) {
+  require @can_undo(moves)
+  claim every group in @groups_after(moves) {
+    every reading in group { is_reading(reading, @notes) }
+  }
+
+  if not moves.is_empty() { @groups_have_readings(moves[..moves.size - 1]) }
+}
+
 proof fn Task.at_the_end(self, owners: [Remains], moves: [Move]) {
   require @is_state(owners, moves), moves.size == @order.size, names_every_fragment(@order, @notes)
   claim is_sharing(@groups_after(moves), @notes, @animals)
   claim @can_undo(moves), @groups_after(moves).size == owners.size
 
+  @groups_have_readings(moves)
   prove every at in 0..@notes.size { is_in_a_group(at, @groups_after(moves)) } by {
     @groups_have_what_was_placed(moves, at)
   }
@@ -108,6 +118,18 @@ proof fn Task.replaying(self, padded: [List<Reading>], moves: [Move], at: Int) {
   claim is_padded(given(padded, moves[at].owner, moves[at].reading), @groups_after(moves[..at + 1]))
 
   @earlier_moves(moves, at + 1)
+}
+
+proof fn a_sharing_reads_every_fragment(groups: [List<Reading>], notes: [Note], animals: [Animal]) {
+  require is_sharing(groups, notes, animals)
+  claim reads_every_fragment(groups.flatten(), notes)
+
+  prove every at in 0..notes.size {
+    any reading in groups.flatten() { reading.at == at }
+  } by {
+    counting_laws.its_owner_has_it(at, groups, notes, animals)
+    prove groups.flatten().has(counting_laws.reading_of(at, groups))
+  }
 }
 
 proof fn a_refused_pair_is_two_animals(
