@@ -51,6 +51,7 @@ pub fn of(notes: [Note], animals: [Animal], max_tries: Int = usual_max_tries) ->
   // The repeats are named in the report, so they're only of teeth whose side is known.
   covered = notes.map(each => if each.is_unsided() { List<Place>() } else { each.covered() })
   matches = notes.map(each => matching.possible_matches(animals, each))
+  proof each_reading_has_its_notes_matches(matches, notes, animals)
   most_repeated = repeats.most_repeated(covered)
   by_teeth = most_repeated?.holders else []
   by_place = repeats.by_place(covered)

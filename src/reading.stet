@@ -1,4 +1,7 @@
 // A fragment marked ? was on one side or the other, so there are two ways to read its note.
+import ./absence_laws { could_show }
+import ./animal { Animal }
+import ./exclusion_laws
 import ./note { Note, Place, Side }
 
 // The fragment at position `at`, with any ? read as R if `is_right`, and otherwise as L.
@@ -17,6 +20,25 @@ pub spec fn is_reading(reading: Reading, notes: [Note]) -> Bool {
 
 pub spec fn placed_on(side: Side, places: [Place]) -> [Place] {
   places.map(place => place.read_as(side))
+}
+
+pub proof fn a_side_changes_no_match(animal: Animal, fragment: Note, side: Side) {
+  claim could_show(animal, fragment.observed_places(), fragment.absent_places()) == could_show(
+    animal,
+    placed_on(side, fragment.observed_places()),
+    placed_on(side, fragment.absent_places()),
+  )
+
+  (teeth, gaps) = (fragment.observed_places(), fragment.absent_places())
+  if not fragment.is_unsided() {
+    prove placed_on(side, teeth) == teeth and placed_on(side, gaps) == gaps
+  } else if could_show(animal, teeth, gaps) {
+    exclusion_laws.the_sides_are_alike(animal, teeth, :unknown, placed_on(side, teeth))
+    absence_laws.the_sides_are_alike(animal, gaps, :unknown, placed_on(side, gaps))
+  } else if could_show(animal, placed_on(side, teeth), placed_on(side, gaps)) {
+    exclusion_laws.the_sides_are_alike(animal, placed_on(side, teeth), side, teeth)
+    absence_laws.the_sides_are_alike(animal, placed_on(side, gaps), side, gaps)
+  }
 }
 
 // One half of the animal that the fragment at `at` is from. A fragment with a ? names only the half

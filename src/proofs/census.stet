@@ -1,6 +1,30 @@
 // Why the search may start from the repeats: no two of their holders could be one animal.
 part of census
 
+proof fn each_reading_has_its_notes_matches(
+  matches: [List<Int>],
+  notes: [Note],
+  animals: [Animal],
+) {
+  require matches.size == notes.size
+  require every at, each in notes {
+    matching.are_matches(matches[at], animals, each.observed_places(), each.absent_places())
+  }
+
+  claim counting_laws.are_each_ones_matches(matches, notes, animals)
+
+  prove every way: Reading {
+    every animal in animals {
+      if is_reading(way, notes) {
+        could_show(animal, observed_in(notes, way), absent_in(notes, way))
+          == could_show(animal, notes[way.at].observed_places(), notes[way.at].absent_places())
+      }
+    }
+  } by {
+    reading.a_side_changes_no_match(animal, notes[way.at], way.side())
+  }
+}
+
 spec fn is_held(repeat: Repeat, notes: [Note]) -> Bool {
   repeat.holders.all_distinct(at => at) and every at in repeat.holders {
     0 <= at < notes.size

@@ -9,48 +9,61 @@ spec fn symmetric(mouth: [Place]) -> [Place] {
 
 proof fn symmetric_has_both_sides(mouth: [Place]) {
   claim if mouth.all_distinct(place => place) { symmetric(mouth).all_distinct(place => place) }
-  claim every place: Place { symmetric(mouth).has(place) == mouth.has(on(:left, place)) }
+  claim every place: Place {
+    symmetric(mouth).has(place) == (place.side != :unknown and mouth.has(on(:left, place)))
+  }
 }
 
 spec fn copies_of(group: [Reading], origins: [Origin]) -> [Reading] {
   range_list(0, origins.size)
-    .filter(at => origins.get(at) is some(origin) and group.any(each => each.at == origin.at))
+    .filter(at => origins.get(at) is some(origin) and group.has(Reading { at: origin.at }))
     .map(at => Reading { at })
 }
 
+spec fn are_read_as_written(notes: [Note]) -> Bool {
+  every each: Reading {
+    if 0 <= each.at < notes.size {
+      covered_by(notes, each) == notes[each.at].covered_places()
+        and observed_in(notes, each) == notes[each.at].observed_places()
+        and absent_in(notes, each) == notes[each.at].absent_places()
+    }
+  }
+}
+
+proof fn known_sides_are_read_as_written(notes: [Note]) {
+  require every each in notes { not each.is_unsided() }
+  claim are_read_as_written(notes)
+}
+
 proof fn a_copy_has_no_more_matches(
-  at: Reading,
+  copied: Reading,
   notes: [Note],
   origins: [Origin],
   lefts: [Note],
   animals: [Animal],
 ) {
-  require are_copies(notes, origins, lefts),
-    0 <= at.at < origins.size,
-    has_a_match(at, notes, animals)
-  claim has_a_match(Reading { at: origins[at.at].at }, lefts, animals)
+  require are_copies(notes, origins, lefts), 0 <= copied.at < origins.size
+  require has_a_match(copied, notes, animals)
+  claim has_a_match(Reading { at: origins[copied.at].at }, lefts, animals)
 
-  origin = origins[at.at]
+  origin = origins[copied.at]
+  original = Reading { at: origin.at }
   prove every animal in animals {
-    if could_show(animal, observed_in(notes, at), absent_in(notes, at)) {
-      could_show(
-        animal,
-        observed_in(lefts, Reading { at: origin.at }),
-        absent_in(lefts, Reading { at: origin.at }),
-      )
+    if could_show(animal, observed_in(notes, copied), absent_in(notes, copied)) {
+      could_show(animal, observed_in(lefts, original), absent_in(lefts, original))
     }
   } by {
     absence_laws.the_sides_are_alike(
       animal,
-      absent_in(notes, at),
+      absent_in(notes, copied),
       origin.side,
-      absent_in(lefts, Reading { at: origin.at }),
+      absent_in(lefts, original),
     )
     exclusion_laws.the_sides_are_alike(
       animal,
-      observed_in(notes, at),
+      observed_in(notes, copied),
       origin.side,
-      observed_in(lefts, Reading { at: origin.at }),
+      observed_in(lefts, original),
     )
   }
 }
@@ -63,6 +76,9 @@ proof fn copies_take_different_places(
 ) {
   require are_copies(notes, origins, lefts), counting_laws.take_different_places(group, lefts)
   claim counting_laws.take_different_places(copies_of(group, origins), notes)
+
+  known_sides_are_read_as_written(notes)
+  known_sides_are_read_as_written(lefts)
 }
 
 proof fn copies_leave_gaps_empty(
@@ -73,6 +89,40 @@ proof fn copies_leave_gaps_empty(
 ) {
   require are_copies(notes, origins, lefts), counting_laws.leave_gaps_empty(group, lefts)
   claim counting_laws.leave_gaps_empty(copies_of(group, origins), notes)
+
+  known_sides_are_read_as_written(notes)
+  known_sides_are_read_as_written(lefts)
+}
+
+proof fn copies_have_all_gaps(
+  animal: Animal,
+  gaps: [Place],
+  group: [Reading],
+  notes: [Note],
+  origins: [Origin],
+  lefts: [Note],
+  animals: [Animal],
+) {
+  require are_copies(notes, origins, lefts)
+  require could_lack(animal, gaps), include_absences(gaps, group, lefts, animals)
+  claim has_all_gaps(animal, copies_of(group, origins), notes, animals)
+
+  known_sides_are_read_as_written(notes)
+  known_sides_are_read_as_written(lefts)
+  whole = Teeth { places: symmetric(gaps) }
+  symmetric_has_both_sides(gaps)
+  absence_laws.the_sides_are_alike(animal, gaps, :left, whole.places)
+  prove every copied in copies_of(group, origins) {
+    if has_a_match(copied, notes, animals) {
+      every place in absent_in(notes, copied) { whole.places.has(place) }
+    }
+  } by {
+    original = Reading { at: origins[copied.at].at }
+    a_copy_has_no_more_matches(copied, notes, origins, lefts, animals)
+    prove every place in absent_in(lefts, original) { gaps.has(place) }
+  }
+
+  prove include_absences(whole.places, copies_of(group, origins), notes, animals)
 }
 
 proof fn copies_could_be_one_animal(
@@ -86,14 +136,16 @@ proof fn copies_could_be_one_animal(
   claim could_be_one_animal(copies_of(group, origins), notes, animals)
 
   copies = copies_of(group, origins)
+  known_sides_are_read_as_written(notes)
+  known_sides_are_read_as_written(lefts)
   copies_take_different_places(group, notes, origins, lefts)
   copies_leave_gaps_empty(group, notes, origins, lefts)
-  prove every at in copies {
-    if has_a_match(at, notes, animals) {
-      has_a_match(Reading { at: origins[at.at].at }, lefts, animals)
+  prove every copied in copies {
+    if has_a_match(copied, notes, animals) {
+      has_a_match(Reading { at: origins[copied.at].at }, lefts, animals)
     }
   } by {
-    a_copy_has_no_more_matches(at, notes, origins, lefts, animals)
+    a_copy_has_no_more_matches(copied, notes, origins, lefts, animals)
   }
 
   prove every animal in animals {
@@ -106,9 +158,9 @@ proof fn copies_could_be_one_animal(
     whole = Teeth { places: symmetric(mouth.places) }
     symmetric_has_both_sides(mouth.places)
     exclusion_laws.the_sides_are_alike(animal, mouth.places, :left, whole.places)
-    prove every at in copies {
-      if has_a_match(at, notes, animals) {
-        every place in observed_in(notes, at) { mouth.places.has(on(:left, place)) }
+    prove every copied in copies {
+      if has_a_match(copied, notes, animals) {
+        every place in observed_in(notes, copied) { mouth.places.has(on(:left, place)) }
       }
     }
   }
@@ -120,14 +172,7 @@ proof fn copies_could_be_one_animal(
       }
     }
   } by {
-    whole = Teeth { places: symmetric(gaps.places) }
-    symmetric_has_both_sides(gaps.places)
-    absence_laws.the_sides_are_alike(animal, gaps.places, :left, whole.places)
-    prove every at in copies {
-      if has_a_match(at, notes, animals) {
-        every place in absent_in(notes, at) { gaps.places.has(on(:left, place)) }
-      }
-    }
+    copies_have_all_gaps(animal, gaps.places, group, notes, origins, lefts, animals)
   }
 }
 
@@ -152,7 +197,8 @@ proof fn enough_for_both_sides(
     }
 
     prove every at in 0..notes.size { counting_laws.is_in_a_group(at, groups) } by {
-      prove counting_laws.is_in_a_group(origins[at].at, way.groups)
+      counting_laws.its_owner_has_it(origins[at].at, way.groups, lefts, animals)
+      prove groups[counting_laws.owner_of(origins[at].at, way.groups)].has(Reading { at })
     }
   }
 }
