@@ -2,7 +2,8 @@
 import ./absence_laws { could_show }
 import ./animal { Animal }
 import ./counting_laws {
-  absent_in, are_apart, are_enough, are_needed, could_be_one_animal, covered_by, observed_in,
+  Sharing, absent_in, are_apart, are_enough, are_needed, could_be_one_animal, covered_by,
+  is_sharing, observed_in, owner_of, reading_of,
 }
 import ./matching
 import ./note { Note, Place }
@@ -11,7 +12,7 @@ import ./repeats { Repeat }
 import ./sharing { Bounds }
 import ./species { matches_of }
 
-part proofs/census
+part proofs/census, proofs/any_side
 
 // About a second of searching. Counting tries and not time gives the same report on every machine.
 const usual_max_tries = 20_000_000
@@ -25,14 +26,29 @@ pub data Census {
   is_raised_by_search: Bool,
 }
 
-// Returns repeats that take many animals, whichever sides the ? fragments were on. The search would
-// be slow to find that 21 copies of a tooth don't fit in 10 animals.
-fn repeats_on_any_side(notes: [Note], by_place: [Repeat], matches: [List<Int>]) -> List<Repeat> {
-  if not notes.any(each => each.is_unsided()) { return [] }
+// Returns how many animals the repeats take, whichever sides the ? fragments were on. The search
+// would be slow to find that 21 copies of a tooth don't fit in 10 animals.
+fn needed_on_any_side(
+  notes: [Note],
+  animals: ProofOnly<List<Animal>>,
+  by_place: [Repeat],
+  matches: [List<Int>],
+) -> Int {
+  proved require counting_laws.are_each_ones_matches(matches, notes, animals)
+  proved require every repeat in by_place { is_held(repeat, notes) }
+  claim are_needed(result, notes, animals)
+
+  if not notes.any(each => each.is_unsided()) { return 0 }
   by_tooth = repeats.by_tooth(notes.map(each => each.covered()))
-  separate = species.separate_repeats(by_place + by_tooth, matches)
-  most = by_tooth.max_by(repeat => repeat.animals()) else return separate
-  if species.animal_count(separate) > most.animals() { separate } else { [most] }
+  all = by_place + by_tooth
+  prove every repeat in by_tooth { is_in(repeat, notes) }
+  prove every repeat in all { is_in(repeat, notes) }
+  separate = species.separate_repeats(all, matches)
+  proof separate_repeats_need_animals(separate, all, matches, notes, animals)
+  by_species = species.animal_count(separate)
+  most = by_tooth.max_by(repeat => repeat.animals()) else return by_species
+  proof a_repeat_needs_animals(most, notes, animals)
+  max(by_species, most.animals())
 }
 
 pub fn of(notes: [Note], animals: [Animal], max_tries: Int = usual_max_tries) -> Census {
@@ -50,6 +66,7 @@ pub fn of(notes: [Note], animals: [Animal], max_tries: Int = usual_max_tries) ->
 
   // The repeats are named in the report, so they're only of teeth whose side is known.
   covered = notes.map(each => if each.is_unsided() { List<Place>() } else { each.covered() })
+  proof known_sides_are_all_counted(covered, notes)
   matches = notes.map(each => matching.possible_matches(animals, each))
   proof each_reading_has_its_notes_matches(matches, notes, animals)
   most_repeated = repeats.most_repeated(covered)
@@ -74,7 +91,7 @@ pub fn of(notes: [Note], animals: [Animal], max_tries: Int = usual_max_tries) ->
     separate_repeats_are_apart(by_species, by_place, matches, notes, animals)
   }
 
-  needed = species.animal_count(repeats_on_any_side(notes, by_place, matches))
+  needed = needed_on_any_side(notes, proof_only(animals), by_place, matches)
   bounds = sharing.fewest(notes, animals, matches, apart, needed, max_tries)
   Census {
     bounds,

@@ -252,7 +252,7 @@ pub spec fn owner_of(at: Int, groups: [List<Reading>]) -> Int {
 // How the fragment was read, for its owner to take it.
 pub spec fn reading_of(at: Int, groups: [List<Reading>]) -> Reading {
   group = groups.get(owner_of(at, groups)) else []
-  group.first_where(reading => reading.at == at) else Reading { at }
+  group.first_where(reading => reading.at == at) else Reading { at: 0 }
 }
 
 pub proof fn its_owner_has_it(at: Int, groups: [List<Reading>], notes: [Note], animals: [Animal]) {

@@ -13,7 +13,14 @@ pub fn Repeat.animals_among(self, is_counted: fn(Int) -> Bool) -> Int {
   (@holders.count(is_counted) + twice).ceil_div(2)
 }
 
+pub spec fn Repeat.animals_needed(self) -> Int {
+  copies = @holders.size + @holders.count(at => @on_both_sides.has(at))
+  if @place.side == :unknown { copies.ceil_div(2) } else { @holders.size }
+}
+
 pub fn Repeat.animals(self) -> Int {
+  claim result == @animals_needed()
+
   if @place.side != :unknown { @holders.size } else { @animals_among(_ => true) }
 }
 
@@ -50,8 +57,24 @@ pub fn by_place(fragments: [List<Place>]) -> List<Repeat> {
   places.map(place => Repeat { place, holders: holders_of(place, fragments) })
 }
 
+// Says that the fragment at `at`, which covers these places, has the copies that it's counted for.
+pub spec fn Repeat.is_held_by(self, at: Int, covered: [Place]) -> Bool {
+  (has_left, has_right) = (covered.has(@place.read_as(:left)), covered.has(@place.read_as(:right)))
+  if @place.side == :unknown and @on_both_sides.has(at) {
+    has_left and has_right
+  } else {
+    has_left or has_right or covered.has(@place)
+  }
+}
+
 // The repeats of each tooth, whichever side it's on.
 pub fn by_tooth(fragments: [List<Place>]) -> List<Repeat> {
+  claim every repeat in result {
+    repeat.holders.all_distinct(at => at) and every at in repeat.holders {
+      0 <= at < fragments.size and repeat.is_held_by(at, fragments[at])
+    }
+  }
+
   sideless = fragments.map(covered => covered.map(place => Place { ..place, side: :unknown }))
   by_place(sideless).map(repeat => {
     (left, right) = (repeat.place.read_as(:left), repeat.place.read_as(:right))

@@ -108,7 +108,12 @@ fn chosen_from(
   chosen
 }
 
-pub fn animal_count(repeats: [Repeat]) -> Int { repeats.sum(repeat => repeat.animals()) }
+pub fn animal_count(repeats: [Repeat]) -> Int {
+  claim result == repeats.sum(repeat => repeat.animals_needed())
+  claim result <= repeats.sum(repeat => repeat.holders.size)
+
+  repeats.sum(repeat => repeat.animals())
+}
 
 // Returns repeats whose holders have no possible match in common with another repeat's holders. It
 // looks for many animals, but may miss the most. `matches` has the positions of each fragment's

@@ -25,6 +25,24 @@ proof fn each_reading_has_its_notes_matches(
   }
 }
 
+proof fn known_sides_are_all_counted(covered: [List<Place>], notes: [Note]) {
+  require covered.size == notes.size
+  require every at, each in notes {
+    if each.is_unsided() { covered[at].is_empty() } else { covered[at] == each.covered_places() }
+  }
+
+  claim every place: Place {
+    if place.side != :unknown {
+      notes.count(each => each.covered_places().has(place))
+        == covered.count(each => each.has(place))
+    }
+  }
+
+  if not notes.is_empty() {
+    known_sides_are_all_counted(covered[..notes.size - 1], notes[..notes.size - 1])
+  }
+}
+
 spec fn is_held(repeat: Repeat, notes: [Note]) -> Bool {
   repeat.holders.all_distinct(at => at) and every at in repeat.holders {
     0 <= at < notes.size
