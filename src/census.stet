@@ -42,7 +42,6 @@ fn needed_on_any_side(
   by_tooth = repeats.by_tooth(notes.map(each => each.covered()))
   all = by_place + by_tooth
   prove every repeat in by_tooth { is_in(repeat, notes) }
-  prove every repeat in all { is_in(repeat, notes) }
   separate = species.separate_repeats(all, matches)
   proof separate_repeats_need_animals(separate, all, matches, notes, animals)
   by_species = species.animal_count(separate)

@@ -274,8 +274,6 @@ pub proof fn one_owner_is_one_animal(
     could_be_one_animal([reading_of(a, groups), reading_of(b, groups)], notes, animals)
   }
 
-  its_owner_has_it(a, groups, notes, animals)
-  its_owner_has_it(b, groups, notes, animals)
   if owner_of(a, groups) == owner_of(b, groups) {
     pair = [reading_of(a, groups), reading_of(b, groups)]
     fewer_could_be_one_animal(pair, groups[owner_of(a, groups)], notes, animals)
@@ -308,13 +306,10 @@ pub proof fn different_halves_need_animals(halves: [Half], notes: [Note], animal
           or side_of(a, groups) != side_of(b, groups)
       }
     } by {
+      // An owner of both would have both readings, which can't be on the same side.
       its_owner_has_it(a.at, groups, notes, animals)
       its_owner_has_it(b.at, groups, notes, animals)
       one_owner_is_one_animal(a.at, b.at, groups, notes, animals)
-    }
-
-    prove every half in halves { 0 <= owner_of(half.at, groups) < groups.size } by {
-      its_owner_has_it(half.at, groups, notes, animals)
     }
 
     pigeonhole_in_range(
@@ -345,7 +340,6 @@ pub proof fn each_needs_an_animal(apart: [Int], notes: [Note], animals: [Animal]
   claim are_needed(apart.size, notes, animals)
 
   lefts = apart.map(at => Half { at, side: :left })
-  halves_of_different_animals_differ(lefts, apart, notes, animals)
   different_halves_need_animals(lefts, notes, animals)
 }
 

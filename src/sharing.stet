@@ -279,13 +279,8 @@ fn Search.swapped_in(edit self, newcomer: Half, apart: [Half], order: [Half]) ->
 
   is_decided = Set.of(apart)
   for half in order {
-    invariant all_differ(swapped, @notes, @animals), not swapped.is_empty()
-
     if @tries_left <= 0 { break }
-    if not is_decided.has(half) and @keeps_apart_from_all(swapped, half) {
-      proof counting_laws.one_more_differs(swapped, half, @notes, @animals)
-      swapped.push(half)
-    }
+    if not is_decided.has(half) and @keeps_apart_from_all(swapped, half) { swapped.push(half) }
   }
 
   swapped
@@ -305,7 +300,6 @@ fn Search.halves_of(self, fragments: [Int], sides: [Side]) -> List<Half> {
   var halves = List<Half>()
   for done, at in fragments {
     invariant every half in halves { is_half(half, @notes) and fragments[..done].has(half.at) }
-    invariant if fragments.all_distinct(each => each) { halves.all_distinct(half => half) }
 
     if @is_unsided[at] {
       halves.push(Half { at, side: :unknown })
@@ -332,10 +326,7 @@ fn Search.more_apart(
   halves = @halves_of(List.filled_by(@fragments.size, at => at), sides)
   in_order = @halves_of(order, sides)
   var apart = @halves_of(start, sides), rng = random.new(0)
-  proof counting_laws.halves_of_different_animals_differ(apart, start, @notes, @animals)
   for _ in 0..halves.size * deals_per_fragment {
-    invariant all_differ(apart, @notes, @animals), are_counted(apart, sides)
-
     if apart.size >= goal or @tries_left <= 0 { break }
     swapped = @swapped_in(halves[rng.below(halves.size)], apart, in_order)
     if swapped.size >= apart.size { apart = swapped }
@@ -355,9 +346,7 @@ fn Search.new(
   claim result.notes == notes, identical(result.animals, animals)
 
   fragments = List.filled_by(notes.size, at => Remains(notes[at], :left, matches[at]))
-  prove every at, left in fragments { left.stands_for([Reading { at }], notes, animals) } by {
-    remains.one_fragment(left, matches[at], Reading { at }, notes, animals)
-  }
+  prove every at, left in fragments { left.stands_for([Reading { at }], notes, animals) }
 
   var on_the_right = Map<Int, Remains>()
   for at, each in notes {

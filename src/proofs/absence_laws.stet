@@ -79,9 +79,6 @@ proof fn missed_is_needed(animal: Animal, gaps: [Place], place: Place) {
 proof fn a_short_row_needs_a_tooth(animal: Animal, gaps: [Place], place: Place) {
   require not leave_enough(animal, gaps, place)
   claim any gap in gaps { is_needed(animal, gaps, gap) }
-
-  places = places_for_least(animal, place)
-  prove any number in places { has_number(gaps, place, number) }
 }
 
 pub proof fn only_a_missed_tooth_excludes(animal: Animal, gaps: [Place]) {

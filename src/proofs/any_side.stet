@@ -105,7 +105,6 @@ proof fn separate_repeats_need_owners(
         every b in last.holders { owner_of(a, groups) != owner_of(b, groups) }
       }
     } by {
-      prove species.have_no_match_in_common(repeat, last, matches)
       different_species_have_different_owners(a, b, matches, groups, notes, animals)
     }
 
@@ -130,8 +129,6 @@ proof fn different_species_have_different_owners(
   require every animal in matches_of(matches, a) { not matches_of(matches, b).has(animal) }
   claim owner_of(a, groups) != owner_of(b, groups)
 
-  counting_laws.its_owner_has_it(a, groups, notes, animals)
-  counting_laws.its_owner_has_it(b, groups, notes, animals)
   counting_laws.one_owner_is_one_animal(a, b, groups, notes, animals)
   different_species_are_apart(reading_of(a, groups), reading_of(b, groups), matches, notes, animals)
 }
@@ -146,7 +143,6 @@ proof fn holders_have_owners(
   claim are_owned_by(repeat.holders, range_list(0, groups.size), groups)
 
   prove every at in repeat.holders { range_list(0, groups.size).has(owner_of(at, groups)) } by {
-    counting_laws.its_owner_has_it(at, groups, notes, animals)
     prove range_list(0, groups.size)[owner_of(at, groups)] == owner_of(at, groups)
   }
 }

@@ -107,7 +107,6 @@ proof fn Task.no_owner_is_left(self, moves: [Move], owner: Int, is_right: Bool) 
   at = @next(moves)
   prove every way: Sharing { not @is_finished_by(start, way.groups) } by {
     if @is_finished_by(start, way.groups) {
-      counting_laws.its_owner_has_it(at, way.groups, @notes, @animals)
       reading = counting_laws.reading_of(at, way.groups)
       @some_owner_takes_it(start, way.groups, reading, counting_laws.owner_of(at, way.groups))
     }

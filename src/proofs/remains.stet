@@ -74,6 +74,7 @@ pub proof fn a_refused_join_is_no_animal(
 
   grown = group + [reading]
 
+  // Each reason for a refusal breaks one of the three rules for an animal.
   if share_a_place(a.covered.places, b.covered.places) {
     prove not take_different_places(grown, notes)
   } else if share_a_place(a.covered.places, b.gaps.places)
@@ -82,7 +83,6 @@ pub proof fn a_refused_join_is_no_animal(
   } else {
     observed = a.observed + b.observed
     absent = absent_from_either(a, b)
-    prove observed.all_distinct(place => place)
     prove not a.matches.is_empty() and not b.matches.is_empty()
     prove are_all_observed(observed, grown, notes, animals)
     prove are_all_absent(absent, grown, notes, animals)

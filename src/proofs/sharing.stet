@@ -123,13 +123,6 @@ proof fn Task.replaying(self, padded: [List<Reading>], moves: [Move], at: Int) {
 proof fn a_sharing_reads_every_fragment(groups: [List<Reading>], notes: [Note], animals: [Animal]) {
   require is_sharing(groups, notes, animals)
   claim reads_every_fragment(groups.flatten(), notes)
-
-  prove every at in 0..notes.size {
-    any reading in groups.flatten() { reading.at == at }
-  } by {
-    counting_laws.its_owner_has_it(at, groups, notes, animals)
-    prove groups.flatten().has(counting_laws.reading_of(at, groups))
-  }
 }
 
 proof fn a_refused_pair_is_two_animals(
