@@ -16,6 +16,10 @@ pub Place is Shown {
 
 // Where this place is, if a ? stands for `side`.
 pub fn Place.read_as(self, side: Side) -> Place {
+  // The laws of the count use this too, so they rely on its moving no tooth whose side is known.
+  claim result.tooth == @tooth
+  claim if @side == :unknown { result.side == side } else { result.side == @side }
+
   if @side == :unknown { Place { side, tooth: @tooth } } else { self }
 }
 
