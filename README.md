@@ -34,7 +34,8 @@ Each line is a note, with a label and a colon before it if you like. In both fil
 
 | Write | For |
 |-|-|
-| `L`, `R` | the side of the teeth that follow. A note starts with one, and may have both: `L i1 R i1-2` |
+| `L`, `R` | the side of the teeth that follow. A note starts with its side, and may have both: `L i1 R i1-2` |
+| `?` | a side that isn't known, as in `? [p2] p3-m1`. All of the note's teeth are on that one side, so it comes first, and the note has no other side mark |
 | `i1`, `c`, `p3`, `m2` | a lower incisor, canine, premolar or molar |
 | `I1`, `C`, `P3`, `M2` | an upper one |
 | `p2-4` | p2, p3 and p4 |
@@ -79,9 +80,11 @@ An absence can exclude the right animal, unless you keep to these:
 ## The minimum number of animals
 It's the fewest animals that the fragments can be shared among, such that none has the same tooth twice on one side, or a tooth where it has an absence, and each one's fragments together still match a reference animal, absences included. Sockets and implied teeth count as teeth for the first two. Two fragments with the same absence may be one animal, since they may be the two ends of one gap. A fragment that matches nothing is only kept apart place by place, by its teeth and its absences. The report also names the most repeated tooth, which gives the traditional count and assumes nothing about species. An absent tooth is never a repeated one.
 
+A fragment marked `?` counts as a left or a right one, whichever takes fewer animals. So `? m1` and `L m1` may be one animal, but with an `R m1` as well they're two. The lines under the minimum name only teeth whose side is known.
+
 **Noting loose teeth along with jaws can overcount.** Every note is taken as a piece of jaw, so `L [p2] p3` and `L p2` are two animals, even if that tooth fell out of that socket.
 
-The exact minimum takes a search. If that can't finish in a second or two, the report says "at least", and gives a number that would be enough. That's rare for an ordinary dig, but two dozen loose premolars can do it, if a formula has room for only some of them. Tens of thousands of notes that all differ can take longer.
+The exact minimum takes a search. If that can't finish in a second or two, the report says "at least", and gives a number that would be enough. That's rare for an ordinary dig, but two dozen loose premolars can do it, if a formula has room for only some of them. It's also likelier in a dig of a hundred pieces or more that has both absences and unknown sides. Tens of thousands of notes that all differ can take longer.
 
 ## What's proved, and what's tested
 The proofs start from notes, ranges and references that have been read, and are about runs that finish. What an animal could have is defined in src/exclusion_laws.stet, what it could lack in src/absence_laws.stet, and what could be one animal in src/counting_laws.stet.
@@ -89,6 +92,7 @@ The proofs start from notes, ranges and references that have been read, and are 
 Proved about notes:
 - A range has its ends and the usual teeth between them, from front to back. Just the teeth strictly inside a range from one kind into another are implied, and none if the range is absent.
 - Adding a range to a note adds those teeth and no others, and no note mentions a tooth twice on one side, even as absent.
+- All of a `?` note's teeth are on the unknown side, and none of any other note's are.
 - What counts as observed is exactly a note's teeth and empty sockets, apart from implied ones. What counts as absent is exactly its absences, which take up no place. A broken-off region adds nothing.
 
 Proved about references:
@@ -99,18 +103,20 @@ Proved about matches:
 - An animal is excluded exactly when it couldn't have the observed teeth, or couldn't lack the absent ones by the rule under "Absent teeth". It gets a caution exactly when it isn't excluded, but couldn't have the implied teeth as well.
 - No piece of a set of teeth that an animal could have excludes that animal. Nor do its gaps, if it has its least counts, within its places, and lacks molars only from the back.
 - Breaking more off a fragment, or leaving any of its observed or absent teeth out, never excludes another animal.
+- A `?` fragment excludes just the animals that the same teeth and absences would on the left, or on the right.
 - The evidence for an exclusion is never empty. It's every observed tooth that is one too many, and no other: the animal never has that tooth, or has no room for it beside some others that were seen. It's also every absence in a place that the animal needs for its least count, in a row that's left short, and no other.
 
 Proved about the minimum, including the counting by species and the search:
-- The number on the report's "Minimum" line is never more than there really were. That assumes that each fragment with possible matches is one of them, and that no fragment takes up a place that another of the same animal takes up or has an absence in, even by an empty socket or an implied tooth.
-- Unless the line says "at least", that many animals are also enough, so it's exact. If it does, the larger number that the search found is enough. "Enough" is generous in three ways: a fragment that matches nothing may go with an animal of any species, an animal's two sides may differ in which teeth they have, and its absent teeth are judged apart from its present ones.
-- It's never less than the number of fragments that have any one tooth on one side, and no tooth is in more fragments than the one that's found as most repeated.
-- Adding right copies of any of a dig's left fragments never takes the minimum above what was enough for the left ones alone.
+- The number on the report's "Minimum" line is never more than there really were, whichever side each `?` fragment was on. That assumes that each fragment with possible matches is one of them, and that no fragment takes up a place that another of the same animal takes up or has an absence in, even by an empty socket or an implied tooth.
+- Unless the line says "at least", that many animals are also enough, so it's exact. If it does, the larger number that the search found is enough. Those animals have every fragment between them, with each `?` fragment wholly on one side. "Enough" is generous in three ways: a fragment that matches nothing may go with an animal of any species, an animal's two sides may differ in which teeth they have, and its absent teeth are judged apart from its present ones.
+- It's never less than the number of fragments that have any one tooth on one known side, and no such tooth is in more fragments than the one that's found as most repeated.
+- In a dig of left fragments, adding right copies of any of them never takes the minimum above what was enough for the left ones alone.
 
 These are only tested:
-- Reading the files, including tooth codes, sides, brackets, the `!`, formulas, least counts and tooth lists, which reference lines are refused, and that no line is skipped.
+- Reading the files, including tooth codes, sides, the `?`, brackets, the `!`, formulas, least counts and tooth lists, which reference lines are refused, and that no line is skipped.
 - Putting the matches and the evidence into words, the lines under the minimum and the repeats that they name, and writing the report out.
+- That a `?` fragment's cautions and reasons are those that it would get with an `L`.
 - That the program doesn't crash, and that the search stops in time.
-- That the minimum is usually exact, since the proofs would let it say "at least" for any dig. It's exact for each of 500 made-up digs of 30 pieces of real jaws, for 500 more with their gaps noted, and for 40 of 150 such pieces.
+- That the minimum is usually exact, since the proofs would let it say "at least" for any dig. It's exact for each of 500 made-up digs of 30 pieces of real jaws, for 500 more with their gaps noted, for 40 of 150 such pieces, and for 600 of 30 pieces with some or all of their sides unknown.
 
-Thousands of small made-up digs, with both jaws, every kind and number of tooth, sockets, absences and ranges, go from text to an answer and are compared with a slow model. Its minimum comes from trying every grouping.
+Thousands of small made-up digs, with both jaws, every kind and number of tooth, sockets, absences, ranges and unknown sides, go from text to an answer and are compared with a slow model. Its minimum comes from trying every grouping, and both sides of each `?`.
