@@ -294,7 +294,7 @@ spec fn are_counted(halves: [Half], sides: [Side]) -> Bool {
 fn Search.halves_of(self, fragments: [Int], sides: [Side]) -> List<Half> {
   proved require sides.all_distinct(side => side), not sides.has(:unknown)
   claim every half in result { is_half(half, @notes) and fragments.has(half.at) }
-  claim are_counted(result, sides)
+  claim are_counted(result, sides), sides.is_empty() or result.size >= fragments.size
   claim if fragments.all_distinct(at => at) { result.all_distinct(half => half) }
 
   var halves = List<Half>()
@@ -320,8 +320,8 @@ fn Search.more_apart(
   goal: Int,
 ) -> List<Half> {
   proved require are_apart(start, @notes, @animals), names_every_fragment(order, @notes)
-  proved require sides.all_distinct(side => side), not sides.has(:unknown)
-  claim all_differ(result, @notes, @animals), are_counted(result, sides)
+  proved require sides.all_distinct(side => side), not sides.has(:unknown), not sides.is_empty()
+  claim all_differ(result, @notes, @animals), are_counted(result, sides), result.size >= start.size
 
   halves = @halves_of(List.filled_by(@fragments.size, at => at), sides)
   in_order = @halves_of(order, sides)
