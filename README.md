@@ -96,27 +96,35 @@ Proved about notes:
 - What counts as observed is exactly a note's teeth and empty sockets, apart from implied ones. What counts as absent is exactly its absences, which take up no place. A broken-off region adds nothing.
 
 Proved about references:
-- No animal gets a count of more than one canine in a jaw from its formula.
-- Every animal has enough places for its least counts.
+- An animal that's given by a formula alone never has more than one canine on one side of a jaw.
+- Every animal has enough places for the teeth that it always has (see "Absent teeth").
 
 Proved about matches:
-- An animal is excluded exactly when it couldn't have the observed teeth, or couldn't lack the absent ones by the rule under "Absent teeth". It gets a caution exactly when it isn't excluded, but couldn't have the implied teeth as well.
-- No piece of a set of teeth that an animal could have excludes that animal. Nor do its gaps, if it has its least counts, within its places, and lacks molars only from the back.
+- An animal is excluded exactly when it couldn't have the observed teeth, or couldn't lack the absent ones, by the rules under "Reference animals" and "Absent teeth". It gets a caution exactly when it isn't excluded, but couldn't have the implied teeth as well.
+- If a jaw's teeth fit an animal, no piece of it excludes that animal by its teeth. Nor do its absences, if the jaw has the animal's least counts, within its places, and lacks molars only from the back.
 - Breaking more off a fragment, or leaving any of its observed or absent teeth out, never excludes another animal.
 - A `?` fragment excludes just the animals that the same teeth and absences would on the left, or on the right.
-- The evidence for an exclusion is never empty. It's every observed tooth that is one too many, and no other: the animal never has that tooth, or has no room for it beside some others that were seen. It's also every absence in a place that the animal needs for its least count, in a row that's left short, and no other.
+- Every exclusion has evidence, which is all of these and nothing else:
+  - each observed tooth that the animal never has, or has no room for beside some others that were seen
+  - each absence in a place that the animal needs, where too few places are left for its least count
 
 Proved about the minimum, including the counting by species and the search:
-- The number on the report's "Minimum" line is never more than there really were, whichever side each `?` fragment was on. That assumes that each fragment with possible matches is one of them, and that no fragment takes up a place that another of the same animal takes up or has an absence in, even by an empty socket or an implied tooth.
-- Unless the line says "at least", that many animals are also enough, so it's exact. If it does, the larger number that the search found is enough. Those animals have every fragment between them, with each `?` fragment wholly on one side. "Enough" is generous in three ways: a fragment that matches nothing may go with an animal of any species, an animal's two sides may differ in which teeth they have, and its absent teeth are judged apart from its present ones.
-- It's never less than the number of fragments that have any one tooth on one known side, and no such tooth is in more fragments than the one that's found as most repeated.
-- In a dig of left fragments, adding right copies of any of them never takes the minimum above what was enough for the left ones alone.
+- The number on the report's "Minimum" line is never more than there really were, whichever side each `?` fragment was on. That assumes three things:
+  - Each fragment that has possible matches came from one of them.
+  - Each such animal fits its reference line as a whole. A human jaw with an extra premolar, broken into `L p2` and `L p3-4`, can count as two.
+  - No two fragments of one animal note the same place, unless both have it as absent. An empty socket or an implied tooth notes its place too.
+- Unless the line says "at least", that many animals are also enough for all the fragments, with each `?` fragment wholly on one side, so it's exact. If it does, the larger number that the search found is enough. "Enough" is generous in three ways:
+  - A fragment that matches nothing may go with an animal of any species.
+  - An animal's two sides may differ in which teeth they have.
+  - Its absent teeth are judged apart from its present ones.
+- The minimum is never less than the number of fragments that have the same tooth on the same known side.
+- In a dig of left fragments, adding one right copy each of any of them never takes the minimum above what was enough for the left ones alone.
 
 These are only tested:
 - Reading the files, including tooth codes, sides, the `?`, brackets, the `!`, formulas, least counts and tooth lists, which reference lines are refused, and that no line is skipped.
 - Putting the matches and the evidence into words, the lines under the minimum and the repeats that they name, and writing the report out.
 - That a `?` fragment's cautions and reasons are those that it would get with an `L`.
 - That the program doesn't crash, and that the search stops in time.
-- That the minimum is usually exact, since the proofs would let it say "at least" for any dig. It's exact for each of 500 made-up digs of 30 pieces of real jaws, for 500 more with their gaps noted, for 40 of 150 such pieces, and for 600 of 30 pieces with some or all of their sides unknown.
+- That the minimum is usually exact, since the proofs would let it say "at least" for any dig. In the tests, it's exact for each of 500 made-up digs of 30 pieces of real jaws, for 500 more with their gaps noted, for 40 of 150 such pieces, and for 600 of 30 pieces with some or all of their sides unknown. Other digs of those sizes can still get "at least".
 
 Thousands of small made-up digs, with both jaws, every kind and number of tooth, sockets, absences, ranges and unknown sides, go from text to an answer and are compared with a slow model. Its minimum comes from trying every grouping, and both sides of each `?`.
