@@ -183,6 +183,17 @@ test "a formula with more than one canine is refused" with scenarios {
   })
 }
 
+fn no_molar(jaw: Str) -> Text {
+  "the tooth list names no {jaw} molar, but a list alone has to be all of each jaw that it"
+    + " mentions: put a formula first, as in 3.1.3.1/3.1.2.1 P2-4 p3-4"
+}
+
+test "a list of premolars whose formula was left off is refused" with scenarios {
+  with_tool(() => {
+    expect run_on("cat: P2-4 p3-4\n", "A: L c p3 p4 m1\n") == refused([(1, no_molar("upper"))])
+  })
+}
+
 test "misleading references are reported along with the file's other bad lines" with scenarios {
   references = """
     dog: I3 C1 P4 M2
