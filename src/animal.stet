@@ -16,6 +16,8 @@ pub type Animal {
   // More canines would mean that the formula's counts are out of order.
   claim not counts_several(@upper[Int(Kind.canine)])
   claim not counts_several(@lower[Int(Kind.canine)])
+  // Only a formula can say that a jaw has no molars. A list that names none has lost its formula.
+  claim not lists_none(@upper[Int(Kind.molar)]), not lists_none(@lower[Int(Kind.molar)])
   claim every row in @upper { is_consistent(row) }
   claim every row in @lower { is_consistent(row) }
 
@@ -31,6 +33,7 @@ pub spec fn is_consistent(row: Row) -> Bool {
 }
 
 spec fn counts_several(row: Row) -> Bool { row is :counted(_, most) and most > 1 }
+spec fn lists_none(row: Row) -> Bool { row is :listed(_, numbers) and numbers.is_empty() }
 
 pub fn Animal.row(self, jaw: Jaw, kind: Kind) -> read Row {
   if jaw == :upper { @upper[Int(kind)] } else { @lower[Int(kind)] }

@@ -111,6 +111,23 @@ test "no textbook formula of three or four kinds excludes its own animal" {
   expect not is_excluded_by("{in_jaw(jaw, textbook)} {beside}", in_jaw(jaw, own_teeth))
 }
 
+test "no list whose formula was left off excludes its animal by its own molars" {
+  (formula, others, molars) = each(
+    (cat, "I1-3 C P2-4 i1-3 c p3-4", "M1 m1"),
+    (opossum, "I1-5 C P1-3 i1-4 c p1-3", "M1-4 m1-4"),
+  )
+  kinds = tooth.words_of("{others} {molars}")
+  for chosen in 0..(1 << kinds.size) {
+    var list = ""
+    for at, kind in kinds {
+      if (chosen >> at) % 2 == 1 { list += " {kind}" }
+    }
+
+    expect evidence(formula + list, "L {others} {molars}") == ""
+    expect not is_excluded_by(list, molars)
+  }
+}
+
 // Each kind is a run of numbers that may start anywhere, as a cat's p3-4 does.
 fn draw_row(edit rng: random.Rng, jaw: Jaw) -> List<Tooth> {
   var row = List<Tooth>()
