@@ -14,6 +14,7 @@ None.
 8. A reference line of any of these kinds is refused, and never used to exclude an animal:
    - a tooth list with no formula that names, in either jaw, three or four kinds and just one tooth of each
    - a tooth list with no formula that has a range from one kind of tooth into another
+   - a tooth list with no formula that names no molar in a jaw that it mentions
    - a formula that allows more than one canine in a jaw, even at the top of a count that varies
 9. Writing `?` for a one-sided note's `L` or `R` never changes which animals are possible for it.
 10. No fragment is left out of the report or the count for want of a side.

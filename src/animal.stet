@@ -116,6 +116,17 @@ fn looks_like_a_formula(teeth: [Tooth], jaw: Jaw) -> Bool {
   kinds.size >= 3 and Set.of(kinds).size == kinds.size
 }
 
+// A list such as P2-4 p3-4 was meant to follow a formula, and by itself would deny every molar.
+fn check_molars(teeth: [Tooth], jaw: Jaw) {
+  in_jaw = teeth.filter(each => each.jaw == jaw)
+  if not in_jaw.is_empty() and not in_jaw.any(each => each.kind == :molar) {
+    fail mistake(
+      "the tooth list names no {jaw.name} molar, but a list alone has to be all of each jaw that it"
+        + " mentions: put a formula first, as in 3.1.3.1/3.1.2.1 P2-4 p3-4"
+    )
+  }
+}
+
 // Beside a formula, a list need only name the kinds whose numbers are known. By itself, it's all of
 // each jaw that it mentions.
 fn row_of(formula: Formula?, teeth: [Tooth], jaw: Jaw, kind: Kind) -> Row {
@@ -162,6 +173,11 @@ pub fn parse(name: Str, text: Str) -> Animal {
 
   if formula is none and Jaw.all.any(jaw => looks_like_a_formula(teeth, jaw)) {
     fail mistake("the tooth list looks like a formula, which is written as in 3.1.4.2/3.1.4.3")
+  }
+
+  if formula is none {
+    check_molars(teeth, :upper)
+    check_molars(teeth, :lower)
   }
 
   Animal { name, upper: rows_of(formula, teeth, :upper), lower: rows_of(formula, teeth, :lower) }

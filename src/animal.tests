@@ -72,12 +72,16 @@ fn list_of(counts: [Int; 4]) -> Text {
   kinds.map(kind => "{kind.letter}1-{counts[Int(kind)]}").join(" ")
 }
 
-test "a list alone is refused just when a jaw has one tooth each of three or four kinds" {
+test "a list alone is refused just when a jaw has one tooth each of 3 or 4 kinds, or no molar" {
   for upper in small_jaws() {
     for lower in small_jaws() {
       list = "{list_of(upper).upper_ascii()} {list_of(lower)}"
       if [upper, lower].any(counts => counts.max() == 1 and counts.sum() >= 3) {
         expect refusal(list).contains("looks like a formula")
+      } else if upper.sum() > 0 and upper[3] == 0 {
+        expect refusal(list).contains("names no upper molar")
+      } else if lower.sum() > 0 and lower[3] == 0 {
+        expect refusal(list).contains("names no lower molar")
       } else if not list.is_blank() {
         expect refusal(list) == "accepted"
       }
@@ -94,7 +98,8 @@ test "a range in a list alone is refused just when it runs into another kind" {
     for last in codes[at..] {
       for range in ["{first}-{last}", "{first}–{last}", "{first}-{last}".upper_ascii()] {
         if first[0] == last[0] {
-          expect refusal(range) == "accepted"
+          molars = if first.starts_with("m") { "" } else { " M1 m1" }
+          expect refusal(range + molars) == "accepted"
         } else {
           expect refusal(range).starts_with("\"{range}\" runs from one kind")
           expect refusal("I2 i2, {range}") == refusal(range)

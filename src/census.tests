@@ -113,7 +113,7 @@ table Species | reference: Str {
   one_and_two | "0.0.0.0/0.0.1.2"
   front_teeth | "p1-2 m1-2"
   back_teeth  | "p3-4 m1"
-  no_molars   | "p1-4"
+  no_molars   | "0.0.0.0/0.0.4.0 p1-4"
 }
 
 fn Species.could_have(self, teeth: [Text]) -> Bool {

@@ -60,7 +60,10 @@ fn draw_species(edit rng: Rng, may_vary: Bool) -> Species {
       continue
     }
 
-    numbers = numbers_of(letter).filter(_ => rng.below(3) > 0)
+    var numbers = numbers_of(letter).filter(_ => rng.below(3) > 0)
+
+    // A list alone has to name a molar.
+    if not has_formula and letter.lower_ascii() == "m" and numbers.is_empty() { numbers.push(1) }
     codes += numbers.map(number => "{letter}{number}")
     (bottom, written) = draw_count(edit rng, numbers.size, may_vary and has_formula)
     least[letter] = bottom
