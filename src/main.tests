@@ -194,6 +194,13 @@ test "a list of premolars whose formula was left off is refused" with scenarios 
   })
 }
 
+test "a formula that was copied with its total is refused" with scenarios {
+  message = "the formula allows 42 lower molars, but the most is 9: leave off any total"
+  with_tool(() => {
+    expect run_on("dog: 3.1.4.2/3.1.4.3 - 42\n", "A: R m4\n") == refused([(1, message)])
+  })
+}
+
 test "misleading references are reported along with the file's other bad lines" with scenarios {
   references = """
     dog: I3 C1 P4 M2
