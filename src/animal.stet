@@ -20,6 +20,8 @@ pub type Animal {
   claim not lists_none(@upper[Int(Kind.molar)]), not lists_none(@lower[Int(Kind.molar)])
   claim every row in @upper { is_consistent(row) }
   claim every row in @lower { is_consistent(row) }
+  claim every row in @upper { can_be_numbered(row) }
+  claim every row in @lower { can_be_numbered(row) }
 
 // A row has room for its least count, and a list goes from front to back with no tooth twice.
 pub spec fn is_consistent(row: Row) -> Bool {
@@ -30,6 +32,12 @@ pub spec fn is_consistent(row: Row) -> Bool {
     }
     :unknown => true
   }
+}
+
+// A formula never counts more teeth of a kind than a note has numbers for.
+spec fn can_be_numbered(row: Row) -> Bool {
+  :counted(_, most) = row else return true
+  most == 0 or Number.of(most) is not none
 }
 
 spec fn counts_several(row: Row) -> Bool { row is :counted(_, most) and most > 1 }

@@ -120,3 +120,15 @@ test "a formula is refused just when it allows a jaw more than one canine" {
     expect answer.starts_with("the formula allows {most} {jaw} canines")
   }
 }
+
+test "a total of ten or more after a formula is refused, however it's set off" {
+  (incisors, premolars, molars) = (each(0..=5), each(0..=4), each(0..=4))
+  jaw = "{incisors}.1.{premolars}.{molars}"
+  total = 4 * (incisors + 1 + premolars + molars)
+  expect refusal("{jaw}/{jaw}") == "accepted"
+  if total < 10 { return }
+  for gap in ["", " ", ", ", "-", " - ", "–", " – ", " — ", " = ", " x 2 = ", ".", "/"] {
+    expect refusal("{jaw}/{jaw}{gap}{total}") != "accepted"
+    expect refusal("{jaw}/{jaw}{gap}{total} C c") != "accepted"
+  }
+}
