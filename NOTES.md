@@ -16,6 +16,7 @@ None.
    - a tooth list with no formula that has a range from one kind of tooth into another
    - a tooth list with no formula that names no molar in a jaw that it mentions
    - a formula that allows more than one canine in a jaw, even at the top of a count that varies
+   - a formula with any count above 9, even at the top of one that varies
 9. Writing `?` for a one-sided note's `L` or `R` never changes which animals are possible for it.
 10. No fragment is left out of the report or the count for want of a side.
 

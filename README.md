@@ -56,11 +56,12 @@ Each line is a name, a colon, and then a formula, a tooth list or both.
 | `cat: 3.1.3.1/3.1.2.1 P2-4 p3-4` | a formula, and which teeth it counts, for any kinds that you know |
 | `beaver: i1 p4 m1-3` | a list alone, which has to be all of each jaw that it mentions |
 
-Some lines are refused, since they could exclude an animal by its own teeth:
+Some lines are refused, since they could exclude an animal by its own teeth, or give it teeth that it lacks:
 - A list alone that names three or four kinds in either jaw, and just one tooth of each. That's how textbooks write a formula, as in `I3 C1 P4 M2`. If those really are the teeth, put the formula before them. **A jaw with only one or two kinds, such as `I1 M1`, is always read as a list.** So a textbook's `I1 M3` gives a mouse just the one molar, M3: write `I1 M1-3`.
 - A list alone with a range from one kind of tooth into another, such as `i1-m4` or even `p4-m3`. Write each kind apart: `i1-4 c p1-3 m1-4`. After a formula, which checks its counts, such a range follows the usual row.
 - A list alone that names no molar in a jaw that it mentions, such as `P2-4 p3-4`, whose formula was left off. If the animal really has none, say so in a formula: `1.1.3.0/0.1.3.0`.
 - A formula that allows more than one canine in a jaw, such as `3.4.1.2/3.4.1.3`, where two counts were swapped. That goes for `0-2` as well.
+- A formula with any count above 9, even at the top of one that varies. So leave off a total, as in `3.1.4.2/3.1.4.3 - 42`. One below 10 would be read as a count that varies.
 
 A formula excludes an animal if one side shows too many teeth of a kind, or a molar beyond its last. It doesn't say which premolars or incisors the animal has, so it takes a list for a lone p2 to exclude the cat.
 
@@ -97,7 +98,7 @@ Proved about notes:
 - What counts as observed is exactly a note's teeth and empty sockets, apart from implied ones. What counts as absent is exactly its absences, which take up no place. A broken-off region adds nothing.
 
 Proved about references:
-- An animal that's given by a formula alone never has more than one canine on one side of a jaw.
+- An animal that's given by a formula alone never has more than one canine, or nine teeth of another kind, on one side of a jaw.
 - No animal has an empty list of molars, so it takes a count of 0 to give a jaw none.
 - Every animal has enough places for the teeth that it always has (see "Absent teeth").
 

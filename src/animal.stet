@@ -52,6 +52,8 @@ pub fn count_text(count: Int, jaw: Jaw, kind: Kind) -> Text {
   count.with_noun("{jaw.name} {kind.name}")
 }
 
+const max_count = 9
+
 // A count may vary within a species, as in a horse's 3-4.
 type Count { least: Size, most: Size }
   claim @least <= @most
@@ -90,6 +92,19 @@ fn check_canines(counts: [Count; 4], jaw: Jaw) {
       "the formula allows {count_text(canines, jaw, :canine)}, but the most is 1:"
         + " its order is incisors, canines, premolars, molars"
     )
+  }
+}
+
+// A total after a dash, as in 3.1.4.2/3.1.4.3 - 42, also reads as a count that varies.
+fn check_counts(counts: [Count; 4], jaw: Jaw) {
+  for kind in Kind.all {
+    most = counts[Int(kind)].most
+    if most > max_count {
+      fail mistake(
+        "the formula allows {most} {jaw.name} {kind.name}s, but the most is {max_count}:"
+          + " leave off any total"
+      )
+    }
   }
 }
 
@@ -183,10 +198,17 @@ pub fn parse(name: Str, text: Str) -> Animal {
     fail mistake("the tooth list looks like a formula, which is written as in 3.1.4.2/3.1.4.3")
   }
 
-  if formula is none {
+  upper = rows_of(formula, teeth, :upper)
+  lower = rows_of(formula, teeth, :lower)
+
+  // These come last, so that any other mistake in the line is the one that's reported.
+  if formula is some(counts) {
+    check_counts(counts.upper, :upper)
+    check_counts(counts.lower, :lower)
+  } else {
     check_molars(teeth, :upper)
     check_molars(teeth, :lower)
   }
 
-  Animal { name, upper: rows_of(formula, teeth, :upper), lower: rows_of(formula, teeth, :lower) }
+  Animal { name, upper, lower }
 }

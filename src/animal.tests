@@ -132,3 +132,23 @@ test "a total of ten or more after a formula is refused, however it's set off" {
     expect refusal("{jaw}/{jaw}{gap}{total} C c") != "accepted"
   }
 }
+
+test "a formula is refused just when a count may be above 9" {
+  (count, most) = each(("9", 9), ("0-9", 9), ("09", 9), ("10", 10), ("9-10", 10), ("12–1300", 1300))
+  (jaw, kind) = (each(Jaw.all), each(Kind.incisor, Kind.premolar, Kind.molar))
+  counts = Kind.all.map(other => if other == kind { count } else { "1" }).join(".")
+  answer = refusal(if jaw == :upper { "{counts}/1.1.1.1" } else { "1.1.1.1/{counts}" })
+  if most <= 9 {
+    expect answer == "accepted"
+  } else {
+    expect answer.starts_with("the formula allows {most} {jaw.name} {kind.name}s")
+  }
+}
+
+test "a count above 9 or a list with no molar hides no other mistake" {
+  expect refusal("12.1.4.2/3.2.4.3").starts_with("the formula allows 2 lower canines")
+  expect refusal("3.1.4.2/3.1.4.3 - 42 teeth").starts_with("\"teeth\" isn't a tooth")
+  expect refusal("12.1.4.2/3.1.4.3 - 42 m1-3")
+    == "the tooth list has 3 lower molars, but the formula has 42"
+  expect refusal("P2-4 p3-4 p4") == "p4 is listed twice"
+}

@@ -179,10 +179,11 @@ test "absences exclude when they leave one side fewer places than the least coun
   expect missed("3.0-1.3-4.3/3.0-1.3.3 P1-4", "L !C-P1 R !P4") == ""
 }
 
-test "a count may have more places than a note can name" {
-  expect missed("3.1.4.2/3.1.3-12.3", "L !p1-9") == ""
-  expect missed("3.1.4.2/3.1.12-13.3", "L !p8-9") == "L p8, L p9"
-  expect missed("3.1.4.2/3.1.1-9999999999.3", "L !p1-9") == ""
+test "a count may have more places than the usual row, but no more than a note can name" {
+  expect missed("3.1.4.2/3.1.3-9.3", "L !p1-6") == ""
+  expect missed("3.1.4.2/3.1.8-9.3", "L !p8-9") == "L p8, L p9"
+  count = each("3-12", "12-13", "1-9999999999")
+  expect missed("3.1.4.2/3.1.{count}.3", "L !p1-9") fails tooth.Mistake { .. }
 }
 
 test "molars are lost from the back" {
