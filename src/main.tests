@@ -201,6 +201,16 @@ test "a formula that was copied with its total is refused" with scenarios {
   })
 }
 
+const needs_a_space = "a comment needs a space after its #"
+
+test "a line that was commented out with no space is refused" with scenarios {
+  with_tool(() => {
+    expect run_on("dog: 3.1.4.2/3.1.4.3\n", "#J1: L p3\nJ2: L p3\n")
+      == CommandResult { exit_code: 1, stderr: "dental-match: -:1: {needs_a_space}\n" }
+    expect run_on("#dog: 3.1.4.2/3.1.4.3\n", "J2: L p3\n") == refused([(1, needs_a_space)])
+  })
+}
+
 test "misleading references are reported along with the file's other bad lines" with scenarios {
   references = """
     dog: I3 C1 P4 M2
