@@ -70,6 +70,34 @@ test "every kind of space is read as a plain one" {
   }
 }
 
+fn animals_in(contents: [u8]) -> List<Text> {
+  animals = read_animals(contents) catch e {
+    return e.lines.map(line => "{line.number}: {line.message}")
+  }
+
+  animals.map(each => each.name)
+}
+
+const needs_a_space = "1: a comment needs a space after its #"
+
+test "the only line with a # in front that's read is one whose number comes next" {
+  (indent, marks) = (each("", "  ", "\t", "\u{3000}", "\u{feff}"), each("#", "##"))
+  ascii = List.filled_by(95, at => Char(u8(32 + at)))
+  for next in ascii + "éЖ１²\u{200b}{spaces}".char_list() {
+    name = "{marks}{next}a"
+    fragments = fragments_in("{indent}{name}: L p3")
+    animals = animals_in("{indent}{name}: 3.1.4.2/3.1.4.3")
+    if spaces.contains("{next}") {
+      expect fragments.is_empty() and animals.is_empty()
+    } else if marks == "#" and "0123456789".contains("{next}") {
+      expect fragments == ["{name} = L p3"] and animals == [name]
+    } else {
+      expect fragments[0] == needs_a_space and animals[0] == needs_a_space
+      expect next == ':' or (fragments.size == 1 and animals.size == 1)
+    }
+  }
+}
+
 test "an animal needs a name" {
   animals = read_animals("red fox: 3.1.4.2/3.1.4.3\nbeaver: i1 p4 m1-3\n")
   expect animals.map(each => each.name) == ["red fox", "beaver"]
