@@ -19,6 +19,7 @@ None.
    - a formula with any count above 9, even at the top of one that varies
 9. Writing `?` for a one-sided note's `L` or `R` never changes which animals are possible for it.
 10. No fragment is left out of the report or the count for want of a side.
+11. In either file, a line that starts with `#`, after any spaces, is never matched or counted unless a digit comes directly next. If it isn't a comment either, it's refused.
 
 ## Other rules
 - In a fragment, the teeth inside a range across kinds are implied, and give only a caution. So the spec's own example, whose p4 is implied, leaves a human's formula possible.
@@ -43,6 +44,7 @@ None.
 - A fragment with no teeth, `L ...`, matches every animal and counts as one animal at least.
 - A name or a label ends at the first colon, so `L p3 J2: L p3` is one fragment with a long label. It can't be used twice in a file. Case matters. A fragment without one is called `line N`.
 - `# 12: L p3` is a comment and `#12: L p3` is a fragment, since a comment's `#` stands by itself. A comment takes a whole line.
+- A line that's refused for its `#`, as `##12: L p3` is, gets a second message if what follows its colon has a mistake too.
 - Files are UTF-8, with LF or CR LF line ends, and no control characters but tabs. Unicode's other line breaks are refused, and its other spaces are read as plain ones.
 - If a file has bad lines, all of them are reported, and there is no report. The fragments are read only if the animals are good.
 - An empty file is accepted. With no reference animals, nothing matches, and the animals are still counted.

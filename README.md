@@ -30,7 +30,7 @@ The first run prints:
 It exits with 0 after a report, 1 if a line isn't understood, 2 for a wrong command line or a file that can't be read, and 3 if the report can't be written.
 
 ## Fragments
-Each line is a note, with a label and a colon before it if you like. In both files, a line that starts with `#` and a space is a comment.
+Each line is a note, with a label and a colon before it if you like. In both files, a line that starts with `#` and a space is a comment. Without the space, as in `#J1: L p3`, it's refused. **But `#12: L p3` is still a fragment, and is counted,** since a `#` directly before a digit is part of a label or a name.
 
 | Write | For |
 |-|-|

@@ -41,6 +41,12 @@ fn is_blank_or_comment(text: Str) -> Bool {
   first.bytes.all(byte => byte == '#')
 }
 
+// Only a number may directly follow a #, since #J1 may be a line that was meant to be left out.
+fn is_unspaced_comment(text: Str) -> Bool {
+  rest = text.trim_start().strip_prefix("#") else return false
+  rest.get(0) is not some('0'..='9')
+}
+
 fn split_name(text: Str) -> (Str?, Str) {
   (name, some(description)) = text.cut(':') else return (none, text)
   if name.is_blank() { fail mistake("there's no name before the colon") }
@@ -60,6 +66,14 @@ fn read_lines<T: Owned>(
       text = text_of(line)
       if is_blank_or_comment(text) { continue }
       (given, description) = split_name(text)
+      if is_unspaced_comment(text) {
+        bad.push(BadLine { number, message: "a comment needs a space after its #" })
+
+        // It may be an entry after all, so a mistake in its teeth or counts is reported as well.
+        if given is some(written) { _ = parse(written, description) }
+        continue
+      }
+
       name = if given is some(written) { "{written}" } else { unnamed(number) }
       if line_of.get(name) is some(earlier) {
         fail mistake("the name \"{name}\" is already used on line {earlier}")

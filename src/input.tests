@@ -98,6 +98,13 @@ test "the only line with a # in front that's read is one whose number comes next
   }
 }
 
+test "a line that's refused for its # keeps any message about its teeth or counts" {
+  description = each("I3 C1 P4 M2", "3.4.1.2/3.4.1.3", "3.1.3.1/3.1.2.1 p2-4", "3.1.4", "p34", "")
+  [message] = animals_in("dog: {description}") else panic("the line has one mistake")
+  expect animals_in("#dog: {description}") == [needs_a_space, message]
+  expect animals_in("#Site 4") == [needs_a_space] and fragments_in("#L p3") == [needs_a_space]
+}
+
 test "an animal needs a name" {
   animals = read_animals("red fox: 3.1.4.2/3.1.4.3\nbeaver: i1 p4 m1-3\n")
   expect animals.map(each => each.name) == ["red fox", "beaver"]

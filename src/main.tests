@@ -211,6 +211,27 @@ test "a line that was commented out with no space is refused" with scenarios {
   })
 }
 
+test "a formula may give no molars or nine, and a label may be a # and a number" with scenarios {
+  references = """
+    ## A formula may give no molars, or nine.
+    walrus: 1.1.3.0/0.1.3.0 p2-4
+    armadillo: 0.0.0.7-9/0.0.0.9
+    """
+  with_tool(() => {
+    expect run_on(references, "# J1: L p3\n#12: L p3\n") == CommandResult {
+      stdout: """
+        #12: L p3
+          possible: walrus
+          excluded: armadillo, by L p3 (it has no lower premolars)
+
+        Minimum number of animals: 1
+          no tooth is repeated on the same side
+
+        """,
+    }
+  })
+}
+
 test "misleading references are reported along with the file's other bad lines" with scenarios {
   references = """
     dog: I3 C1 P4 M2
