@@ -529,3 +529,39 @@ test "a ? can't go with another side mark, and a note with no side is told of it
     }
   })
 }
+
+test "an animal whose list leaves out a jaw is said not to have been compared" with scenarios {
+  references = """
+    mouse: I1 M1-3
+    opossum: 5.1.3.4/4.1.3.4
+    beaver: i1 p4 m1-3
+    vole: i1 m1-3
+    """
+  with_tool(() => {
+    expect run_on(references, "A: L P3-M1\nB: R [M2] m1\nC: R !C p4\n") == CommandResult {
+      stdout: """
+        A: L P3 P4 M1
+          implied by a range: L P4
+          possible: opossum, beaver, vole
+          upper teeth not listed, so not compared: beaver, vole
+          excluded: mouse, by L P3 (it has no upper premolars)
+
+        B: R [M2] m1
+          possible: mouse, opossum, beaver, vole
+          upper teeth not listed, so not compared: beaver, vole
+          lower teeth not listed, so not compared: mouse
+
+        C: R !C p4
+          possible: mouse, beaver
+          upper teeth not listed, so not compared: beaver
+          lower teeth not listed, so not compared: mouse
+          excluded: opossum, by R !C (it has at least 1 upper canine)
+          excluded: vole, by R p4 (it has no lower premolars)
+
+        Minimum number of animals: 1
+          no tooth is repeated on the same side
+
+        """,
+    }
+  })
+}
