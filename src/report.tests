@@ -134,6 +134,42 @@ test "the printed matches, cautions and reasons agree with a model, over the who
   expect exclusions > 500 and cautions > 50 and (by_absence > 500) == has_gaps
 }
 
+test "a possible animal is said not to have been compared in just the jaws that it wasn't" {
+  (has_gaps, has_unsided) = (each(false, true), each(false, true))
+  var rng = random.new(13), both_jaws = 0, before_cautions = 0
+  for _ in 0..500 {
+    dig = if has_unsided {
+      digs.draw_unsided(edit rng, has_gaps)
+    } else {
+      digs.draw(edit rng, has_gaps)
+    }
+
+    positions = List.filled_by(dig.species.size, at => at)
+    references = positions.map(at => "s{at}: {dig.species[at].text}").join("\n")
+    for piece in dig.pieces {
+      var expected = List<Text>()
+      for (jaw, letters) in [("upper", "ICPM"), ("lower", "icpm")] {
+        noted = (piece.seen + piece.absent).filter(spot => letters.contains(spot.letter))
+        names = positions
+          .filter(at => dig.species[at].matches(piece.seen, piece.absent))
+          .filter(at => noted.any(spot => not dig.species[at].least.has(spot.letter)))
+          .map(at => "s{at}")
+        if names.is_empty() { continue }
+        expected.push("  {jaw} teeth not listed, so not compared: {names.join(", ")}")
+      }
+
+      lines = lines_on(piece.text, references)
+      possible = lines.find_where(line => line.starts_with("  possible: ")) else panic("it's there")
+      expect lines[possible + 1..].first_items(expected.size) == expected
+      expect lines.count(line => line.contains("not compared")) == expected.size
+      if expected.size == 2 { both_jaws += 1 }
+      if lines.any(line => line.starts_with("  caution: ")) { before_cautions += expected.size }
+    }
+  }
+
+  expect both_jaws > 10 and before_cautions > 0
+}
+
 test "a fragment's lines with a ? are those with an L or an R, but for that mark" {
   has_gaps = each(false, true)
   var rng = random.new(10)
