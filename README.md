@@ -56,6 +56,10 @@ Each line is a name, a colon, and then a formula, a tooth list or both.
 | `cat: 3.1.3.1/3.1.2.1 P2-4 p3-4` | a formula, and which teeth it counts, for any kinds that you know |
 | `beaver: i1 p4 m1-3` | a list alone, which has to be all of each jaw that it mentions |
 
+A jaw that a list alone doesn't mention excludes nothing, so that beaver stays possible for `L P1-4`, and can lower the minimum. If a fragment has a tooth, a socket or an absence in such a jaw, a line under "possible" names those animals:
+
+    upper teeth not listed, so not compared: beaver
+
 Some lines are refused, since they could exclude an animal by its own teeth, or give it teeth that it lacks:
 - A list alone that names three or four kinds in either jaw, and just one tooth of each. That's how textbooks write a formula, as in `I3 C1 P4 M2`. If those really are the teeth, put the formula before them. **A jaw with only one or two kinds, such as `I1 M1`, is always read as a list.** So a textbook's `I1 M3` gives a mouse just the one molar, M3: write `I1 M1-3`.
 - A list alone with a range from one kind of tooth into another, such as `i1-m4` or even `p4-m3`. Write each kind apart: `i1-4 c p1-3 m1-4`. After a formula, which checks its counts, such a range follows the usual row.

@@ -47,6 +47,11 @@ pub fn Animal.row(self, jaw: Jaw, kind: Kind) -> read Row {
   if jaw == :upper { @upper[Int(kind)] } else { @lower[Int(kind)] }
 }
 
+// Says whether the animal is given by a list alone, which doesn't mention this jaw.
+pub fn Animal.leaves_out(self, jaw: Jaw) -> Bool {
+  Kind.all.all(kind => @row(jaw, kind) is :unknown)
+}
+
 // Names teeth of one kind, as in "3 lower premolars".
 pub fn count_text(count: Int, jaw: Jaw, kind: Kind) -> Text {
   count.with_noun("{jaw.name} {kind.name}")

@@ -48,6 +48,7 @@ test "files with every part of the notation are read" with scenarios {
         #12: L I1 I2 I3 C ... [P2] [P3] [M1] R [i1]
           implied by a range: L I2 I3
           possible: horse, beaver
+          upper teeth not listed, so not compared: beaver
 
         Süd: R ...
           possible: horse, beaver
@@ -343,6 +344,7 @@ test "each side's absences are judged apart, and after the teeth that are there"
       stdout: """
         A: L !P1 !P2 R !P3 M2
           possible: beaver
+          upper teeth not listed, so not compared: beaver
           excluded: horse, by L !P1 !P2 (it has at least 3 upper premolars)
           excluded: cat, by R M2 (it has at most 1 upper molar) and L !P2 R !P3 (its upper premolars are P2 P3 P4)
           excluded: lynx, by R M2 (it has at most 1 upper molar)

@@ -53,15 +53,33 @@ fn reasons(
   rows.map((row, places) => "{shorthand(places, written)} ({explain(candidate, row.0, row.1)})")
 }
 
+fn names_at(positions: [Int], animals: [Animal]) -> Text {
+  positions.map(at => animals[at].name[..]).join(", ")
+}
+
+// Gives a line for each of the note's jaws that some of its possible animals leave out.
+fn not_compared(written: Note, possible: [Int], animals: [Animal]) -> Text {
+  sightings = written.sightings()
+  var text = ""
+  for jaw in Jaw.all {
+    if not sightings.any(sighting => sighting.place.tooth.jaw == jaw) { continue }
+    unlisted = possible.filter(at => animals[at].leaves_out(jaw))
+    if unlisted.is_empty() { continue }
+    text += "  {jaw.name} teeth not listed, so not compared: {names_at(unlisted, animals)}\n"
+  }
+
+  text
+}
+
 pub fn on_fragment(fragment: Fragment, animals: [Animal]) -> Text {
   written = fragment.note
-  var possible = List<Text>(), cautions = "", exclusions = ""
+  var possible = List<Int>(), cautions = "", exclusions = ""
   for at, verdict in matching.verdicts(animals, written) {
     candidate = animals[at]
     match verdict {
-      :possible => possible.push(candidate.name)
+      :possible => possible.push(at)
       :doubtful(doubts) => {
-        possible.push(candidate.name)
+        possible.push(at)
         cautions += "  caution: if the implied teeth are there, {candidate.name} is excluded"
         cautions += " by {reasons(candidate, doubts, written, what_it_has).join(" and ")}\n"
       }
@@ -79,8 +97,13 @@ pub fn on_fragment(fragment: Fragment, animals: [Animal]) -> Text {
     text += "  implied by a range: {shorthand(implied, written)}\n"
   }
 
-  names = if possible.is_empty() { "none of the reference animals" } else { possible.join(", ") }
-  text + "  possible: {names}\n" + cautions + exclusions
+  names = if possible.is_empty() {
+    "none of the reference animals"
+  } else {
+    names_at(possible, animals)
+  }
+
+  text + "  possible: {names}\n" + not_compared(written, possible, animals) + cautions + exclusions
 }
 
 fn repeat_text(repeat: Repeat, fragments: [Fragment]) -> Text {

@@ -137,7 +137,7 @@ test "the printed matches, cautions and reasons agree with a model, over the who
 test "a possible animal is said not to have been compared in just the jaws that it wasn't" {
   (has_gaps, has_unsided) = (each(false, true), each(false, true))
   var rng = random.new(13), both_jaws = 0, before_cautions = 0
-  for _ in 0..500 {
+  for _ in 0..1000 {
     dig = if has_unsided {
       digs.draw_unsided(edit rng, has_gaps)
     } else {
