@@ -567,3 +567,88 @@ test "an animal whose list leaves out a jaw is said not to have been compared" w
     }
   })
 }
+
+test "a tooth's copies on all sides are named when they need the most animals" with scenarios {
+  references = "dog: 3.1.4.2/3.1.4.3"
+  with_tool(() => {
+    expect run_on(references, "A: ? m1\nB: L m1 R [m1]\nC: ? p4-m2\nD: L m1\n") == CommandResult {
+      stdout: """
+        A: ? m1
+          possible: dog
+
+        B: L m1 R [m1]
+          possible: dog
+
+        C: ? p4 m1 m2
+          implied by a range: ? m1
+          possible: dog
+
+        D: L m1
+          possible: dog
+
+        Minimum number of animals: 3
+          most repeated tooth: m1 in A, B, C, D (5 copies need 3 animals)
+
+        """,
+    }
+  })
+}
+
+test "species that add up to no more than a tooth's copies need aren't named" with scenarios {
+  references = "dog: 3.1.4.2/3.1.4.3\nopossum: 5.1.3.4/4.1.3.4"
+  with_tool(() => {
+    expect run_on(references, "A: L p1-4\nB: R m4\nC: ? M1-2\nD: ? M1-2\nE: ? M1-2\n")
+      == CommandResult {
+        stdout: """
+          A: L p1 p2 p3 p4
+            possible: dog
+            excluded: opossum, by L p1 p2 p3 p4 (it has at most 3 lower premolars)
+
+          B: R m4
+            possible: opossum
+            excluded: dog, by R m4 (it has at most 3 lower molars)
+
+          C: ? M1 M2
+            possible: dog, opossum
+
+          D: ? M1 M2
+            possible: dog, opossum
+
+          E: ? M1 M2
+            possible: dog, opossum
+
+          Minimum number of animals: 2
+            most repeated tooth: M1 in C, D, E (3 copies need 2 animals)
+
+          """,
+      }
+  })
+}
+
+test "a tooth on a known side is named if copies on all sides need no more" with scenarios {
+  references = "dog: 3.1.4.2/3.1.4.3"
+  with_tool(() => {
+    expect run_on(references, "A: ? p3\nB: ? p3\nC: ? p3\nD: L m1\nE: L m1\n") == CommandResult {
+      stdout: """
+        A: ? p3
+          possible: dog
+
+        B: ? p3
+          possible: dog
+
+        C: ? p3
+          possible: dog
+
+        D: L m1
+          possible: dog
+
+        E: L m1
+          possible: dog
+
+        Minimum number of animals: 2
+          most repeated tooth: L m1 in D, E
+
+        """,
+    }
+  })
+}
