@@ -11,6 +11,7 @@ import ./reading { Reading, is_reading }
 import ./repeats { Repeat }
 import ./sharing { Bounds }
 import ./species { matches_of }
+import ./tooth { Tooth }
 
 part proofs/census, proofs/any_side
 
@@ -24,6 +25,21 @@ pub data Census {
   by_species: List<Repeat>,
   // Whether `bounds.at_least` is above what these repeats show.
   is_raised_by_search: Bool,
+}
+
+// Says that the repeat names no fragment twice, and that each has the copies that it's counted for.
+spec fn is_in(repeat: Repeat, notes: [Note]) -> Bool {
+  opaque
+  repeat.holders.all_distinct(at => at) and every at in repeat.holders {
+    0 <= at < notes.size and repeat.is_held_by(at, notes[at].covered_places())
+  }
+}
+
+// How many copies of the tooth there are, on all sides.
+spec fn copies_in(notes: [Note], tooth: Tooth) -> Int {
+  notes.count(each => each.covered_places().has(Place { side: :left, tooth }))
+    + notes.count(each => each.covered_places().has(Place { side: :right, tooth }))
+    + notes.count(each => each.covered_places().has(Place { side: :unknown, tooth }))
 }
 
 // Returns how many animals the repeats take, whichever sides the ? fragments were on. The search
@@ -61,6 +77,19 @@ pub fn of(notes: [Note], animals: [Animal], max_tries: Int = usual_max_tries) ->
     if place.side != :unknown {
       notes.count(each => each.covered_places().has(place)) <= result.bounds.at_least
     }
+  }
+
+  // A tooth that's named is in each fragment named with it, and needs no more than the minimum.
+  claim if result.most_repeated is some(most) {
+    is_in(most, notes) and most.animals_needed() <= result.bounds.at_least
+  }
+
+  claim every repeat in result.by_species { is_in(repeat, notes) }
+  claim result.by_species.sum(repeat => repeat.holders.size) <= result.bounds.at_least
+
+  // If a tooth's copies need several animals, the most repeated tooth needs as many.
+  claim every tooth: Tooth {
+    copies_in(notes, tooth) <= 2 * max(result.most_repeated?.animals_needed() else 0, 1)
   }
 
   // The repeats are named in the report, so they're only of teeth whose side is known.

@@ -1,6 +1,5 @@
 import random
 import ./digs
-import ./tooth { Tooth }
 
 fn bounds_of(notes: [Str], references: [Str], max_tries: Int = usual_max_tries) -> Bounds {
   animals = references.map(text => animal.parse("animal", text))

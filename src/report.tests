@@ -226,6 +226,31 @@ fn holders_in(line: Str, after: Str, dig: digs.Dig) -> List<digs.Piece> {
   holders
 }
 
+fn copies_in(piece: digs.Piece, code: Str) -> Int {
+  (piece.seen + piece.implied).count(spot => spot.code() == code)
+}
+
+// The animals that the tooth with the most copies on all sides needs, and the line that names it.
+fn most_copied(dig: digs.Dig) -> (Int, Text) {
+  lefts = digs.every_spot().filter(spot => spot.side == "L")
+  var most = 0, line = ""
+  for from_front in 0..28 {
+    for code in [lefts[from_front].code(), lefts[28 + from_front].code()] {
+      copies = dig.pieces.sum(piece => copies_in(piece, code))
+      if copies <= most { continue }
+      most = copies
+      labels = List
+        .filled_by(dig.pieces.size, at => at)
+        .filter(at => copies_in(dig.pieces[at], code) > 0)
+        .map(at => "{at}")
+      line = "  most repeated tooth: {code} in {labels.join(", ")}"
+        + " ({copies} copies need {(copies + 1) / 2} animals)"
+    }
+  }
+
+  ((most + 1) / 2, line)
+}
+
 test "the repeats that are printed under the minimum agree with a model" (seed: u32) {
   var rng = random.new(seed)
   for round in 0..60 {
@@ -243,8 +268,13 @@ test "the repeats that are printed under the minimum agree with a model" (seed: 
     spots =
       dig.pieces.flat_map(piece => piece.seen + piece.implied).filter(spot => spot.side != "?")
     most = spots.map(spot => spots.count(other => other == spot)).max() else 0
-    if most > 1 {
+    (by_copies, copies_line) = most_copied(dig)
+    if by_copies > 1 and by_copies > most {
+      expect lines[1] == copies_line
+    } else if most > 1 {
       expect holders_in(lines[1], "  most repeated tooth: ", dig).size == most
+    } else if dig.pieces.any(piece => piece.text.starts_with("?")) {
+      expect lines[1] == "  no tooth is repeated on a known side"
     } else {
       expect lines[1] == "  no tooth is repeated on the same side"
     }
@@ -252,7 +282,12 @@ test "the repeats that are printed under the minimum agree with a model" (seed: 
     added = lines.filter(line => line.starts_with("    "))
     groups = added.map(line => holders_in(line, " for ", dig))
     for at, line in added { expect line.starts_with("    {groups[at].size} for ") }
-    expect groups.is_empty() or groups.flatten().size > most
+    expect groups.is_empty() or groups.flatten().size > max(most, by_copies)
+
+    shown = max(max(most, by_copies), groups.flatten().size)
+    minimum = lines[0].trim_prefix("Minimum number of animals: ").to_int() else panic("it's exact")
+    expect shown <= minimum
+    expect report.contains("any fewer") == (minimum > max(shown, 1))
     expect groups.flatten()
       .all(piece => dig.species.any(each => each.matches(piece.seen, piece.absent)))
     for species in dig.species {

@@ -2,13 +2,6 @@
 // is about one way to share the fragments, in which `owners` have all of the repeats' holders.
 part of census
 
-spec fn is_in(repeat: Repeat, notes: [Note]) -> Bool {
-  opaque
-  repeat.holders.all_distinct(at => at) and every at in repeat.holders {
-    0 <= at < notes.size and repeat.is_held_by(at, notes[at].covered_places())
-  }
-}
-
 spec fn are_owned_by(holders: [Int], owners: [Int], groups: [List<Reading>]) -> Bool {
   every at in holders { owners.has(owner_of(at, groups)) }
 }
