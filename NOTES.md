@@ -40,7 +40,8 @@ None.
 - A tooth list that names a kind has to name as many as its formula's count, or the most if that varies. Every tooth in a list's ranges counts as listed.
 - In the count of animals, a range takes up the teeth that it implies, so `L p3-m1` and `L p4` are two animals.
 - If a dig has any absent tooth, the line that begins "any fewer" also gives "a tooth where it has none" as a reason.
-- The lines under the minimum leave out the teeth of `?` fragments. So three of `? m1` are two animals, with "no tooth is repeated on the same side" and the line that begins "any fewer".
+- In a tie for the most repeated tooth, the frontmost is named, and then the upper. If none is named, a dig with any `?` fragment gets "no tooth is repeated on a known side".
+- The lines that "add up" leave out the teeth of `?` fragments, and appear only if their total is above what the most repeated tooth needs. The line that begins "any fewer" appears only if the minimum is above both, and above 1.
 - A fragment with no teeth, `L ...`, matches every animal and counts as one animal at least.
 - A name or a label ends at the first colon, so `L p3 J2: L p3` is one fragment with a long label. It can't be used twice in a file. Case matters. A fragment without one is called `line N`.
 - `# 12: L p3` is a comment and `#12: L p3` is a fragment, since a comment's `#` stands by itself. A comment takes a whole line.

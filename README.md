@@ -86,7 +86,9 @@ An absence can exclude the right animal, unless you keep to these:
 ## The minimum number of animals
 It's the fewest animals that the fragments can be shared among, such that none has the same tooth twice on one side, or a tooth where it has an absence, and each one's fragments together still match a reference animal, absences included. Sockets and implied teeth count as teeth for the first two. Two fragments with the same absence may be one animal, since they may be the two ends of one gap. A fragment that matches nothing is only kept apart place by place, by its teeth and its absences. The report also names the most repeated tooth, which gives the traditional count and assumes nothing about species. An absent tooth is never a repeated one.
 
-A fragment marked `?` counts as a left or a right one, whichever takes fewer animals. So `? m1` and `L m1` may be one animal, but with an `R m1` as well they're two. The lines under the minimum name only teeth whose side is known.
+A fragment marked `?` counts as a left or a right one, whichever takes fewer animals. So `? m1` and `L m1` may be one animal, but with an `R m1` as well they're two. A tooth's copies on all sides need half as many animals, rounded up, and a fragment with it on both sides has two. If the tooth with the most copies needs more than one animal, and more than any tooth on a known side does, it's the one that's named:
+
+    most repeated tooth: m1 in A, B, C (3 copies need 2 animals)
 
 **Noting loose teeth along with jaws can overcount.** Every note is taken as a piece of jaw, so `L [p2] p3` and `L p2` are two animals, even if that tooth fell out of that socket.
 

@@ -20,8 +20,9 @@ const usual_max_tries = 20_000_000
 
 pub data Census {
   bounds: Bounds,
+  // Its side is unknown if it stands for a tooth's copies on all sides.
   most_repeated: Repeat?,
-  // Repeats in different species. It's empty unless they add up to more than `most_repeated`.
+  // Repeats in different species. It's empty unless they add up to more than `most_repeated` needs.
   by_species: List<Repeat>,
   // Whether `bounds.at_least` is above what these repeats show.
   is_raised_by_search: Bool,
@@ -42,28 +43,41 @@ spec fn copies_in(notes: [Note], tooth: Tooth) -> Int {
     + notes.count(each => each.covered_places().has(Place { side: :unknown, tooth }))
 }
 
+// If every side is known, these would show no more than one side does, so there are none.
+fn repeats_on_any_side(notes: [Note]) -> List<Repeat> {
+  claim every repeat in result { is_in(repeat, notes) }
+
+  if not notes.any(each => each.is_unsided()) { return [] }
+  repeats.by_tooth(notes.map(each => each.covered()))
+}
+
 // Returns how many animals the repeats take, whichever sides the ? fragments were on. The search
 // would be slow to find that 21 copies of a tooth don't fit in 10 animals.
 fn needed_on_any_side(
   notes: [Note],
   animals: ProofOnly<List<Animal>>,
   by_place: [Repeat],
+  by_tooth: [Repeat],
   matches: [List<Int>],
 ) -> Int {
   proved require counting_laws.are_each_ones_matches(matches, notes, animals)
   proved require every repeat in by_place { is_held(repeat, notes) }
+  proved require every repeat in by_tooth { is_in(repeat, notes) }
   claim are_needed(result, notes, animals)
+  claim every repeat in by_tooth { repeat.animals_needed() <= result }
 
-  if not notes.any(each => each.is_unsided()) { return 0 }
-  by_tooth = repeats.by_tooth(notes.map(each => each.covered()))
+  most = by_tooth.max_by(repeat => repeat.animals()) else return 0
+  proof a_repeat_needs_animals(most, notes, animals)
   all = by_place + by_tooth
-  prove every repeat in by_tooth { is_in(repeat, notes) }
   separate = species.separate_repeats(all, matches)
   proof separate_repeats_need_animals(separate, all, matches, notes, animals)
-  by_species = species.animal_count(separate)
-  most = by_tooth.max_by(repeat => repeat.animals()) else return by_species
-  proof a_repeat_needs_animals(most, notes, animals)
-  max(by_species, most.animals())
+  max(species.animal_count(separate), most.animals())
+}
+
+// The tooth with the most copies on all sides is named only if it shows more than one side does.
+fn repeat_to_name(on_one_side: Repeat?, by_tooth: [Repeat]) -> Repeat? {
+  most = by_tooth.max_by(repeat => repeat.copies()) else return on_one_side
+  if most.animals() > max(on_one_side?.animals() else 0, 1) { most } else { on_one_side }
 }
 
 pub fn of(notes: [Note], animals: [Animal], max_tries: Int = usual_max_tries) -> Census {
@@ -92,13 +106,13 @@ pub fn of(notes: [Note], animals: [Animal], max_tries: Int = usual_max_tries) ->
     copies_in(notes, tooth) <= 2 * max(result.most_repeated?.animals_needed() else 0, 1)
   }
 
-  // The repeats are named in the report, so they're only of teeth whose side is known.
+  // A tooth keeps all of its holders apart only if their side is known.
   covered = notes.map(each => if each.is_unsided() { List<Place>() } else { each.covered() })
   proof known_sides_are_all_counted(covered, notes)
   matches = notes.map(each => matching.possible_matches(animals, each))
   proof each_reading_has_its_notes_matches(matches, notes, animals)
-  most_repeated = repeats.most_repeated(covered)
-  by_teeth = most_repeated?.holders else []
+  on_one_side = repeats.most_repeated(covered)
+  by_teeth = on_one_side?.holders else []
   by_place = repeats.by_place(covered)
   separate = species.separate_repeats(by_place, matches)
   by_species: List<Repeat> = if species.animal_count(separate) > by_teeth.size {
@@ -114,17 +128,20 @@ pub fn of(notes: [Note], animals: [Animal], max_tries: Int = usual_max_tries) ->
   }
 
   proof if by_species.is_empty() {
-    if most_repeated is some(most) { a_repeat_is_apart(most, notes, animals) }
+    if on_one_side is some(most) { a_repeat_is_apart(most, notes, animals) }
   } else {
     separate_repeats_are_apart(by_species, by_place, matches, notes, animals)
   }
 
-  needed = needed_on_any_side(notes, proof_only(animals), by_place, matches)
+  by_tooth = repeats_on_any_side(notes)
+  needed = needed_on_any_side(notes, proof_only(animals), by_place, by_tooth, matches)
   bounds = sharing.fewest(notes, animals, matches, apart, needed, max_tries)
+  most_repeated = repeat_to_name(on_one_side, by_tooth)
+  by_one_tooth = most_repeated?.animals() else 0
   Census {
     bounds,
     most_repeated,
-    by_species,
-    is_raised_by_search: bounds.at_least > max(apart.size, 1),
+    by_species: if apart.size > by_one_tooth { by_species } else { [] },
+    is_raised_by_search: bounds.at_least > max(max(apart.size, by_one_tooth), 1),
   }
 }

@@ -444,7 +444,7 @@ test "a fragment with no known side gets the lines that it would with an L" with
           excluded: beaver, by ? [p2] p3 (its only lower premolar is p4)
 
         Minimum number of animals: 1
-          no tooth is repeated on the same side
+          no tooth is repeated on a known side
 
         """,
     }
@@ -465,7 +465,7 @@ test "a ? may go with absences, with no teeth, and in a label" with scenarios {
           possible: dog, cat, beaver
 
         Minimum number of animals: 1
-          no tooth is repeated on the same side
+          no tooth is repeated on a known side
 
         """,
     }
@@ -510,7 +510,7 @@ test "a fragment with no known side is counted, but isn't named under the minimu
           excluded: dog, by ? m4 (it has at most 3 lower molars)
 
         Minimum number of animals: 2
-          no tooth is repeated on the same side
+          no tooth is repeated on a known side
           any fewer would give an animal the same tooth twice, or teeth that exclude its species
 
         """,

@@ -13,6 +13,8 @@ pub fn Repeat.animals_among(self, is_counted: fn(Int) -> Bool) -> Int {
   (@holders.count(is_counted) + twice).ceil_div(2)
 }
 
+pub fn Repeat.copies(self) -> Int { @holders.size + @holders.count(at => @on_both_sides.has(at)) }
+
 pub spec fn Repeat.animals_needed(self) -> Int {
   copies = @holders.size + @holders.count(at => @on_both_sides.has(at))
   if @place.side == :unknown { copies.ceil_div(2) } else { @holders.size }

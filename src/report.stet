@@ -107,7 +107,9 @@ pub fn on_fragment(fragment: Fragment, animals: [Animal]) -> Text {
 }
 
 fn repeat_text(repeat: Repeat, fragments: [Fragment]) -> Text {
-  "{repeat.place} in {repeat.holders.map(at => fragments[at].label).join(", ")}"
+  labels = repeat.holders.map(at => fragments[at].label).join(", ")
+  if repeat.place.side != :unknown { return "{repeat.place} in {labels}" }
+  "{repeat.place.tooth} in {labels} ({repeat.copies()} copies need {repeat.animals()} animals)"
 }
 
 pub fn on_count(count: Census, fragments: [Fragment]) -> Text {
@@ -123,6 +125,8 @@ pub fn on_count(count: Census, fragments: [Fragment]) -> Text {
   var text = "Minimum number of animals: {hedge}{at_least}\n"
   if count.most_repeated is some(repeat) and repeat.holders.size > 1 {
     text += "  most repeated tooth: {repeat_text(repeat, fragments)}\n"
+  } else if fragments.any(fragment => fragment.note.is_unsided()) {
+    text += "  no tooth is repeated on a known side\n"
   } else {
     text += "  no tooth is repeated on the same side\n"
   }

@@ -314,15 +314,44 @@ test "any absence in the dig changes what the search is said to have ruled out" 
   expect count_of("{triangle}\nwow!: R C") == count_of(triangle)
 }
 
-test "the lines under the minimum name no tooth whose side is unknown" {
-  any_fewer =
-    "  any fewer would give an animal the same tooth twice, or teeth that exclude its species"
-  expect count_of("? m1\n? m1\n? m1").lines()
-    == ["Minimum number of animals: 2", "  no tooth is repeated on the same side", any_fewer]
+test "a tooth's copies on all sides are named just when they need more animals than one side's" {
+  expect count_of("? m1\n? m1\n? m1").lines() == [
+    "Minimum number of animals: 2",
+    "  most repeated tooth: m1 in line 1, line 2, line 3 (3 copies need 2 animals)",
+  ]
+  expect count_of(each("? m1\n? m1", "? m1\nL m1", "? ...", "? !m1\n? !m1\n? !m1")).lines()
+    == ["Minimum number of animals: 1", "  no tooth is repeated on a known side"]
   expect count_of("A: L m1\nB: ? m1\nC: L m1\nD: ? m1").lines()
     == ["Minimum number of animals: 2", "  most repeated tooth: L m1 in A, C"]
-  expect count_of("A: L m1\nB: L m1\nC: ? m1\nD: ? m1\nE: ? m1").lines()
-    == ["Minimum number of animals: 3", "  most repeated tooth: L m1 in A, B", any_fewer]
+  expect count_of("A: L m1\nB: L m1\nC: ? m1\nD: ? m1\nE: ? m1").lines() == [
+    "Minimum number of animals: 3",
+    "  most repeated tooth: m1 in A, B, C, D, E (5 copies need 3 animals)",
+  ]
+}
+
+test "the tooth with the most copies is named, and in a tie the frontmost and then the upper" {
+  expect count_of("A: ? p3 m1\nB: ? p3 m1\nC: ? p3 m1\nD: ? m1").lines()[1]
+    == "  most repeated tooth: m1 in A, B, C, D (4 copies need 2 animals)"
+  (teeth, named) = each(("M1 p4", "p4"), ("M2 m1", "m1"), ("m1 M1", "M1"), ("P1 c", "c"))
+  expect count_of("A: ? {teeth}\nB: L {teeth} R {teeth}").lines()[1]
+    == "  most repeated tooth: {named} in A, B (3 copies need 2 animals)"
+}
+
+test "species and the search are still named when they show more than a tooth's copies" {
+  notes = "A: L p1-3\nB: R M3\nC: R m4\nD: ? c\nE: ? c\nF: ? c"
+  references = "{dog_and_human}\nodd: 1.1.1.1/1.1.1.4"
+  report = count_of(notes, references)
+  lines = report.lines()
+  expect lines[..3] == [
+    "Minimum number of animals: 3",
+    "  most repeated tooth: c in D, E, F (3 copies need 2 animals)",
+    "  these have no possible match in common, so they add up:",
+  ]
+  expect lines.size == 6
+
+  raised = count_of("{notes}\nG: L !p1 R !M3 !m4", references)
+  expect raised.lines()[0] == "Minimum number of animals: 4" and raised.lines()[1..6] == lines[1..]
+  expect raised.lines()[6].starts_with("  any fewer ")
 }
 
 test "the count says when the search gave up" {

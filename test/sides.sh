@@ -30,6 +30,7 @@ printf 'dog: 3.1.4.2/3.1.4.3\nhuman: 2.1.2.3/2.1.2.3\n' > animals
 echo 'a large dig, with one tooth on any side'
 { copies 200001 '? m1' a; copies 60000 'R m1' b; copies 20000 'L m1 R m1' c; } > finds
 expect_minimum 150001
+grep -qF ', c19999 (300001 copies need 150001 animals)' out
 
 echo 'a large dig, with an odd number of each species'
 { copies 100001 '? p1-4' a; copies 100001 '? M3' b; } > finds
