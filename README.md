@@ -128,10 +128,13 @@ Proved about the minimum, including the counting by species and the search:
   - Its absent teeth are judged apart from its present ones.
 - The minimum is never less than the number of fragments that have the same tooth on the same known side.
 - In a dig of left fragments, adding one right copy each of any of them never takes the minimum above what was enough for the left ones alone.
+- Each tooth that's chosen for a line under the minimum is in every fragment chosen with it, as a tooth, a socket or an implied tooth, and never needs more animals than the minimum. Nor do the lines that add up, taken together.
+- If any tooth's copies on all sides need more than one animal, the one that's chosen as most repeated needs at least as many.
 
 These are only tested:
-- Reading the files, including tooth codes, sides, the `?`, brackets, the `!`, formulas, least counts and tooth lists, which reference lines are refused, and that no line is skipped.
-- Putting the matches and the evidence into words, the lines under the minimum and the repeats that they name, and writing the report out.
+- Reading the files, including tooth codes, sides, the `?`, brackets, the `!`, formulas, least counts and tooth lists, which lines are refused, and that no line is skipped.
+- Putting the matches, the evidence and the repeats into words, which animals are said not to have been compared, and writing the report out.
+- Which lines go under the minimum, and which tooth is named if several need the same number of animals.
 - That a `?` fragment's cautions and reasons are those that it would get with an `L`.
 - That the program doesn't crash, and that the search stops in time.
 - That the minimum is usually exact, since the proofs would let it say "at least" for any dig. In the tests, it's exact for each of 500 made-up digs of 30 pieces of real jaws, for 500 more with their gaps noted, for 40 of 150 such pieces, and for 600 of 30 pieces with some or all of their sides unknown. Other digs of those sizes can still get "at least".

@@ -6,14 +6,14 @@ import ./counting_laws {
   is_sharing, observed_in, owner_of, reading_of,
 }
 import ./matching
-import ./note { Note, Place }
+import ./note { Note, Place, Side }
 import ./reading { Reading, is_reading }
 import ./repeats { Repeat }
 import ./sharing { Bounds }
 import ./species { matches_of }
 import ./tooth { Tooth }
 
-part proofs/census, proofs/any_side
+part proofs/census, proofs/any_side, proofs/copies
 
 // About a second of searching. Counting tries and not time gives the same report on every machine.
 const usual_max_tries = 20_000_000
@@ -36,19 +36,31 @@ spec fn is_in(repeat: Repeat, notes: [Note]) -> Bool {
   }
 }
 
+spec fn has_on(side: Side, tooth: Tooth, fragment: Note) -> Bool {
+  fragment.covered_places().has(Place { side, tooth })
+}
+
 // How many copies of the tooth there are, on all sides.
 spec fn copies_in(notes: [Note], tooth: Tooth) -> Int {
-  notes.count(each => each.covered_places().has(Place { side: :left, tooth }))
-    + notes.count(each => each.covered_places().has(Place { side: :right, tooth }))
-    + notes.count(each => each.covered_places().has(Place { side: :unknown, tooth }))
+  notes.count(each => has_on(:left, tooth, each))
+    + notes.count(each => has_on(:right, tooth, each))
+    + notes.count(each => has_on(:unknown, tooth, each))
 }
 
 // If every side is known, these would show no more than one side does, so there are none.
 fn repeats_on_any_side(notes: [Note]) -> List<Repeat> {
-  claim every repeat in result { is_in(repeat, notes) }
+  claim every repeat in result { is_in(repeat, notes) and repeat.place.side == :unknown }
+  claim if notes.any(each => each.is_unsided()) {
+    every tooth: Tooth { are_copies_shown(tooth, result, notes) }
+  }
 
   if not notes.any(each => each.is_unsided()) { return [] }
-  repeats.by_tooth(notes.map(each => each.covered()))
+  by_tooth = repeats.by_tooth(notes.map(each => each.covered()))
+  prove every tooth: Tooth { are_copies_shown(tooth, by_tooth, notes) } by {
+    some_repeat_shows_the_copies(tooth, by_tooth, notes)
+  }
+
+  by_tooth
 }
 
 // Returns how many animals the repeats take, whichever sides the ? fragments were on. The search
@@ -76,6 +88,11 @@ fn needed_on_any_side(
 
 // The tooth with the most copies on all sides is named only if it shows more than one side does.
 fn repeat_to_name(on_one_side: Repeat?, by_tooth: [Repeat]) -> Repeat? {
+  proved require every repeat in by_tooth { repeat.place.side == :unknown }
+  claim every repeat in by_tooth {
+    repeat.animals_needed() <= max(result?.animals_needed() else 0, 1)
+  }
+
   most = by_tooth.max_by(repeat => repeat.copies()) else return on_one_side
   if most.animals() > max(on_one_side?.animals() else 0, 1) { most } else { on_one_side }
 }
@@ -112,6 +129,7 @@ pub fn of(notes: [Note], animals: [Animal], max_tries: Int = usual_max_tries) ->
   matches = notes.map(each => matching.possible_matches(animals, each))
   proof each_reading_has_its_notes_matches(matches, notes, animals)
   on_one_side = repeats.most_repeated(covered)
+  prove if on_one_side is some(most) { is_in(most, notes) and most.place.side != :unknown }
   by_teeth = on_one_side?.holders else []
   by_place = repeats.by_place(covered)
   separate = species.separate_repeats(by_place, matches)
@@ -133,11 +151,13 @@ pub fn of(notes: [Note], animals: [Animal], max_tries: Int = usual_max_tries) ->
     separate_repeats_are_apart(by_species, by_place, matches, notes, animals)
   }
 
+  prove every repeat in by_species { is_in(repeat, notes) }
   by_tooth = repeats_on_any_side(notes)
   needed = needed_on_any_side(notes, proof_only(animals), by_place, by_tooth, matches)
   bounds = sharing.fewest(notes, animals, matches, apart, needed, max_tries)
   most_repeated = repeat_to_name(on_one_side, by_tooth)
   by_one_tooth = most_repeated?.animals() else 0
+  proof no_tooth_needs_more(max(by_one_tooth, 1), by_tooth, notes)
   Census {
     bounds,
     most_repeated,

@@ -30,7 +30,8 @@ pub fn Repeat.animals(self) -> Int {
 spec fn are_holders(holders: [Int], place: Place, fragments: [List<Place>]) -> Bool {
   holders.all_distinct(at => at)
     and holders.size == fragments.count(covered => covered.has(place))
-    and every at in holders { 0 <= at < fragments.size and fragments[at].has(place) }
+    and (every at in holders { 0 <= at < fragments.size and fragments[at].has(place) })
+    and every at, covered in fragments { holders.has(at) or not covered.has(place) }
 }
 
 fn holders_of(place: Place, fragments: [List<Place>]) -> List<Int> {
@@ -48,6 +49,7 @@ fn holders_of(place: Place, fragments: [List<Place>]) -> List<Int> {
 // to the back, so that in a tie the start of a range comes before the teeth that it only implies.
 pub fn by_place(fragments: [List<Place>]) -> List<Repeat> {
   claim every repeat in result { are_holders(repeat.holders, repeat.place, fragments) }
+  claim every repeat in result { not repeat.holders.is_empty() }
   claim every covered in fragments {
     every place in covered {
       any repeat in result { repeat.place == place }
@@ -69,11 +71,29 @@ pub spec fn Repeat.is_held_by(self, at: Int, covered: [Place]) -> Bool {
   }
 }
 
+// Says that each of that fragment's copies of the tooth is counted, whichever side it's on.
+pub spec fn Repeat.misses_none_in(self, at: Int, covered: [Place]) -> Bool {
+  (has_left, has_right) = (covered.has(@place.read_as(:left)), covered.has(@place.read_as(:right)))
+  @place.side == :unknown
+    and (@holders.has(at) or not (has_left or has_right or covered.has(@place)))
+    and (@on_both_sides.has(at) or not (has_left and has_right))
+}
+
 // The repeats of each tooth, whichever side it's on.
 pub fn by_tooth(fragments: [List<Place>]) -> List<Repeat> {
   claim every repeat in result {
     repeat.holders.all_distinct(at => at) and every at in repeat.holders {
       0 <= at < fragments.size and repeat.is_held_by(at, fragments[at])
+    }
+  }
+
+  claim every repeat in result {
+    every at, covered in fragments { repeat.misses_none_in(at, covered) }
+  }
+
+  claim every covered in fragments {
+    every place in covered {
+      any repeat in result { repeat.place == Place { ..place, side: :unknown } }
     }
   }
 
@@ -88,6 +108,7 @@ pub fn by_tooth(fragments: [List<Place>]) -> List<Repeat> {
 // Returns none if no fragment has a tooth.
 pub fn most_repeated(fragments: [List<Place>]) -> Repeat? {
   claim if result is some(most) { are_holders(most.holders, most.place, fragments) }
+  claim if result is some(most) { not most.holders.is_empty() }
   claim every place: Place {
     fragments.count(covered => covered.has(place)) <= (result?.holders.size else 0)
   }
