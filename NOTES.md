@@ -9,7 +9,7 @@ None.
 3. An empty socket counts as a tooth.
 4. A broken-off region is unknown, so breaking more off a jaw, or leaving anything out of a note, never excludes another animal.
 5. Left and right copies of the same tooth never count as two animals.
-6. The minimum number of animals is never more than there really were, as long as each fragment with possible matches is one of them, no two fragments of one animal take up the same place, and none takes up a place where another has an absence. An empty socket takes up its place, and so does a tooth that a range only implies. An absent tooth doesn't. A fragment marked `?` may have been on either side.
+6. The minimum number of animals is never more than there really were, as long as each fragment with possible matches is one of them, each animal fits its reference line as a whole, no two fragments of one animal take up the same place, and none takes up a place where another has an absence. An empty socket takes up its place, and so does a tooth that a range only implies. An absent tooth doesn't. A fragment marked `?` may have been on either side.
 7. A line that can't be understood is refused, and never guessed at or skipped.
 8. A reference line of any of these kinds is refused, and never used to exclude an animal:
    - a tooth list with no formula that names, in either jaw, three or four kinds and just one tooth of each

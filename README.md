@@ -67,6 +67,8 @@ Some lines are refused, since they could exclude an animal by its own teeth, or 
 - A formula that allows more than one canine in a jaw, such as `3.4.1.2/3.4.1.3`, where two counts were swapped. That goes for `0-2` as well.
 - A formula with any count above 9, even at the top of one that varies. So leave off a total, as in `3.1.4.2/3.1.4.3 - 42`. One below 10 would be read as a count that varies.
 
+**A textbook formula with a count that varies, such as `I3 C1 P2-4 M2`, isn't refused.** It's read as a list, whose only molar is M2, so it excludes its own animal. Write its counts as a formula: `3.1.2-4.2/3.1.2-4.3`.
+
 A formula excludes an animal if one side shows too many teeth of a kind, or a molar beyond its last. It doesn't say which premolars or incisors the animal has, so it takes a list for a lone p2 to exclude the cat.
 
 ## Absent teeth
@@ -92,7 +94,7 @@ A fragment marked `?` counts as a left or a right one, whichever takes fewer ani
 
 **Noting loose teeth along with jaws can overcount.** Every note is taken as a piece of jaw, so `L [p2] p3` and `L p2` are two animals, even if that tooth fell out of that socket.
 
-The exact minimum takes a search. If that can't finish in a second or two, the report says "at least", and gives a number that would be enough. That's rare for an ordinary dig, but two dozen loose premolars can do it, if a formula has room for only some of them. It's also likelier in a dig of a hundred pieces or more that has both absences and unknown sides. Tens of thousands of notes that all differ can take longer.
+The exact minimum takes a search. If that can't finish in a second or two, the report says "at least", and gives a number that would be enough. Large digs often get that, above all with both absences and unknown sides, and even two dozen loose premolars can, if a formula has room for only some of them. The number after "at least" can depend on the order of the lines. Tens of thousands of notes that all differ can take longer.
 
 ## What's proved, and what's tested
 The proofs start from notes, ranges and references that have been read, and are about runs that finish. What an animal could have is defined in src/exclusion_laws.stet, what it could lack in src/absence_laws.stet, and what could be one animal in src/counting_laws.stet.
