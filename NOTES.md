@@ -20,6 +20,7 @@ None.
 9. Writing `?` for a one-sided note's `L` or `R` never changes which animals are possible for it.
 10. No fragment is left out of the report or the count for want of a side.
 11. In either file, a line that starts with `#`, after any spaces, is never matched or counted unless a digit comes directly next. If it isn't a comment either, it's refused.
+12. A tooth named under the minimum is in each fragment named with it, and never needs more animals than the minimum.
 
 ## Other rules
 - In a fragment, the teeth inside a range across kinds are implied, and give only a caution. So the spec's own example, whose p4 is implied, leaves a human's formula possible.

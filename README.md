@@ -107,7 +107,7 @@ Proved about notes:
 
 Proved about references:
 - An animal that's given by a formula alone never has more than one canine, or nine teeth of another kind, on one side of a jaw.
-- No animal has an empty list of molars, so it takes a count of 0 to give a jaw none.
+- Only a formula's count of 0 can say that a jaw has no molars. A tooth list never does.
 - Every animal has enough places for the teeth that it always has (see "Absent teeth").
 
 Proved about matches:
