@@ -652,3 +652,104 @@ test "a tooth on a known side is named if copies on all sides need no more" with
     }
   })
 }
+
+test "a file may have CR LF, tabs, commas and a word processor's dashes and dots" with scenarios {
+  with_tool(() => {
+    write_file("animals", "dog: 3.1.4.2/3.1.4.3\ncat: 3.1.3.1/3.1.2.1 P2-4 p3-4\n")
+    write_file("finds", "# Trench 2\r\n\r\nL [p2–3]…m1\r\nbag 7:\tL c1, p3, p4\r\n")
+    expect run_command("animals finds") == CommandResult {
+      stdout: """
+        line 3: L [p2] [p3] ... m1
+          possible: dog
+          excluded: cat, by L [p2] (its lower premolars are p3 p4)
+
+        bag 7: L c p3 p4
+          possible: dog, cat
+
+        Minimum number of animals: 2
+          most repeated tooth: L p3 in line 3, bag 7
+
+        """,
+    }
+  })
+}
+
+test "the repeats of different species add up" with scenarios {
+  references = "dog: 3.1.4.2/3.1.4.3\nhuman: 2.1.2.3/2.1.2.3\n"
+  with_tool(() => {
+    expect run_on(references, "A: L p1-3\nB: L p2-4\nC: R M3\n") == CommandResult {
+      stdout: """
+        A: L p1 p2 p3
+          possible: dog
+          excluded: human, by L p1 p2 p3 (it has at most 2 lower premolars)
+
+        B: L p2 p3 p4
+          possible: dog
+          excluded: human, by L p2 p3 p4 (it has at most 2 lower premolars)
+
+        C: R M3
+          possible: human
+          excluded: dog, by R M3 (it has at most 2 upper molars)
+
+        Minimum number of animals: 3
+          most repeated tooth: L p2 in A, B
+          these have no possible match in common, so they add up:
+            2 for L p2 in A, B
+            1 for R M3 in C
+
+        """,
+    }
+  })
+}
+
+test "with no reference animals, nothing matches and the animals are still counted" with scenarios {
+  with_tool(() => {
+    write_file("animals", "")
+    expect run_command("animals -", input: "A: L p2-3\nB: L p3-4\nC: L p2 ... p4\n")
+      == CommandResult {
+        stdout: """
+          A: L p2 p3
+            possible: none of the reference animals
+
+          B: L p3 p4
+            possible: none of the reference animals
+
+          C: L p2 ... p4
+            possible: none of the reference animals
+
+          Minimum number of animals: 3
+            most repeated tooth: L p2 in A, C
+            any fewer would give an animal the same tooth twice, or teeth that exclude its species
+
+          """,
+      }
+  })
+}
+
+test "a dig with no fragments has no animals" with scenarios {
+  with_tool(() => {
+    expect run_on("dog: 3.1.4.2/3.1.4.3\n", "# Nothing was found.\n") == CommandResult {
+      stdout: """
+        Minimum number of animals: 0
+          no tooth is repeated on the same side
+
+        """,
+    }
+  })
+}
+
+test "a label can't be used twice" with scenarios {
+  with_tool(() => {
+    expect run_on("dog: 3.1.4.2/3.1.4.3\n", "A: L p3\nA: R p3\n") == CommandResult {
+      exit_code: 1,
+      stderr: "dental-match: -:2: the name \"A\" is already used on line 1\n",
+    }
+  })
+}
+
+test "a line that's refused for its # may get a second message" with scenarios {
+  with_tool(() => {
+    expect run_on("#dog: I3 C1 P4 M2\n", "A: L p3\n")
+      == refused([(1, needs_a_space), (1, like_a_formula)])
+  })
+}

@@ -28,6 +28,15 @@ pairs() {
 }
 pairs 10 | "$PROGRAM" animals > out
 grep -qxF 'Minimum number of animals: 9' out
-pairs 9 | "$PROGRAM" animals > out
-grep -qxF 'Minimum number of animals: at least 8' out
-grep -qF '  9 would be enough' out
+pairs 9 | awk '{ print "F" NR ":", $0 }' > finds
+awk '{ print $0 "\n  possible: dog\n" }' finds > expected
+cat >> expected <<END
+Minimum number of animals: at least 8
+  most repeated tooth: L i1 in F1, F2, F3, F4, F5, F6, F7, F8
+  9 would be enough, and there are too many ways to try with fewer
+END
+"$PROGRAM" animals < finds > out
+test "$(tail -n 3 out)" = "$(tail -n 3 expected)"
+echo 'dog: 3.1.4.2/3.1.4.3' > animals
+"$PROGRAM" animals < finds > out
+diff expected out
