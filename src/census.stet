@@ -20,7 +20,6 @@ const usual_max_tries = 20_000_000
 
 pub data Census {
   bounds: Bounds,
-  // Its side is unknown if it stands for a tooth's copies on all sides.
   most_repeated: Repeat?,
   // Repeats in different species. It's empty unless they add up to more than `most_repeated` needs.
   by_species: List<Repeat>,
@@ -49,13 +48,13 @@ spec fn copies_in(notes: [Note], tooth: Tooth) -> Int {
 
 // If every side is known, these would show no more than one side does, so there are none.
 fn repeats_on_any_side(notes: [Note]) -> List<Repeat> {
-  claim every repeat in result { is_in(repeat, notes) and repeat.place.side == :unknown }
+  claim every repeat in result { is_in(repeat, notes) and repeat.sides is :all(_) }
   claim if notes.any(each => each.is_unsided()) {
     every tooth: Tooth { are_copies_shown(tooth, result, notes) }
   }
 
   if not notes.any(each => each.is_unsided()) { return [] }
-  by_tooth = repeats.by_tooth(notes.map(each => each.covered()))
+  by_tooth = repeats.on_all_sides(notes.map(each => each.covered()))
   prove every tooth: Tooth { are_copies_shown(tooth, by_tooth, notes) } by {
     some_repeat_shows_the_copies(tooth, by_tooth, notes)
   }
@@ -88,7 +87,7 @@ fn needed_on_any_side(
 
 // The tooth with the most copies on all sides is named only if it shows more than one side does.
 fn repeat_to_name(on_one_side: Repeat?, by_tooth: [Repeat]) -> Repeat? {
-  proved require every repeat in by_tooth { repeat.place.side == :unknown }
+  proved require every repeat in by_tooth { repeat.sides is :all(_) }
   claim every repeat in by_tooth {
     repeat.animals_needed() <= max(result?.animals_needed() else 0, 1)
   }
@@ -129,9 +128,9 @@ pub fn of(notes: [Note], animals: [Animal], max_tries: Int = usual_max_tries) ->
   matches = notes.map(each => matching.possible_matches(animals, each))
   proof each_reading_has_its_notes_matches(matches, notes, animals)
   on_one_side = repeats.most_repeated(covered)
-  prove if on_one_side is some(most) { is_in(most, notes) and most.place.side != :unknown }
+  prove if on_one_side is some(most) { is_in(most, notes) and most.sides is :one(_) }
   by_teeth = on_one_side?.holders else []
-  by_place = repeats.by_place(covered)
+  by_place = repeats.on_one_side(covered)
   separate = species.separate_repeats(by_place, matches)
   by_species: List<Repeat> = if species.animal_count(separate) > by_teeth.size {
     separate

@@ -1,119 +1,158 @@
-// Finds the teeth that several fragments hold. No animal has the same tooth twice on one side, so
-// each of those fragments came from a different animal.
-import ./note { Place }
+// Finds the teeth that several fragments hold. An animal has one of each tooth on each side, so the
+// copies of a tooth show how many animals there were at least.
+import ./note { Place, Side }
+import ./tooth { Tooth }
 
-// `holders` are the positions of the fragments that cover `place`. If its side is unknown, they
-// have its tooth on any side, and those in `on_both_sides` have two of it.
-pub data Repeat { place: Place, holders: List<Int>, on_both_sides: Set<Int> = Set() }
+// Which of a tooth's copies are counted.
+pub type Sides =
+  | one(Side)
+  // The left, the right and those noted with a ?. The fragments in `on_both` have two copies.
+  | all(on_both: Set<Int>)
 
-// How many animals it takes for the holders that are counted. Each has two sides for a tooth.
+// `holders` are the positions of the fragments that have the tooth on those sides.
+pub data Repeat { tooth: Tooth, sides: Sides, holders: List<Int> }
+
+pub spec fn Repeat.place_on(self, side: Side) -> Place { Place { side, tooth: @tooth } }
+
+pub fn Repeat.copies(self) -> Int {
+  match @sides {
+    :one(_) => @holders.size
+    :all(on_both) => @holders.size + @holders.count(at => on_both.has(at))
+  }
+}
+
+// How many animals it takes for the holders that are counted.
 pub fn Repeat.animals_among(self, is_counted: fn(Int) -> Bool) -> Int {
-  if @place.side != :unknown { return @holders.count(is_counted) }
-  twice = @holders.count(at => is_counted(at) and @on_both_sides.has(at))
+  :all(on_both) = @sides else return @holders.count(is_counted)
+  twice = @holders.count(at => is_counted(at) and on_both.has(at))
   (@holders.count(is_counted) + twice).ceil_div(2)
 }
 
-pub fn Repeat.copies(self) -> Int { @holders.size + @holders.count(at => @on_both_sides.has(at)) }
-
 pub spec fn Repeat.animals_needed(self) -> Int {
-  copies = @holders.size + @holders.count(at => @on_both_sides.has(at))
-  if @place.side == :unknown { copies.ceil_div(2) } else { @holders.size }
+  match @sides {
+    :one(_) => @holders.size
+    :all(on_both) => (@holders.size + @holders.count(at => on_both.has(at))).ceil_div(2)
+  }
 }
 
 pub fn Repeat.animals(self) -> Int {
   claim result == @animals_needed()
 
-  if @place.side != :unknown { @holders.size } else { @animals_among(_ => true) }
+  if @sides is :one(_) { @holders.size } else { @copies().ceil_div(2) }
 }
 
-// Says that `holders` names each fragment that covers the place, once, and no others.
-spec fn are_holders(holders: [Int], place: Place, fragments: [List<Place>]) -> Bool {
+// Says that `holders` names each fragment that has the item, once, and no others.
+spec fn are_holders<T: Exact>(holders: [Int], item: T, fragments: [List<T>]) -> Bool {
   holders.all_distinct(at => at)
-    and holders.size == fragments.count(covered => covered.has(place))
-    and (every at in holders { 0 <= at < fragments.size and fragments[at].has(place) })
-    and every at, covered in fragments { holders.has(at) or not covered.has(place) }
+    and holders.size == fragments.count(covered => covered.has(item))
+    and (every at in holders { 0 <= at < fragments.size and fragments[at].has(item) })
+    and every at, covered in fragments { holders.has(at) or not covered.has(item) }
 }
 
-fn holders_of(place: Place, fragments: [List<Place>]) -> List<Int> {
-  claim are_holders(result, place, fragments)
+// The item is a place, or a tooth on any side.
+fn holders_of<T: Equal + Plain>(item: T, fragments: [List<T>]) -> List<Int> {
+  claim are_holders(result, item, fragments)
 
   var holders = List<Int>()
   for at, covered in fragments {
-    if covered.has(place) { holders.push(at) }
+    if covered.has(item) { holders.push(at) }
   }
 
   holders
 }
 
-// Each fragment is given as the places that it covers. The result goes from the front of the mouth
-// to the back, so that in a tie the start of a range comes before the teeth that it only implies.
-pub fn by_place(fragments: [List<Place>]) -> List<Repeat> {
-  claim every repeat in result { are_holders(repeat.holders, repeat.place, fragments) }
+// Says that the repeat is of one place, and names just the fragments that cover it.
+pub spec fn Repeat.is_of_one_place(self, fragments: [List<Place>]) -> Bool {
+  @sides is :one(side) and are_holders(@holders, @place_on(side), fragments)
+}
+
+// A repeat for each place. Each fragment is given as the places that it covers. The result goes
+// from the front of the mouth to the back, so that in a tie the start of a range comes before the
+// teeth that it only implies.
+pub fn on_one_side(fragments: [List<Place>]) -> List<Repeat> {
+  claim every repeat in result { repeat.is_of_one_place(fragments) }
   claim every repeat in result { not repeat.holders.is_empty() }
   claim every covered in fragments {
     every place in covered {
-      any repeat in result { repeat.place == place }
+      any repeat in result {
+        repeat.tooth == place.tooth and repeat.sides == :one(place.side)
+      }
     }
   }
 
   var places = Set.of(fragments.flatten()).keys()
   places.sort_by(place => (place.tooth.position(), Int(place.tooth.jaw), Int(place.side)))
-  places.map(place => Repeat { place, holders: holders_of(place, fragments) })
+  places.map(place => {
+    Repeat { tooth: place.tooth, sides: :one(place.side), holders: holders_of(place, fragments) }
+  })
 }
 
 // Says that the fragment at `at`, which covers these places, has the copies that it's counted for.
 pub spec fn Repeat.is_held_by(self, at: Int, covered: [Place]) -> Bool {
-  (has_left, has_right) = (covered.has(@place.read_as(:left)), covered.has(@place.read_as(:right)))
-  if @place.side == :unknown and @on_both_sides.has(at) {
-    has_left and has_right
-  } else {
-    has_left or has_right or covered.has(@place)
+  (has_left, has_right) = (covered.has(@place_on(:left)), covered.has(@place_on(:right)))
+  match @sides {
+    :one(side) => side != :unknown and covered.has(@place_on(side))
+    :all(on_both) if on_both.has(at) => has_left and has_right
+    :all(_) => has_left or has_right or covered.has(@place_on(:unknown))
   }
 }
 
 // Says that each of that fragment's copies of the tooth is counted, whichever side it's on.
 pub spec fn Repeat.misses_none_in(self, at: Int, covered: [Place]) -> Bool {
-  (has_left, has_right) = (covered.has(@place.read_as(:left)), covered.has(@place.read_as(:right)))
-  @place.side == :unknown
-    and (@holders.has(at) or not (has_left or has_right or covered.has(@place)))
-    and (@on_both_sides.has(at) or not (has_left and has_right))
+  :all(on_both) = @sides else return false
+  (has_left, has_right) = (covered.has(@place_on(:left)), covered.has(@place_on(:right)))
+  (@holders.has(at) or not (has_left or has_right or covered.has(@place_on(:unknown))))
+    and (on_both.has(at) or not (has_left and has_right))
 }
 
-// The repeats of each tooth, whichever side it's on.
-pub fn by_tooth(fragments: [List<Place>]) -> List<Repeat> {
-  claim every repeat in result {
-    repeat.holders.all_distinct(at => at) and every at in repeat.holders {
-      0 <= at < fragments.size and repeat.is_held_by(at, fragments[at])
-    }
+// Says that the repeat counts all of its tooth's copies, and no others.
+pub spec fn Repeat.is_of_all_copies(self, fragments: [List<Place>]) -> Bool {
+  opaque
+  @holders.all_distinct(at => at)
+    and (every at in @holders { 0 <= at < fragments.size and @is_held_by(at, fragments[at]) })
+    and every at, covered in fragments { @misses_none_in(at, covered) }
+}
+
+// `sideless` has each fragment's teeth.
+fn copies_of(tooth: Tooth, fragments: [List<Place>], sideless: [List<Tooth>]) -> Repeat {
+  proved require sideless == fragments.map(covered => covered.map(place => place.tooth))
+  claim result.tooth == tooth, result.is_of_all_copies(fragments)
+
+  (left, right) = (Place { side: :left, tooth }, Place { side: :right, tooth })
+  prove every at, covered in fragments {
+    sideless[at].has(tooth)
+      == (covered.has(left) or covered.has(right) or covered.has(Place { side: :unknown, tooth }))
   }
 
-  claim every repeat in result {
-    every at, covered in fragments { repeat.misses_none_in(at, covered) }
-  }
+  holders = holders_of(tooth, sideless)
+  on_both = holders.filter(at => fragments[at].has(left) and fragments[at].has(right))
+  Repeat { tooth, sides: :all(Set.of(on_both)), holders }
+}
 
+// A repeat for each tooth, whichever side it's on, in the same order.
+pub fn on_all_sides(fragments: [List<Place>]) -> List<Repeat> {
+  claim every repeat in result { repeat.is_of_all_copies(fragments) }
   claim every covered in fragments {
     every place in covered {
-      any repeat in result { repeat.place == Place { ..place, side: :unknown } }
+      any repeat in result { repeat.tooth == place.tooth }
     }
   }
 
-  sideless = fragments.map(covered => covered.map(place => Place { ..place, side: :unknown }))
-  by_place(sideless).map(repeat => {
-    (left, right) = (repeat.place.read_as(:left), repeat.place.read_as(:right))
-    twice = repeat.holders.filter(at => fragments[at].has(left) and fragments[at].has(right))
-    Repeat { ..repeat, on_both_sides: Set.of(twice) }
-  })
+  sideless = fragments.map(covered => covered.map(place => place.tooth))
+  var teeth = Set.of(sideless.flatten()).keys()
+  teeth.sort_by(tooth => (tooth.position(), Int(tooth.jaw)))
+  teeth.map(tooth => copies_of(tooth, fragments, sideless))
 }
 
 // Returns none if no fragment has a tooth.
 pub fn most_repeated(fragments: [List<Place>]) -> Repeat? {
-  claim if result is some(most) { are_holders(most.holders, most.place, fragments) }
+  claim if result is some(most) { most.is_of_one_place(fragments) }
   claim if result is some(most) { not most.holders.is_empty() }
   claim every place: Place {
     fragments.count(covered => covered.has(place)) <= (result?.holders.size else 0)
   }
 
-  by_place(fragments).max_by(repeat => repeat.holders.size)
+  on_one_side(fragments).max_by(repeat => repeat.holders.size)
 }
 
 // Say that there really were `animals` animals, and that `owners` says whose each fragment was.

@@ -1,6 +1,11 @@
+pub fn text_of(repeat: Repeat) -> Text {
+  side = if repeat.sides is :one(only) { only.letter } else { "any" }
+  "{side} {repeat.tooth} in {repeat.holders}"
+}
+
 fn most_in(notes: [Str]) -> Text {
   repeat = most_repeated(notes.map(text => note.parse(text).covered())) else return "none"
-  "{repeat.place} in {repeat.holders}"
+  text_of(repeat)
 }
 
 test "the most repeated tooth is found, and a socket counts" {
@@ -31,7 +36,7 @@ expect most_in(["L ...", "R ..."]) == "none"
 
 test "a tooth's copies on any side take half as many animals, rounded up" {
   notes: List<Str> = ["L m1 R m1", "? m1-2", "R [m1]", "L p3-m1 R m2", "? !m1 M1"]
-  found = by_tooth(notes.map(text => note.parse(text).covered()))
-  expect found.map(repeat => "{repeat.place} in {repeat.holders}: {repeat.animals()}")[2..]
-    == ["? M1 in [4]: 1", "? m1 in [0, 1, 2, 3]: 3", "? m2 in [1, 3]: 1"]
+  found = on_all_sides(notes.map(text => note.parse(text).covered()))
+  expect found.map(repeat => "{text_of(repeat)}: {repeat.animals()}")[2..]
+    == ["any M1 in [4]: 1", "any m1 in [0, 1, 2, 3]: 3", "any m2 in [1, 3]: 1"]
 }

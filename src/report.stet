@@ -108,8 +108,11 @@ pub fn on_fragment(fragment: Fragment, animals: [Animal]) -> Text {
 
 fn repeat_text(repeat: Repeat, fragments: [Fragment]) -> Text {
   labels = repeat.holders.map(at => fragments[at].label).join(", ")
-  if repeat.place.side != :unknown { return "{repeat.place} in {labels}" }
-  "{repeat.place.tooth} in {labels} ({repeat.copies()} copies need {repeat.animals()} animals)"
+  match repeat.sides {
+    :one(side) => "{Place { side, tooth: repeat.tooth }} in {labels}"
+    :all(_) =>
+      "{repeat.tooth} in {labels} ({repeat.copies()} copies need {repeat.animals()} animals)"
+  }
 }
 
 pub fn on_count(count: Census, fragments: [Fragment]) -> Text {

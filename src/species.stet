@@ -5,13 +5,13 @@ import ./repeats { Repeat }
 // The most repeated tooth among the fragments whose possible matches are all in `animals`.
 type Tally { animals: Set<Int>, repeat: Repeat }
 
-// Says that the repeat is one of `by_place`, with only holders that have a possible match.
-spec fn is_among(repeat: Repeat, by_place: [Repeat], matches: [List<Int>]) -> Bool {
+// Says that the repeat is one of `candidates`, with only holders that have a possible match.
+spec fn is_among(repeat: Repeat, candidates: [Repeat], matches: [List<Int>]) -> Bool {
   repeat.holders.all_distinct(at => at)
     and (every at in repeat.holders { not matches_of(matches, at).is_empty() })
-    and any whole in by_place {
-      whole.place == repeat.place
-        and whole.on_both_sides == repeat.on_both_sides
+    and any whole in candidates {
+      whole.tooth == repeat.tooth
+        and whole.sides == repeat.sides
         and every at in repeat.holders { whole.holders.has(at) }
     }
 }
@@ -24,8 +24,8 @@ spec fn can_only_be(animals: Set<Int>, repeat: Repeat, matches: [List<Int>]) -> 
   }
 }
 
-spec fn Tally.is_right(self, by_place: [Repeat], matches: [List<Int>]) -> Bool {
-  is_among(@repeat, by_place, matches) and can_only_be(@animals, @repeat, matches)
+spec fn Tally.is_right(self, candidates: [Repeat], matches: [List<Int>]) -> Bool {
+  is_among(@repeat, candidates, matches) and can_only_be(@animals, @repeat, matches)
 }
 
 pub spec fn have_no_match_in_common(a: Repeat, b: Repeat, matches: [List<Int>]) -> Bool {
@@ -36,23 +36,24 @@ pub spec fn have_no_match_in_common(a: Repeat, b: Repeat, matches: [List<Int>]) 
   }
 }
 
-pub spec fn are_separate(repeats: [Repeat], by_place: [Repeat], matches: [List<Int>]) -> Bool {
-  (every repeat in repeats { is_among(repeat, by_place, matches) }) and every j in 0..repeats.size {
-    every i in 0..j { have_no_match_in_common(repeats[i], repeats[j], matches) }
-  }
+pub spec fn are_separate(repeats: [Repeat], candidates: [Repeat], matches: [List<Int>]) -> Bool {
+  (every repeat in repeats { is_among(repeat, candidates, matches) })
+    and every j in 0..repeats.size {
+      every i in 0..j { have_no_match_in_common(repeats[i], repeats[j], matches) }
+    }
 }
 
-pub spec fn name_fragments_once(by_place: [Repeat], count: Int) -> Bool {
-  every repeat in by_place {
+pub spec fn name_fragments_once(candidates: [Repeat], count: Int) -> Bool {
+  every repeat in candidates {
     repeat.holders.all_distinct(at => at) and every at in repeat.holders { 0 <= at < count }
   }
 }
 
 // Makes a tally for each different set of matches. A fragment that matches nothing is in none of
 // them, since nothing says what it isn't.
-fn tallies_of(by_place: [Repeat], matches: [List<Int>]) -> List<Tally> {
-  proved require name_fragments_once(by_place, matches.size)
-  claim every tally in result { tally.is_right(by_place, matches) }
+fn tallies_of(candidates: [Repeat], matches: [List<Int>]) -> List<Tally> {
+  proved require name_fragments_once(candidates, matches.size)
+  claim every tally in result { tally.is_right(candidates, matches) }
 
   var number_of = Map<List<Int>, Int>(), set_numbers = List<Int>()
   for done, animals in matches {
@@ -73,12 +74,12 @@ fn tallies_of(by_place: [Repeat], matches: [List<Int>]) -> List<Tally> {
 
   sets.filter_map(animals => {
     is_within = sets.map(other => not other.is_empty() and animals.has_all(other))
-    most = try by_place.max_by(repeat => repeat.animals_among(at => is_within[set_numbers[at]]))
+    most = try candidates.max_by(repeat => repeat.animals_among(at => is_within[set_numbers[at]]))
     holders = most.holders.filter(at => is_within[set_numbers[at]])
     if holders.is_empty() { return none }
     tally = Tally { animals, repeat: Repeat { ..most, holders } }
     prove every at in tally.repeat.holders { not matches_of(matches, at).is_empty() }
-    prove is_among(tally.repeat, by_place, matches)
+    prove is_among(tally.repeat, candidates, matches)
     prove can_only_be(animals, tally.repeat, matches)
     tally
   })
@@ -88,16 +89,16 @@ fn tallies_of(by_place: [Repeat], matches: [List<Int>]) -> List<Tally> {
 fn chosen_from(
   first: Tally,
   tallies: [Tally],
-  by_place: ProofOnly<List<Repeat>>,
+  candidates: ProofOnly<List<Repeat>>,
   matches: ProofOnly<List<List<Int>>>,
 ) -> List<Repeat> {
-  proved require first.is_right(by_place, matches)
-  proved require every tally in tallies { tally.is_right(by_place, matches) }
-  claim are_separate(result, by_place, matches)
+  proved require first.is_right(candidates, matches)
+  proved require every tally in tallies { tally.is_right(candidates, matches) }
+  claim are_separate(result, candidates, matches)
 
   var chosen: List<Repeat> = [first.repeat], taken = copy first.animals
   for tally in tallies {
-    invariant are_separate(chosen, by_place, matches)
+    invariant are_separate(chosen, candidates, matches)
     invariant every repeat in chosen { can_only_be(taken, repeat, matches) }
 
     if taken.has_any(tally.animals) { continue }
@@ -115,20 +116,20 @@ pub fn animal_count(repeats: [Repeat]) -> Int {
   repeats.sum(repeat => repeat.animals())
 }
 
-// Returns repeats whose holders have no possible match in common with another repeat's holders. It
-// looks for many animals, but may miss the most. `matches` has the positions of each fragment's
-// possible matches, in rising order.
-pub fn separate_repeats(by_place: [Repeat], matches: [List<Int>]) -> List<Repeat> {
-  proved require name_fragments_once(by_place, matches.size)
-  claim are_separate(result, by_place, matches)
+// Returns some of the candidates, each cut down to holders that have no possible match in common
+// with another's holders. It looks for many animals, but may miss the most. `matches` has the
+// positions of each fragment's possible matches, in rising order.
+pub fn separate_repeats(candidates: [Repeat], matches: [List<Int>]) -> List<Repeat> {
+  proved require name_fragments_once(candidates, matches.size)
+  claim are_separate(result, candidates, matches)
 
-  tallies = tallies_of(by_place, matches)
+  tallies = tallies_of(candidates, matches)
   largest_first = tallies.sorted_by(tally => (-tally.repeat.animals(), tally.animals.size))
   narrowest_first = largest_first.sorted_by(tally => tally.animals.size)
   var best = List<Repeat>()
   for first in largest_first {
     for order in [largest_first[..], narrowest_first[..]] {
-      chosen = chosen_from(first, order, proof_only(by_place), proof_only(matches))
+      chosen = chosen_from(first, order, proof_only(candidates), proof_only(matches))
       if animal_count(chosen) > animal_count(best) { best = chosen }
     }
   }

@@ -2,9 +2,9 @@ import ./note
 
 // Each fragment is a note, and the positions of its possible matches.
 fn separated(fragments: [(Str, List<Int>)]) -> Text {
-  by_place = repeats.by_place(fragments.map(((text, _)) => note.parse(text).covered()))
-  found = separate_repeats(by_place, fragments.map(((_, matches)) => matches))
-  found.map(repeat => "{repeat.place} in {repeat.holders}").join(" + ")
+  candidates = repeats.on_one_side(fragments.map(((text, _)) => note.parse(text).covered()))
+  found = separate_repeats(candidates, fragments.map(((_, matches)) => matches))
+  found.map(repeat => repeats.text_of(repeat)).join(" + ")
 }
 
 test "the repeats of different species add up" {

@@ -46,24 +46,32 @@ proof fn a_repeat_needs_owners(
   require is_in(repeat, notes)
   claim repeat.animals_needed() <= owners.size
 
-  (left, right) = (repeat.place.read_as(:left), repeat.place.read_as(:right))
-  prove every at in repeat.holders {
-    Int(takes_up(at, left, groups, notes)) + Int(takes_up(at, right, groups, notes))
-      >= 1 + Int(repeat.place.side != :unknown or repeat.on_both_sides.has(at))
-  } by {
-    counting_laws.its_owner_has_it(at, groups, notes, animals)
-  }
+  match repeat.sides {
+    :one(side) => {
+      place = repeat.place_on(side)
+      prove every at in repeat.holders { takes_up(at, place, groups, notes) } by {
+        counting_laws.its_owner_has_it(at, groups, notes, animals)
+      }
 
-  if repeat.place.side == :unknown {
-    // Each copy is a left or a right, and an owner has no more than one of each.
-    lefts = repeat.holders.filter(at => takes_up(at, left, groups, notes))
-    rights = repeat.holders.filter(at => takes_up(at, right, groups, notes))
-    prove lefts.size + rights.size
-      >= repeat.holders.size + repeat.holders.count(at => repeat.on_both_sides.has(at))
-    each_copy_has_its_own_owner(lefts, left, owners, groups, notes, animals)
-    each_copy_has_its_own_owner(rights, right, owners, groups, notes, animals)
-  } else {
-    each_copy_has_its_own_owner(repeat.holders, repeat.place, owners, groups, notes, animals)
+      each_copy_has_its_own_owner(repeat.holders, place, owners, groups, notes, animals)
+    }
+    :all(on_both) => {
+      // Each copy is a left or a right, and an owner has no more than one of each.
+      (left, right) = (repeat.place_on(:left), repeat.place_on(:right))
+      prove every at in repeat.holders {
+        Int(takes_up(at, left, groups, notes)) + Int(takes_up(at, right, groups, notes))
+          >= 1 + Int(on_both.has(at))
+      } by {
+        counting_laws.its_owner_has_it(at, groups, notes, animals)
+      }
+
+      lefts = repeat.holders.filter(at => takes_up(at, left, groups, notes))
+      rights = repeat.holders.filter(at => takes_up(at, right, groups, notes))
+      prove lefts.size + rights.size
+        >= repeat.holders.size + repeat.holders.count(at => on_both.has(at))
+      each_copy_has_its_own_owner(lefts, left, owners, groups, notes, animals)
+      each_copy_has_its_own_owner(rights, right, owners, groups, notes, animals)
+    }
   }
 }
 

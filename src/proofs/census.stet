@@ -44,10 +44,11 @@ proof fn known_sides_are_all_counted(covered: [List<Place>], notes: [Note]) {
 }
 
 spec fn is_held(repeat: Repeat, notes: [Note]) -> Bool {
+  :one(side) = repeat.sides else return false
   repeat.holders.all_distinct(at => at) and every at in repeat.holders {
     0 <= at < notes.size
       and not notes[at].is_unsided()
-      and notes[at].covered_places().has(repeat.place)
+      and notes[at].covered_places().has(repeat.place_on(side))
   }
 }
 

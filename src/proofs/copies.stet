@@ -34,14 +34,15 @@ proof fn some_repeat_shows_the_copies(tooth: Tooth, by_tooth: [Repeat], notes: [
 
   require every each in notes {
     every place in each.covered_places() {
-      any repeat in by_tooth { repeat.place == Place { ..place, side: :unknown } }
+      any repeat in by_tooth { repeat.tooth == place.tooth }
     }
   }
 
   claim are_copies_shown(tooth, by_tooth, notes)
 
-  if by_tooth.first_where(repeat => repeat.place == Place { side: :unknown, tooth }) is some(its) {
-    twice = its.holders.filter(at => its.on_both_sides.has(at))
+  if by_tooth.first_where(repeat => repeat.tooth == tooth) is some(its)
+      and its.sides is :all(on_both) {
+    twice = its.holders.filter(at => on_both.has(at))
     every_copy_is_counted(tooth, its.holders, twice, notes)
   }
 }
