@@ -1,4 +1,5 @@
-// The minimum number of animals that the fragments came from.
+// The minimum number of animals that the fragments came from. The repeated teeth give a lower
+// bound, the search goes on from there, and then some repeats are chosen to explain its answer.
 import ./absence_laws { could_show }
 import ./animal { Animal }
 import ./counting_laws {
@@ -20,6 +21,7 @@ const usual_max_tries = 20_000_000
 
 pub data Census {
   bounds: Bounds,
+  // It's none unless some tooth's copies need more than one animal.
   most_repeated: Repeat?,
   // Repeats in different species. It's empty unless they add up to more than `most_repeated` needs.
   by_species: List<Repeat>,
@@ -46,54 +48,81 @@ spec fn copies_in(notes: [Note], tooth: Tooth) -> Int {
     + notes.count(each => has_on(:unknown, tooth, each))
 }
 
+// A ? fragment is in none of these, since it may be on the other side.
+fn repeats_on_one_side(notes: [Note]) -> List<Repeat> {
+  claim every repeat in result { is_in(repeat, notes) and repeat.sides is :one(_) }
+  claim every place: Place { is_place_shown(place, result, notes) }
+
+  covered = notes.map(each => if each.is_unsided() { List<Place>() } else { each.covered() })
+  proof known_sides_are_all_counted(covered, notes)
+  repeats.on_one_side(covered)
+}
+
 // If every side is known, these would show no more than one side does, so there are none.
-fn repeats_on_any_side(notes: [Note]) -> List<Repeat> {
+fn repeats_on_all_sides(notes: [Note]) -> List<Repeat> {
   claim every repeat in result { is_in(repeat, notes) and repeat.sides is :all(_) }
   claim if notes.any(each => each.is_unsided()) {
     every tooth: Tooth { are_copies_shown(tooth, result, notes) }
   }
 
   if not notes.any(each => each.is_unsided()) { return [] }
-  by_tooth = repeats.on_all_sides(notes.map(each => each.covered()))
-  prove every tooth: Tooth { are_copies_shown(tooth, by_tooth, notes) } by {
-    some_repeat_shows_the_copies(tooth, by_tooth, notes)
+  found = repeats.on_all_sides(notes.map(each => each.covered()))
+  prove every tooth: Tooth { are_copies_shown(tooth, found, notes) } by {
+    some_repeat_shows_the_copies(tooth, found, notes)
   }
 
-  by_tooth
+  found
 }
 
-// Returns how many animals the repeats take, whichever sides the ? fragments were on. The search
-// would be slow to find that 21 copies of a tooth don't fit in 10 animals.
-fn needed_on_any_side(
-  notes: [Note],
-  animals: ProofOnly<List<Animal>>,
-  by_place: [Repeat],
-  by_tooth: [Repeat],
+// What the repeats show, before any search.
+type LowerBound {
+  // Repeats on known sides. Each of their holders is from a different animal.
+  apart: List<Repeat>,
+  // This counts the ? fragments too, though it can't say which of those are apart. The search would
+  // be slow to find that 21 copies of a tooth don't fit in 10 animals.
+  animals: Int,
+}
+
+spec fn LowerBound.holders(self) -> [Int] { @apart.flat_map(each => each.holders) }
+
+fn lower_bound(
+  one_side: [Repeat],
+  all_sides: [Repeat],
   matches: [List<Int>],
-) -> Int {
+  notes: ProofOnly<List<Note>>,
+  animals: ProofOnly<List<Animal>>,
+) -> LowerBound {
   proved require counting_laws.are_each_ones_matches(matches, notes, animals)
-  proved require every repeat in by_place { is_held(repeat, notes) }
-  proved require every repeat in by_tooth { is_in(repeat, notes) }
-  claim are_needed(result, notes, animals)
-  claim every repeat in by_tooth { repeat.animals_needed() <= result }
+  proved require every repeat in one_side { is_in(repeat, notes) and repeat.sides is :one(_) }
+  proved require every repeat in all_sides { is_in(repeat, notes) }
+  claim every repeat in result.apart { is_in(repeat, notes) }
+  claim are_apart(result.holders(), notes, animals)
+  claim result.holders().size == result.apart.sum(repeat => repeat.holders.size)
+  claim are_needed(result.animals, notes, animals)
+  claim every repeat in one_side + all_sides { repeat.animals_needed() <= result.animals }
 
-  most = by_tooth.max_by(repeat => repeat.animals()) else return 0
-  proof a_repeat_needs_animals(most, notes, animals)
-  all = by_place + by_tooth
-  separate = species.separate_repeats(all, matches)
-  proof separate_repeats_need_animals(separate, all, matches, notes, animals)
-  max(species.animal_count(separate), most.animals())
-}
-
-// The tooth with the most copies on all sides is named only if it shows more than one side does.
-fn repeat_to_name(on_one_side: Repeat?, by_tooth: [Repeat]) -> Repeat? {
-  proved require every repeat in by_tooth { repeat.sides is :all(_) }
-  claim every repeat in by_tooth {
-    repeat.animals_needed() <= max(result?.animals_needed() else 0, 1)
+  apart = species.strongest(one_side, matches)
+  proof the_strongest_are_apart(apart, one_side, matches, notes, animals)
+  proof the_strongest_need_animals(apart, one_side, matches, notes, animals)
+  if all_sides.is_empty() {
+    return LowerBound { animals: species.animal_count(apart), apart }
   }
 
-  most = by_tooth.max_by(repeat => repeat.copies()) else return on_one_side
-  if most.animals() > max(on_one_side?.animals() else 0, 1) { most } else { on_one_side }
+  with_unsided = species.strongest(one_side + all_sides, matches)
+  proof the_strongest_need_animals(with_unsided, one_side + all_sides, matches, notes, animals)
+  LowerBound { apart, animals: species.animal_count(with_unsided) }
+}
+
+// Each reason is given only if it shows more animals than those before it, and more than one.
+fn explained(bounds: Bounds, take most_repeated: Repeat?, take apart: List<Repeat>) -> Census {
+  shown_by_tooth = most_repeated?.animals() else 1
+  shown_by_species = species.animal_count(apart)
+  Census {
+    bounds,
+    most_repeated,
+    by_species: if shown_by_species > shown_by_tooth { apart } else { [] },
+    is_raised_by_search: bounds.at_least > max(shown_by_tooth, shown_by_species),
+  }
 }
 
 pub fn of(notes: [Note], animals: [Animal], max_tries: Int = usual_max_tries) -> Census {
@@ -111,7 +140,7 @@ pub fn of(notes: [Note], animals: [Animal], max_tries: Int = usual_max_tries) ->
 
   // A tooth that's named is in each fragment named with it, and needs no more than the minimum.
   claim if result.most_repeated is some(most) {
-    is_in(most, notes) and most.animals_needed() <= result.bounds.at_least
+    is_in(most, notes) and 1 < most.animals_needed() <= result.bounds.at_least
   }
 
   claim every repeat in result.by_species { is_in(repeat, notes) }
@@ -119,48 +148,29 @@ pub fn of(notes: [Note], animals: [Animal], max_tries: Int = usual_max_tries) ->
 
   // If a tooth's copies need several animals, the most repeated tooth needs as many.
   claim every tooth: Tooth {
-    copies_in(notes, tooth) <= 2 * max(result.most_repeated?.animals_needed() else 0, 1)
+    copies_in(notes, tooth) <= 2 * (result.most_repeated?.animals_needed() else 1)
   }
 
-  // A tooth keeps all of its holders apart only if their side is known.
-  covered = notes.map(each => if each.is_unsided() { List<Place>() } else { each.covered() })
-  proof known_sides_are_all_counted(covered, notes)
+  claim every place: Place {
+    if place.side != :unknown {
+      notes.count(each => each.covered_places().has(place))
+        <= (result.most_repeated?.animals_needed() else 1)
+    }
+  }
+
   matches = notes.map(each => matching.possible_matches(animals, each))
   proof each_reading_has_its_notes_matches(matches, notes, animals)
-  on_one_side = repeats.most_repeated(covered)
-  prove if on_one_side is some(most) { is_in(most, notes) and most.sides is :one(_) }
-  by_teeth = on_one_side?.holders else []
-  by_place = repeats.on_one_side(covered)
-  separate = species.separate_repeats(by_place, matches)
-  by_species: List<Repeat> = if species.animal_count(separate) > by_teeth.size {
-    separate
-  } else {
-    []
-  }
+  one_side = repeats_on_one_side(notes)
+  all_sides = repeats_on_all_sides(notes)
+  start = lower_bound(one_side, all_sides, matches, proof_only(notes), proof_only(animals))
 
-  apart = if by_species.is_empty() {
-    copy by_teeth
-  } else {
-    by_species.flat_map(each => each.holders)
-  }
+  holders = start.apart.flat_map(each => each.holders)
+  bounds = sharing.fewest(notes, animals, matches, holders, start.animals, max_tries)
+  proof no_place_needs_more(bounds.at_least, one_side, notes)
 
-  proof if by_species.is_empty() {
-    if on_one_side is some(most) { a_repeat_is_apart(most, notes, animals) }
-  } else {
-    separate_repeats_are_apart(by_species, by_place, matches, notes, animals)
-  }
-
-  prove every repeat in by_species { is_in(repeat, notes) }
-  by_tooth = repeats_on_any_side(notes)
-  needed = needed_on_any_side(notes, proof_only(animals), by_place, by_tooth, matches)
-  bounds = sharing.fewest(notes, animals, matches, apart, needed, max_tries)
-  most_repeated = repeat_to_name(on_one_side, by_tooth)
-  by_one_tooth = most_repeated?.animals() else 0
-  proof no_tooth_needs_more(max(by_one_tooth, 1), by_tooth, notes)
-  Census {
-    bounds,
-    most_repeated,
-    by_species: if apart.size > by_one_tooth { by_species } else { [] },
-    is_raised_by_search: bounds.at_least > max(max(apart.size, by_one_tooth), 1),
-  }
+  most_repeated = repeats.most_repeated(one_side, all_sides)
+  spec named = most_repeated?.animals_needed() else 1
+  proof no_place_needs_more(named, one_side, notes)
+  proof no_tooth_needs_more(named, all_sides, notes)
+  explained(bounds, most_repeated, start.apart)
 }

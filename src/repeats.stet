@@ -144,15 +144,25 @@ pub fn on_all_sides(fragments: [List<Place>]) -> List<Repeat> {
   teeth.map(tooth => copies_of(tooth, fragments, sideless))
 }
 
-// Returns none if no fragment has a tooth.
-pub fn most_repeated(fragments: [List<Place>]) -> Repeat? {
-  claim if result is some(most) { most.is_of_one_place(fragments) }
-  claim if result is some(most) { not most.holders.is_empty() }
-  claim every place: Place {
-    fragments.count(covered => covered.has(place)) <= (result?.holders.size else 0)
+// The first one wins a tie. Returns none if there are no repeats.
+fn with_most_copies(repeats: [Repeat]) -> Repeat? { repeats.max_by(repeat => repeat.copies()) }
+
+// The tooth to name in the report, or none if no tooth needs more than one animal. A tooth's copies
+// on all sides are named only if they need more animals than any on one side do.
+pub fn most_repeated(one_side: [Repeat], all_sides: [Repeat]) -> Repeat? {
+  proved require every repeat in one_side { repeat.sides is :one(_) }
+  proved require every repeat in all_sides { repeat.sides is :all(_) }
+  claim if result is some(most) {
+    (one_side + all_sides).has(most) and most.animals_needed() > 1
   }
 
-  on_one_side(fragments).max_by(repeat => repeat.holders.size)
+  claim every repeat in one_side + all_sides {
+    repeat.animals_needed() <= (result?.animals_needed() else 1)
+  }
+
+  (on_one, on_all) = (with_most_copies(one_side), with_most_copies(all_sides))
+  most = if (on_all?.animals() else 0) > (on_one?.animals() else 0) { on_all } else { on_one }
+  if (most?.animals() else 0) > 1 { most } else { none }
 }
 
 // Say that there really were `animals` animals, and that `owners` says whose each fragment was.
@@ -166,9 +176,9 @@ pub proof fn repeats_never_overcount(fragments: [List<Place>], owners: [Int], an
     }
   }
 
-  claim if most_repeated(fragments) is some(most) { most.holders.size <= animals }
+  claim if with_most_copies(on_one_side(fragments)) is some(most) { most.holders.size <= animals }
 
-  if most_repeated(fragments) is some(most) {
+  if with_most_copies(on_one_side(fragments)) is some(most) {
     // The holders all cover one place, so their owners all differ.
     pigeonhole_in_range(most.holders.map(at => owners[at]), owner => owner, 0, animals)
   }
@@ -178,5 +188,5 @@ pub proof fn left_and_right_are_no_repeat(fragments: [List<Place>]) {
   require fragments.size == 2
   require every place in fragments[0] { place.side == :left }
   require every place in fragments[1] { place.side == :right }
-  claim if most_repeated(fragments) is some(most) { most.holders.size <= 1 }
+  claim if with_most_copies(on_one_side(fragments)) is some(most) { most.holders.size <= 1 }
 }

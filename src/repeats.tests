@@ -4,7 +4,8 @@ pub fn text_of(repeat: Repeat) -> Text {
 }
 
 fn most_in(notes: [Str]) -> Text {
-  repeat = most_repeated(notes.map(text => note.parse(text).covered())) else return "none"
+  found = on_one_side(notes.map(text => note.parse(text).covered()))
+  repeat = with_most_copies(found) else return "none"
   text_of(repeat)
 }
 

@@ -126,7 +126,7 @@ pub fn on_count(count: Census, fragments: [Fragment]) -> Text {
   (at_least, at_most) = (count.bounds.at_least, count.bounds.at_most)
   hedge = if at_least < at_most { "at least " } else { "" }
   var text = "Minimum number of animals: {hedge}{at_least}\n"
-  if count.most_repeated is some(repeat) and repeat.holders.size > 1 {
+  if count.most_repeated is some(repeat) {
     text += "  most repeated tooth: {repeat_text(repeat, fragments)}\n"
   } else if fragments.any(fragment => fragment.note.is_unsided()) {
     text += "  no tooth is repeated on a known side\n"

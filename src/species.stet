@@ -119,7 +119,7 @@ pub fn animal_count(repeats: [Repeat]) -> Int {
 // Returns some of the candidates, each cut down to holders that have no possible match in common
 // with another's holders. It looks for many animals, but may miss the most. `matches` has the
 // positions of each fragment's possible matches, in rising order.
-pub fn separate_repeats(candidates: [Repeat], matches: [List<Int>]) -> List<Repeat> {
+fn separate_repeats(candidates: [Repeat], matches: [List<Int>]) -> List<Repeat> {
   proved require name_fragments_once(candidates, matches.size)
   claim are_separate(result, candidates, matches)
 
@@ -135,4 +135,22 @@ pub fn separate_repeats(candidates: [Repeat], matches: [List<Int>]) -> List<Repe
   }
 
   best
+}
+
+pub spec fn may_be_added_up(repeats: [Repeat], candidates: [Repeat], matches: [List<Int>]) -> Bool {
+  (repeats.size == 1 and candidates.has(repeats[0])) or are_separate(repeats, candidates, matches)
+}
+
+// Returns the candidate that needs the most animals, or else repeats in different species, if they
+// add up to more than it does.
+pub fn strongest(candidates: [Repeat], matches: [List<Int>]) -> List<Repeat> {
+  proved require name_fragments_once(candidates, matches.size)
+  claim may_be_added_up(result, candidates, matches)
+  claim every candidate in candidates {
+    candidate.animals_needed() <= result.sum(repeat => repeat.animals_needed())
+  }
+
+  most = candidates.max_by(repeat => repeat.animals()) else return []
+  separate = separate_repeats(candidates, matches)
+  if animal_count(separate) > most.animals() { separate } else { [most] }
 }

@@ -162,16 +162,17 @@ proof fn a_repeat_needs_animals(repeat: Repeat, notes: [Note], animals: [Animal]
 
 proof fn separate_repeats_need_animals(
   separate: [Repeat],
-  all: [Repeat],
+  candidates: [Repeat],
   matches: [List<Int>],
   notes: [Note],
   animals: [Animal],
 ) {
   require counting_laws.are_each_ones_matches(matches, notes, animals)
-  require species.are_separate(separate, all, matches), every repeat in all { is_in(repeat, notes) }
+  require species.are_separate(separate, candidates, matches)
+  require every repeat in candidates { is_in(repeat, notes) }
   claim are_needed(separate.sum(repeat => repeat.animals_needed()), notes, animals)
 
-  prove every repeat in separate { is_in(repeat, notes) }
+  separate_repeats_are_in(separate, candidates, matches, notes)
   prove every way: Sharing {
     if is_sharing(way.groups, notes, animals) {
       separate.sum(repeat => repeat.animals_needed()) <= way.groups.size
@@ -183,5 +184,26 @@ proof fn separate_repeats_need_animals(
     }
 
     separate_repeats_need_owners(separate, matches, owners, way.groups, notes, animals)
+  }
+}
+
+proof fn the_strongest_need_animals(
+  strongest: [Repeat],
+  candidates: [Repeat],
+  matches: [List<Int>],
+  notes: [Note],
+  animals: [Animal],
+) {
+  require counting_laws.are_each_ones_matches(matches, notes, animals)
+  require species.may_be_added_up(strongest, candidates, matches)
+  require every repeat in candidates { is_in(repeat, notes) }
+  claim every repeat in strongest { is_in(repeat, notes) }
+  claim are_needed(strongest.sum(repeat => repeat.animals_needed()), notes, animals)
+
+  if species.are_separate(strongest, candidates, matches) {
+    separate_repeats_are_in(strongest, candidates, matches, notes)
+    separate_repeats_need_animals(strongest, candidates, matches, notes, animals)
+  } else {
+    a_repeat_needs_animals(strongest[0], notes, animals)
   }
 }

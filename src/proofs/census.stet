@@ -25,35 +25,8 @@ proof fn each_reading_has_its_notes_matches(
   }
 }
 
-proof fn known_sides_are_all_counted(covered: [List<Place>], notes: [Note]) {
-  require covered.size == notes.size
-  require every at, each in notes {
-    if each.is_unsided() { covered[at].is_empty() } else { covered[at] == each.covered_places() }
-  }
-
-  claim every place: Place {
-    if place.side != :unknown {
-      notes.count(each => each.covered_places().has(place))
-        == covered.count(each => each.has(place))
-    }
-  }
-
-  if not notes.is_empty() {
-    known_sides_are_all_counted(covered[..notes.size - 1], notes[..notes.size - 1])
-  }
-}
-
-spec fn is_held(repeat: Repeat, notes: [Note]) -> Bool {
-  :one(side) = repeat.sides else return false
-  repeat.holders.all_distinct(at => at) and every at in repeat.holders {
-    0 <= at < notes.size
-      and not notes[at].is_unsided()
-      and notes[at].covered_places().has(repeat.place_on(side))
-  }
-}
-
 proof fn a_repeat_is_apart(repeat: Repeat, notes: [Note], animals: [Animal]) {
-  require is_held(repeat, notes)
+  require is_in(repeat, notes) and repeat.sides is :one(_)
   claim are_apart(repeat.holders, notes, animals)
 }
 
@@ -90,23 +63,35 @@ proof fn different_species_are_apart(
   }
 }
 
+proof fn separate_repeats_are_in(
+  separate: [Repeat],
+  candidates: [Repeat],
+  matches: [List<Int>],
+  notes: [Note],
+) {
+  require species.are_separate(separate, candidates, matches)
+  require every repeat in candidates { is_in(repeat, notes) }
+  claim every repeat in separate { is_in(repeat, notes) }
+}
+
 proof fn separate_repeats_are_apart(
   separate: [Repeat],
-  by_place: [Repeat],
+  candidates: [Repeat],
   matches: [List<Int>],
   notes: [Note],
   animals: [Animal],
 ) {
   require counting_laws.are_each_ones_matches(matches, notes, animals)
-  require species.are_separate(separate, by_place, matches)
-  require every repeat in by_place { is_held(repeat, notes) }
+  require species.are_separate(separate, candidates, matches)
+  require every repeat in candidates { is_in(repeat, notes) and repeat.sides is :one(_) }
   claim are_apart(separate.flat_map(each => each.holders), notes, animals)
   claim separate.flat_map(each => each.holders).size == separate.sum(each => each.holders.size)
 
   if separate.last() is some(last) {
     earlier = separate[..separate.size - 1]
     holders = earlier.flat_map(each => each.holders)
-    separate_repeats_are_apart(earlier, by_place, matches, notes, animals)
+    separate_repeats_are_apart(earlier, candidates, matches, notes, animals)
+    separate_repeats_are_in(separate, candidates, matches, notes)
     a_repeat_is_apart(last, notes, animals)
     prove every a in holders {
       every b in last.holders {
@@ -119,5 +104,26 @@ proof fn separate_repeats_are_apart(
       prove every animal in matches_of(matches, a) { not matches_of(matches, b).has(animal) }
       different_species_are_apart(Reading { at: b }, Reading { at: a }, matches, notes, animals)
     }
+  }
+}
+
+proof fn the_strongest_are_apart(
+  strongest: [Repeat],
+  candidates: [Repeat],
+  matches: [List<Int>],
+  notes: [Note],
+  animals: [Animal],
+) {
+  require counting_laws.are_each_ones_matches(matches, notes, animals)
+  require species.may_be_added_up(strongest, candidates, matches)
+  require every repeat in candidates { is_in(repeat, notes) and repeat.sides is :one(_) }
+  claim are_apart(strongest.flat_map(each => each.holders), notes, animals)
+  claim strongest.flat_map(each => each.holders).size == strongest.sum(each => each.holders.size)
+
+  if species.are_separate(strongest, candidates, matches) {
+    separate_repeats_are_apart(strongest, candidates, matches, notes, animals)
+  } else {
+    a_repeat_is_apart(strongest[0], notes, animals)
+    prove strongest.flat_map(each => each.holders) == strongest[0].holders
   }
 }
