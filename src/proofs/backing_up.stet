@@ -1,4 +1,4 @@
-// Why the search is right. Each lemma is about one step of the loop in `Search.share`.
+// Why backing up is right. Each lemma is about one step of the loop in `Search.share`.
 part of sharing
 
 // What stays the same during one call of `Search.share`.
@@ -118,28 +118,4 @@ proof fn Task.replaying(self, padded: [List<Reading>], moves: [Move], at: Int) {
   claim is_padded(given(padded, moves[at].owner, moves[at].reading), @groups_after(moves[..at + 1]))
 
   @earlier_moves(moves, at + 1)
-}
-
-proof fn a_sharing_reads_every_fragment(groups: [List<Reading>], notes: [Note], animals: [Animal]) {
-  require is_sharing(groups, notes, animals)
-  claim reads_every_fragment(groups.flatten(), notes)
-}
-
-proof fn a_refused_pair_is_two_animals(
-  a: Reading,
-  b: Reading,
-  mine: Remains,
-  theirs: Remains,
-  notes: [Note],
-  animals: [Animal],
-) {
-  require mine.stands_for([a], notes, animals), theirs.stands_for([b], notes, animals), a != b
-  require remains.is_join(none, mine, theirs, animals)
-  claim not could_be_one_animal([a, b], notes, animals)
-  claim not could_be_one_animal([b, a], notes, animals)
-
-  remains.a_refused_join_is_no_animal(mine, theirs, [a], b, notes, animals)
-  if could_be_one_animal([b, a], notes, animals) {
-    counting_laws.fewer_could_be_one_animal([a, b], [b, a], notes, animals)
-  }
 }
