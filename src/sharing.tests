@@ -3,7 +3,7 @@ import ./matching
 
 fn dealt(notes: [Note], animals: [Animal], first_alike: [Int]) -> List<List<Reading>> {
   matches = notes.map(each => matching.possible_matches(animals, each))
-  var search = Search(notes, animals, matches, tries_left: 0)
+  var search = Search(notes, animals, matches)
   search.first_alike = first_alike
   search.first_fit(List.filled_by(notes.size, at => Reading { at }))
 }

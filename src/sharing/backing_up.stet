@@ -74,23 +74,16 @@ fn Search.share(edit self, order: [Int], limit: Int, patience: Int) -> Outcome {
   :shared(groups)
 }
 
-// Moves the bounds together until they meet, or the tries run out. `order` starts with the
-// fragments in `is_apart`. It gets `patience` tries, and each later order gets a few more.
-fn Search.narrow(
-  edit self,
-  start: Bounds,
-  take order: List<Int>,
-  is_apart: Set<Int>,
-  take patience: Int,
-) -> Bounds {
-  proved require names_every_fragment(order, @notes), names_none_twice(order, @notes)
-  proved require are_enough(start.at_most, @notes, @animals)
-  claim are_enough(result.at_most, @notes, @animals), result.at_least >= start.at_least
-  claim if are_needed(start.at_least, @notes, @animals) {
-    are_needed(result.at_least, @notes, @animals)
-  }
+// Moves the bounds together until they meet, or the tries run out. The first order gets `patience`
+// tries, and each later one gets a few more. The later ones aren't kept for the next stage.
+fn Search.back_up(edit self, edit progress: Progress, tries: Int, take patience: Int) {
+  proved require progress.is_right(@notes, @animals)
+  claim progress.is_right(@notes, @animals)
+  claim progress.bounds.at_least >= (old progress).bounds.at_least
 
-  var at_least = start.at_least, at_most = start.at_most
+  @tries_left = tries
+  var order = copy progress.order
+  var at_least = progress.bounds.at_least, at_most = progress.bounds.at_most
   while at_least < at_most and @tries_left > 0 {
     invariant names_every_fragment(order, @notes), names_none_twice(order, @notes)
 
@@ -100,11 +93,11 @@ fn Search.narrow(
       // Backing up mostly moves fragments that have nothing to do with the one that's stuck. So
       // start again with that one early, where its dead end shows at once.
       :stuck(stuck) => {
-        order.sort_by(at => (not is_apart.has(at), at != stuck))
+        order.sort_by(at => (not progress.leaders.has(at), at != stuck))
         patience += patience / 8
       }
     }
   }
 
-  Bounds { at_least, at_most }
+  progress.bounds = Bounds { at_least, at_most }
 }

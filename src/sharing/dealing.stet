@@ -77,10 +77,11 @@ const deals_per_fragment = 5
 
 // Returns a number of owners that is enough, aiming for `goal`. Dealing the fragments again a group
 // at a time never takes more owners than before, and in a new order it often takes fewer.
-fn Search.enough_owners(edit self, order: [Int], goal: Int) -> Int {
+fn Search.deal(edit self, order: [Int], goal: Int, tries: Int) -> Int {
   proved require names_every_fragment(order, @notes)
   claim are_enough(result, @notes, @animals)
 
+  @tries_left = tries
   var groups = @first_fit(order.map(at => Reading { at }))
   var rng = random.new(0)  // A fixed seed keeps reports repeatable.
   for _ in 0..order.size * deals_per_fragment {

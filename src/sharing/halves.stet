@@ -98,6 +98,9 @@ fn Search.halves_of(self, fragments: [Int], sides: [Side]) -> List<Half> {
   halves
 }
 
+// The goal may be out of reach, and a few halves shouldn't use up all the tries on it.
+const swaps_per_half = 5
+
 // Returns halves of animals that are all different, aiming for `goal` of them.
 fn Search.more_apart(
   edit self,
@@ -113,13 +116,41 @@ fn Search.more_apart(
   halves = @halves_of(List.filled_by(@fragments.size, at => at), sides)
   in_order = @halves_of(order, sides)
   var apart = @halves_of(start, sides), rng = random.new(0)
-  for _ in 0..halves.size * deals_per_fragment {
+  for _ in 0..halves.size * swaps_per_half {
     if apart.size >= goal or @tries_left <= 0 { break }
     swapped = @swapped_in(halves[rng.below(halves.size)], apart, in_order)
     if swapped.size >= apart.size { apart = swapped }
   }
 
   apart
+}
+
+// Absences keep fragments apart in ways that no repeat shows, and backing up is slow to find them.
+// With a ?, it's slow to find any.
+fn is_worth_counting_halves(notes: [Note]) -> Bool {
+  notes.any(each => each.is_unsided()) or notes.any(each => not each.absent().is_empty())
+}
+
+// Starts from the halves of the fragments in `apart`. The fragments of those that it ends with
+// become the leaders.
+fn Search.count_halves(edit self, edit progress: Progress, apart: [Int], tries: Int) {
+  proved require progress.is_right(@notes, @animals), are_apart(apart, @notes, @animals)
+  claim progress.is_right(@notes, @animals)
+  claim progress.bounds.at_least >= (old progress).bounds.at_least
+
+  // If every side is known, it's enough to count the animals' left halves.
+  sides: List<Side> = if @is_unsided.has(true) { [:left, :right] } else { [:left] }
+
+  // One half more than `at_most - 1` animals have would show that `at_most` are needed.
+  goal = (progress.bounds.at_most - 1) * sides.size + 1
+  @tries_left = tries
+  halves = @more_apart(apart, progress.order, sides, goal)
+  proof counting_laws.different_halves_need_animals(halves, @notes, @animals)
+  progress.bounds.at_least = max(progress.bounds.at_least, halves.size.ceil_div(sides.size))
+
+  leaders = Set.of(halves.map(half => half.at))
+  progress.order.sort_by(at => not leaders.has(at))
+  progress.leaders = leaders
 }
 
 proof fn a_refused_pair_is_two_animals(

@@ -2,7 +2,7 @@
 part of sharing
 
 // Fragments are named by their positions. Each try at placing one uses up some of `tries_left`,
-// according to the work that it takes.
+// according to the work that it takes. Each stage starts by setting it.
 type Search {
   // A fragment with a ? is here as a left one, and in `on_the_right` as a right one.
   fragments: List<Remains>,
@@ -23,12 +23,7 @@ type Search {
   }
 
 // It takes `matches` to free them, since the fragments get their own copies and these can be large.
-fn Search.new(
-  notes: [Note],
-  animals: [Animal],
-  take matches: List<List<Int>>,
-  tries_left: Int,
-) -> Search {
+fn Search.new(notes: [Note], animals: [Animal], take matches: List<List<Int>>) -> Search {
   proved require counting_laws.are_each_ones_matches(matches, notes, animals)
   claim result.notes == notes, identical(result.animals, animals)
 
@@ -49,7 +44,7 @@ fn Search.new(
     is_unsided: notes.map(each => each.is_unsided()),
     first_alike: first_alike_in(notes),
     animals,
-    tries_left,
+    tries_left: 0,
     notes: proof_only(notes),
   }
 }
