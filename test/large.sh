@@ -1,6 +1,7 @@
 #!/bin/sh
 # Runs $PROGRAM on far more fragments than a dig is likely to have. It runs in an empty folder.
 set -eu
+. "$(dirname "$0")/helpers.sh"
 
 cat > animals <<END
 dog: 3.1.4.2/3.1.4.3
@@ -17,18 +18,10 @@ awk 'BEGIN {
 test "$(grep -c '^  possible: ' out)" = 22000
 grep -qxF 'Minimum number of animals: 7000' out
 
-# Each of these 45 fragments has a different pair from ten teeth. An animal can take five of them
-# at most, so the answer is 9. With one tooth fewer, 36 fragments still take 9, since an animal can
-# only take four, but the search can't try every way with 8. It has to stop, and say so.
-pairs() {
-  awk -v count="$1" 'BEGIN {
-    split("i1 i2 i3 c p1 p2 p3 p4 m1 m2", tooth, " ")
-    for (a = 1; a <= count; a++) for (b = a + 1; b <= count; b++) print "L", tooth[a], "...", tooth[b]
-  }'
-}
-pairs 10 | "$PROGRAM" animals > out
+pairs 10 L | "$PROGRAM" animals > out
 grep -qxF 'Minimum number of animals: 9' out
-pairs 9 | awk '{ print "F" NR ":", $0 }' > finds
+# A search that gives up says so.
+pairs 9 L | awk '{ print "F" NR ":", $0 }' > finds
 awk '{ print $0 "\n  possible: dog\n" }' finds > expected
 cat >> expected <<END
 Minimum number of animals: at least 8
