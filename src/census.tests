@@ -1,4 +1,5 @@
 import random
+import ./dig_inputs { animals_of, notes_of }
 import ./digs
 
 fn bounds_of(notes: [Str], references: [Str], max_tries: Int = usual_max_tries) -> Bounds {
@@ -103,7 +104,33 @@ test "fragments that can't share a side are counted, though no one tooth shows i
     == exactly(30)
 }
 
-// The rest is a slow model of a small world, which calls none of the program's rules. A piece is
+// How many of the digs that were compared with a model reached each part of the count.
+type Reached { raised_by_species: Int = 0, raised_by_search: Int = 0, gave_up: Int = 0 }
+
+fn Reached.is_every_part(self) -> Bool {
+  @raised_by_species > 20 and @raised_by_search > 20 and @gave_up > 20
+}
+
+// `fewest` is a model's answer.
+fn expect_count(
+  fewest: Int,
+  notes: [Note],
+  animals: [Animal],
+  edit rng: random.Rng,
+  edit reached: Reached,
+) {
+  count = of(notes, animals)
+  expect count.bounds == exactly(fewest)
+  if not count.by_species.is_empty() { reached.raised_by_species += 1 }
+  if count.is_raised_by_search { reached.raised_by_search += 1 }
+
+  // A search that is cut short still has the answer between its bounds.
+  hurried = of(notes, animals, max_tries: rng.below(30)).bounds
+  expect hurried.at_least <= fewest <= hurried.at_most
+  if hurried.at_least < hurried.at_most { reached.gave_up += 1 }
+}
+
+// This is a slow model of a small world, which calls none of the program's rules. A piece is
 // the teeth that it has, each written with its side, as in "L p1".
 const places: List<Text> = ["L p1", "L p2", "L p3", "L p4", "L m1", "L m2", "R p1", "R p4", "R m2"]
 
@@ -160,26 +187,16 @@ fn fewest_by_model(pieces: [List<Text>], known: [Species]) -> Int {
 }
 
 test "the count agrees with trying every way to group the fragments" {
-  var rng = random.new(1), raised_by_species = 0, raised_by_search = 0, gave_up = 0
+  var rng = random.new(1), reached = Reached {}
   for _ in 0..1500 {
     known = Species.all.filter(_ => rng.below(2) == 0)
     pieces = List.filled_by(rng.below(8), _ => places.filter(_ => rng.below(4) == 0))
     notes = pieces.map(piece => note.parse("L ... {piece.join(" ")}"))
     animals = known.map(each => animal.parse(each.name, each.reference))
-    fewest = fewest_by_model(pieces, known)
-
-    count = of(notes, animals)
-    expect count.bounds == exactly(fewest)
-    if not count.by_species.is_empty() { raised_by_species += 1 }
-    if count.is_raised_by_search { raised_by_search += 1 }
-
-    // A search that is cut short still has the answer between its bounds.
-    hurried = of(notes, animals, max_tries: rng.below(30)).bounds
-    expect hurried.at_least <= fewest <= hurried.at_most
-    if hurried.at_least < hurried.at_most { gave_up += 1 }
+    expect_count(fewest_by_model(pieces, known), notes, animals, edit rng, edit reached)
   }
 
-  expect raised_by_species > 20 and raised_by_search > 20 and gave_up > 20
+  expect reached.is_every_part()
 }
 
 test "two teeth are two animals only if they're the same tooth on the same side" {
@@ -194,51 +211,40 @@ test "two teeth are two animals only if they're the same tooth on the same side"
 
 test "the count agrees with trying every grouping, over the whole mouth" {
   has_gaps = each(false, true)
-  var rng = random.new(2), raised_by_species = 0, raised_by_search = 0, gave_up = 0, implied = 0
+  var rng = random.new(2), reached = Reached {}, implied = 0
   for _ in 0..4000 {
     dig = digs.draw(edit rng, has_gaps)
-    notes = dig.pieces.map(piece => note.parse(piece.text))
-    animals = dig.species.map(each => animal.parse("animal", each.text))
     fewest = digs.fewest_animals(dig.pieces, dig.species)
-
-    count = of(notes, animals)
-    expect count.bounds == exactly(fewest)
-    if not count.by_species.is_empty() { raised_by_species += 1 }
-    if count.is_raised_by_search { raised_by_search += 1 }
+    expect_count(fewest, notes_of(dig), animals_of(dig), edit rng, edit reached)
     if dig.pieces.any(piece => not piece.implied.is_empty()) { implied += 1 }
-
-    hurried = of(notes, animals, max_tries: rng.below(30)).bounds
-    expect hurried.at_least <= fewest <= hurried.at_most
-    if hurried.at_least < hurried.at_most { gave_up += 1 }
   }
 
-  expect raised_by_species > 20 and raised_by_search > 20 and gave_up > 20 and implied > 200
+  expect reached.is_every_part() and implied > 200
 }
 
-fn bounds_of_dig(texts: [Text], dig: digs.Dig, max_tries: Int = usual_max_tries) -> Bounds {
-  bounds_of(texts.map(text => text[..]), dig.species.map(each => each.text[..]), max_tries)
+// Counts other notes against the dig's species.
+fn bounds_with(texts: [Text], dig: digs.Dig) -> Bounds {
+  of(texts.map(text => note.parse(text)), animals_of(dig)).bounds
 }
 
 test "the count agrees with trying every grouping and both sides of each ?" {
   has_gaps = each(false, true)
-  var rng = random.new(11), lower_than_left = 0, higher_than_without = 0
+  var rng = random.new(11), reached = Reached {}, lower_than_left = 0, higher_than_without = 0
   for _ in 0..2000 {
-    dig = digs.draw_unsided(edit rng, has_gaps)
-    texts = dig.pieces.map(piece => piece.text)
+    dig = digs.draw(edit rng, has_gaps, has_unsided: true)
     fewest = digs.fewest_animals(dig.pieces, dig.species)
-    expect bounds_of_dig(texts, dig) == exactly(fewest)
-    hurried = bounds_of_dig(texts, dig, max_tries: rng.below(30))
-    expect hurried.at_least <= fewest <= hurried.at_most
+    expect_count(fewest, notes_of(dig), animals_of(dig), edit rng, edit reached)
 
     // A made-up side can only raise the count, and leaving the pieces out can only lower it.
-    as_left = bounds_of_dig(texts.map(text => text.replace("?", "L")), dig).at_least
-    without = bounds_of_dig(texts.filter(text => not text.contains("?")), dig).at_least
+    texts = dig.pieces.map(piece => piece.text)
+    as_left = bounds_with(texts.map(text => text.replace("?", "L")), dig).at_least
+    without = bounds_with(texts.filter(text => not text.contains("?")), dig).at_least
     expect without <= fewest <= as_left
     if fewest < as_left { lower_than_left += 1 }
     if fewest > max(without, 1) { higher_than_without += 1 }
   }
 
-  expect lower_than_left > 200 and higher_than_without > 200
+  expect reached.raised_by_search > 20 and lower_than_left > 200 and higher_than_without > 200
 }
 
 test "a dig has the same count as one with both sides of every fragment" {
@@ -246,12 +252,10 @@ test "a dig has the same count as one with both sides of every fragment" {
   var rng = random.new(4)
   for _ in 0..500 {
     dig = digs.draw(edit rng, has_gaps)
-    animals = dig.species.map(each => animal.parse("animal", each.text))
     lefts = dig.pieces.map(piece => piece.text).filter(text => not text.contains("R"))
     var both = lefts + lefts.map(text => text.replace("L", "R"))
     rng.shuffle(edit both)
-    expect of(both.map(text => note.parse(text)), animals).bounds
-      == of(lefts.map(text => note.parse(text)), animals).bounds
+    expect bounds_with(both, dig) == bounds_with(lefts, dig)
   }
 }
 
@@ -264,35 +268,18 @@ table Mammal | formula: Str      | upper: Str         | lower: Str {
   opossum    | "5.1.3.4/4.1.3.4" | "I1-5 C P1-3 M1-4" | "i1-4 c p1-3 m1-4"
 }
 
-// Up to six neighboring teeth from a real jaw, some of which may be broken off.
-fn draw_find(edit rng: random.Rng) -> Note {
-  mammal = Mammal.all[rng.below(Mammal.all.size)]
-  jaw = note.parse("L {[mammal.upper, mammal.lower][rng.below(2)]}").covered()
-  piece = jaw[rng.below(jaw.size)..].first_items(1 + rng.below(6))
-  codes = piece.map(place => if rng.below(6) == 0 { "..." } else { "{place.tooth}" })
-  note.parse("{["L", "R"][rng.below(2)]} {codes.join(" ")}")
+fn mammals() -> List<Animal> {
+  Mammal.all.map(each => animal.parse(each.name, each.formula))
 }
 
-test "digs of 30 pieces of real jaws get an exact count" {
-  animals = Mammal.all.map(each => animal.parse(each.name, each.formula))
-  var rng = random.new(7), raised_by_search = 0
-  for _ in 0..500 {
-    count = of(List.filled_by(30, _ => draw_find(edit rng)), animals)
-    expect count.bounds.at_least == count.bounds.at_most
-    if count.is_raised_by_search { raised_by_search += 1 }
-  }
-
-  expect raised_by_search > 20
-}
-
-// Up to six neighboring places of a real jaw, with a ! for each that has no tooth.
-fn draw_find_with_gaps(edit rng: random.Rng) -> Note {
+// Up to six neighboring teeth from a real jaw, some of which may be broken off. With gaps, the
+// places where it has no tooth count too, and get a !.
+fn draw_find(edit rng: random.Rng, has_gaps: Bool) -> Note {
   mammal = Mammal.all[rng.below(Mammal.all.size)]
   (own, usual) = if rng.below(2) == 0 { (mammal.upper, "I1-M3") } else { (mammal.lower, "i1-m3") }
   teeth = note.parse("L {own}").covered()
-  row = Set.of(teeth + note.parse("L {usual}").covered())
-    .keys()
-    .sorted_by(place => place.tooth.position())
+  others = if has_gaps { note.parse("L {usual}").covered() } else { List<Place>() }
+  row = Set.of(teeth + others).keys().sorted_by(place => place.tooth.position())
   codes = row[rng.below(row.size)..].first_items(1 + rng.below(6)).map(place => {
     if rng.below(6) == 0 {
       "..."
@@ -308,12 +295,24 @@ fn draw_find_with_gaps(edit rng: random.Rng) -> Note {
   find
 }
 
+test "digs of 30 pieces of real jaws get an exact count" {
+  animals = mammals()
+  var rng = random.new(7), raised_by_search = 0
+  for _ in 0..500 {
+    count = of(List.filled_by(30, _ => draw_find(edit rng, has_gaps: false)), animals)
+    expect count.bounds.at_least == count.bounds.at_most
+    if count.is_raised_by_search { raised_by_search += 1 }
+  }
+
+  expect raised_by_search > 20
+}
+
 test "digs of pieces of real jaws get an exact count, gaps included" {
   (size, rounds) = each((30, 500), (150, 40))
-  animals = Mammal.all.map(each => animal.parse(each.name, each.formula))
+  animals = mammals()
   var rng = random.new(9)
   for _ in 0..rounds {
-    count = of(List.filled_by(size, _ => draw_find_with_gaps(edit rng)), animals)
+    count = of(List.filled_by(size, _ => draw_find(edit rng, has_gaps: true)), animals)
     expect count.bounds.at_least == count.bounds.at_most
   }
 }
@@ -328,15 +327,10 @@ fn with_sides_lost(edit rng: random.Rng, notes: [Note], percent: Int) -> List<No
 
 test "digs of 30 pieces of real jaws get an exact count, with some or all of their sides unknown" {
   (has_gaps, percent) = (each(false, true), each(20, 50, 100))
-  animals = Mammal.all.map(each => animal.parse(each.name, each.formula))
+  animals = mammals()
   var rng = random.new(12)
   for _ in 0..100 {
-    notes = List.filled_by(30, _ => if has_gaps {
-      draw_find_with_gaps(edit rng)
-    } else {
-      draw_find(edit rng)
-    })
-
+    notes = List.filled_by(30, _ => draw_find(edit rng, has_gaps))
     count = of(with_sides_lost(edit rng, notes, percent), animals)
     expect count.bounds.at_least == count.bounds.at_most
     expect count.bounds.at_least <= of(notes, animals).bounds.at_most

@@ -151,7 +151,8 @@ fn draw_piece(edit rng: Rng, spots: [Spot], pool: [Int], has_gaps: Bool) -> Piec
 pub data Dig { species: List<Species>, pieces: List<Piece> }
 
 // Each dig keeps to a few spots around three points in the mouth, so that its pieces often clash.
-pub fn draw(edit rng: Rng, has_gaps: Bool = false) -> Dig {
+pub fn draw(edit rng: Rng, has_gaps: Bool, has_unsided: Bool = false) -> Dig {
+  if has_unsided { return draw_unsided(edit rng, has_gaps) }
   draw_among(edit rng, every_spot(), has_gaps)
 }
 
@@ -183,7 +184,7 @@ fn Piece.moved_to(self, side: Str) -> Piece {
 
 // About half of the pieces have a ?. The rest have the same few teeth on the left, the right or
 // both.
-pub fn draw_unsided(edit rng: Rng, has_gaps: Bool) -> Dig {
+fn draw_unsided(edit rng: Rng, has_gaps: Bool) -> Dig {
   dig = draw_among(edit rng, every_spot().filter(spot => spot.side == "L"), has_gaps)
   pieces = dig.pieces.map(piece => match rng.below(7) {
     0 => piece

@@ -1,4 +1,5 @@
 import random
+import ./dig_inputs { animals_file, fragments_file }
 import ./digs { Spot }
 
 fn lines_on(shorthand: Str, references: Str) -> List<Text> {
@@ -98,7 +99,7 @@ test "the printed matches, cautions and reasons agree with a model, over the who
   var rng = random.new(3), exclusions = 0, cautions = 0, by_absence = 0
   for _ in 0..if has_gaps { 1500 } else { 500 } {
     dig = digs.draw(edit rng, has_gaps)
-    references = List.filled_by(dig.species.size, at => "s{at}: {dig.species[at].text}").join("\n")
+    references = animals_file(dig)
     for piece in dig.pieces {
       lines = lines_on(piece.text, references)
       var possible = List<Text>()
@@ -138,14 +139,9 @@ test "a possible animal is said not to have been compared in just the jaws that 
   (has_gaps, has_unsided) = (each(false, true), each(false, true))
   var rng = random.new(13), both_jaws = 0, before_cautions = 0
   for _ in 0..1000 {
-    dig = if has_unsided {
-      digs.draw_unsided(edit rng, has_gaps)
-    } else {
-      digs.draw(edit rng, has_gaps)
-    }
-
+    dig = digs.draw(edit rng, has_gaps, has_unsided)
     positions = List.filled_by(dig.species.size, at => at)
-    references = positions.map(at => "s{at}: {dig.species[at].text}").join("\n")
+    references = animals_file(dig)
     for piece in dig.pieces {
       var expected = List<Text>()
       for (jaw, letters) in [("upper", "ICPM"), ("lower", "icpm")] {
@@ -175,7 +171,7 @@ test "a fragment's lines with a ? are those with an L or an R, but for that mark
   var rng = random.new(10)
   for _ in 0..500 {
     dig = digs.draw(edit rng, has_gaps)
-    references = List.filled_by(dig.species.size, at => "s{at}: {dig.species[at].text}").join("\n")
+    references = animals_file(dig)
     for piece in dig.pieces.filter(piece => not piece.text.contains("R")) {
       codes = piece.text.replace("L", "")
       unsided = lines_on("?{codes}", references)
@@ -254,16 +250,9 @@ fn most_copied(dig: digs.Dig) -> (Int, Text) {
 test "the repeats that are printed under the minimum agree with a model" (seed: u32) {
   var rng = random.new(seed)
   for round in 0..60 {
-    dig = if round < 40 {
-      digs.draw(edit rng, has_gaps: round >= 20)
-    } else {
-      digs.draw_unsided(edit rng, has_gaps: round >= 50)
-    }
-
-    report = count_of(
-      List.filled_by(dig.pieces.size, at => "{at}: {dig.pieces[at].text}").join("\n"),
-      List.filled_by(dig.species.size, at => "s{at}: {dig.species[at].text}").join("\n"),
-    )
+    has_gaps = round is 20..=39 | 50..=59
+    dig = digs.draw(edit rng, has_gaps, has_unsided: round >= 40)
+    report = count_of(fragments_file(dig), animals_file(dig))
     lines = report.lines()
     spots =
       dig.pieces.flat_map(piece => piece.seen + piece.implied).filter(spot => spot.side != "?")

@@ -1,3 +1,4 @@
+import ./dig_inputs { animals_of, notes_of }
 import ./digs
 import ./matching
 
@@ -12,14 +13,9 @@ test "passing over the owners that refused a like fragment changes no group" {
   (has_gaps, has_unsided) = (each(false, true), each(false, true))
   var rng = random.new(6)
   for _ in 0..500 {
-    dig = if has_unsided {
-      digs.draw_unsided(edit rng, has_gaps)
-    } else {
-      digs.draw(edit rng, has_gaps)
-    }
-
-    animals = dig.species.map(each => animal.parse("animal", each.text))
-    written = dig.pieces.map(piece => note.parse(piece.text))
+    dig = digs.draw(edit rng, has_gaps, has_unsided)
+    animals = animals_of(dig)
+    written = notes_of(dig)
 
     // A note that's spelled out takes up the same places, but none of its teeth is implied.
     var notes = written + written + written.map(each => note.parse("{each}"))
