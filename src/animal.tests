@@ -152,3 +152,25 @@ test "a count above 9 or a list with no molar hides no other mistake" {
     == "the tooth list has 3 lower molars, but the formula has 42"
   expect refusal("P2-4 p3-4 p4") == "p4 is listed twice"
 }
+
+// Each line mends the mistake that the line before it was refused for.
+test "a line with a formula is refused for its mistakes in a fixed order" {
+  expect refusal("12.2.4.2/13.3.4 P4 p4 p4 x").contains("isn't a dental formula")
+  expect refusal("12.2.4.2/13.3.4.3 P4 p4 p4 x").contains("allows 2 upper canines")
+  expect refusal("12.1.4.2/13.3.4.3 P4 p4 p4 x").contains("allows 3 lower canines")
+  expect refusal("12.1.4.2/13.1.4.3 P4 p4 p4 x") == "p4 is listed twice"
+  expect refusal("12.1.4.2/13.1.4.3 P4 p4 x").starts_with("\"x\" isn't a tooth")
+  expect refusal("12.1.4.2/13.1.4.3 P4 p4").contains("has 1 upper premolar")
+  expect refusal("12.1.4.2/13.1.4.3 p4").contains("has 1 lower premolar")
+  expect refusal("12.1.4.2/13.1.4.3").contains("allows 12 upper incisors")
+  expect refusal("3.1.4.2/13.1.4.3").contains("allows 13 lower incisors")
+}
+
+test "a list alone is refused for its first bad word, and only then as a whole" {
+  expect refusal("I3 C P4 p4 p4 p4-m1 x") == "p4 is listed twice"
+  expect refusal("I3 C P4 p4 p4-m1 x").starts_with("\"p4-m1\" runs from one kind")
+  expect refusal("I3 C P4 p4 x").starts_with("\"x\" isn't a tooth")
+  expect refusal("I3 C P4 p4").contains("looks like a formula")
+  expect refusal("P4 p4").contains("names no upper molar")
+  expect refusal("p4").contains("names no lower molar")
+}
