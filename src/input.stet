@@ -35,22 +35,42 @@ fn text_of(line: [u8]) -> Text {
   with_plain_spaces(plain)
 }
 
-// The # has to stand by itself, so that a field number such as #12 isn't silently skipped.
-fn is_blank_or_comment(text: Str) -> Bool {
-  first = text.words().first() else return true
-  first.bytes.all(byte => byte == '#')
-}
+type LineKind = blank | comment | unspaced_comment | entry
 
-// Only a number may directly follow a #, since #J1 may be a line that was meant to be left out.
-fn is_unspaced_comment(text: Str) -> Bool {
-  rest = text.trim_start().strip_prefix("#") else return false
-  rest.get(0) is not some('0'..='9')
+// A comment's # has to stand by itself, so that a field number such as #12 isn't silently skipped.
+// Only a number may directly follow it, since #J1 may be a line that was meant to be left out.
+fn kind_of(text: Str) -> LineKind {
+  first_word = text.words().first() else return :blank
+  rest = first_word.strip_prefix("#") else return :entry
+  if rest.bytes.all(byte => byte == '#') { return :comment }
+  if rest[0].is_digit() { :entry } else { :unspaced_comment }
 }
 
 fn split_name(text: Str) -> (Str?, Str) {
   (name, some(description)) = text.cut(':') else return (none, text)
   if name.is_blank() { fail mistake("there's no name before the colon") }
   (name.trim(), description)
+}
+
+// The line may be an entry after all, so a mistake in its teeth or counts is reported as well.
+fn messages_on_unspaced_comment<T: Owned>(
+  text: Str,
+  parse: fn(Str, Str) -> T fails tooth.Mistake,
+) -> List<Text> {
+  var messages: List<Text> = ["a comment needs a space after its #"]
+  if split_name(text) is (some(name), description) {
+    _ = parse(name, description) catch e { messages.push(e.message) }
+  }
+
+  messages
+}
+
+fn use_name(edit line_of: Map<Text, Int>, name: Str, number: Int) {
+  if line_of.get(name) is some(earlier) {
+    fail mistake("the name \"{name}\" is already used on line {earlier}")
+  }
+
+  line_of[name] = number
 }
 
 // Passes each line's name and description to `parse`. A line with no name gets one from `unnamed`.
@@ -62,28 +82,24 @@ fn read_lines<T: Owned>(
   var entries = List<T>(), bad = List<BadLine>(), line_of = Map<Text, Int>()
   for index, line in contents.split('\n').list() {
     number = index + 1
-    {
+    messages: List<Text> = {
       text = text_of(line)
-      if is_blank_or_comment(text) { continue }
-      (given, description) = split_name(text)
-      if is_unspaced_comment(text) {
-        bad.push(BadLine { number, message: "a comment needs a space after its #" })
-
-        // It may be an entry after all, so a mistake in its teeth or counts is reported as well.
-        if given is some(written) { _ = parse(written, description) }
-        continue
+      match kind_of(text) {
+        :blank | :comment => []
+        :unspaced_comment => messages_on_unspaced_comment(text, parse)
+        :entry => {
+          (given, description) = split_name(text)
+          name = if given is some(written) { "{written}" } else { unnamed(number) }
+          use_name(edit line_of, name, number)
+          entries.push(parse(name, description))
+          []
+        }
       }
-
-      name = if given is some(written) { "{written}" } else { unnamed(number) }
-      if line_of.get(name) is some(earlier) {
-        fail mistake("the name \"{name}\" is already used on line {earlier}")
-      }
-
-      line_of[name] = number
-      entries.push(parse(name, description))
     } catch e {
-      bad.push(BadLine { number, message: e.message })
+      [e.message]
     }
+
+    for message in take messages { bad.push(BadLine { number, message }) }
   }
 
   if not bad.is_empty() { fail BadLines { lines: bad } }
