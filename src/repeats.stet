@@ -165,6 +165,9 @@ pub fn most_repeated(one_side: [Repeat], all_sides: [Repeat]) -> Repeat? {
   if (most?.animals() else 0) > 1 { most } else { none }
 }
 
+// The traditional count is never too high, even if the references or the absences are wrong. The
+// claims of `census.of` leave that out, since they only cover animals that agree with both.
+//
 // Say that there really were `animals` animals, and that `owners` says whose each fragment was.
 pub proof fn repeats_never_overcount(fragments: [List<Place>], owners: [Int], animals: Size) {
   require owners.size == fragments.size, every owner in owners { 0 <= owner < animals }
@@ -182,11 +185,4 @@ pub proof fn repeats_never_overcount(fragments: [List<Place>], owners: [Int], an
     // The holders all cover one place, so their owners all differ.
     pigeonhole_in_range(most.holders.map(at => owners[at]), owner => owner, 0, animals)
   }
-}
-
-pub proof fn left_and_right_are_no_repeat(fragments: [List<Place>]) {
-  require fragments.size == 2
-  require every place in fragments[0] { place.side == :left }
-  require every place in fragments[1] { place.side == :right }
-  claim if with_most_copies(on_one_side(fragments)) is some(most) { most.holders.size <= 1 }
 }

@@ -58,7 +58,8 @@ spec fn are_copies(notes: [Note], origins: [Origin], lefts: [Note]) -> Bool {
 }
 
 // Take some left fragments, and add or swap in right copies of any of them. The minimum is then no
-// more than what was enough for the left ones alone, even if either search gives up.
+// more than what was enough for the left ones alone, even if either search gives up. The claims of
+// `census.of` are each about one dig, so it takes this to compare two.
 pub proof fn the_other_side_adds_no_animal(
   lefts: [Note],
   notes: [Note],
