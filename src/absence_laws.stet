@@ -87,6 +87,9 @@ spec fn is_whole_row(animal: Animal, mouth: [Place], place: Place) -> Bool {
     })
 }
 
+// A piece of a real jaw never excludes the animal that it came from. The claim of `is_match` only
+// says that the code follows `could_show`, and this says that `could_show` is fair to a real
+// animal. With no gaps, it asks only that the animal could have the mouth's teeth.
 pub proof fn no_piece_with_gaps_excludes_its_own_animal(
   animal: Animal,
   mouth: [Place],
@@ -104,6 +107,8 @@ pub proof fn no_piece_with_gaps_excludes_its_own_animal(
   }
 }
 
+// Breaking more off never excludes another animal. Unlike the proof above, this holds for every
+// animal that matches, even one that no whole jaw with these teeth and gaps could belong to.
 pub proof fn leaving_anything_out_never_excludes(
   animal: Animal,
   teeth: [Place],

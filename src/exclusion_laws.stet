@@ -1,6 +1,8 @@
-// What an exclusion must mean, stated apart from the code that decides it.
+// What an exclusion must mean, stated apart from the code that decides it. The claim of
+// `matching.fits` says that the code agrees with `could_have`. The rules about pieces of jaws are
+// in absence_laws.stet, where they cover gaps as well as teeth.
 import ./animal { Animal }
-import ./matching { contradicts, fits }
+import ./matching { contradicts }
 import ./note { Place, Side }
 
 pub spec fn is_piece_of(piece: [Place], whole: [Place]) -> Bool {
@@ -85,6 +87,7 @@ pub proof fn only_a_contradiction_excludes(animal: Animal, seen: [Place]) {
   }
 }
 
+// With the claim of `matching.fits`, this says that no piece excludes its own animal by its teeth.
 pub proof fn could_have_any_piece(animal: Animal, mouth: [Place], piece: [Place]) {
   require could_have(animal, mouth), is_piece_of(piece, mouth)
   claim could_have(animal, piece)
@@ -159,23 +162,4 @@ pub proof fn contradictions_tell_against(animal: Animal, seen: [Place]) {
   } by {
     one_too_many_contradicts(animal, seen, others.places, place)
   }
-}
-
-pub proof fn no_piece_excludes_its_own_animal(animal: Animal, mouth: [Place], piece: [Place]) {
-  require could_have(animal, mouth), is_piece_of(piece, mouth)
-  claim fits(animal, piece)
-
-  could_have_any_piece(animal, mouth, piece)
-}
-
-pub proof fn a_match_could_have_all_that_was_seen(animal: Animal, seen: [Place]) {
-  require seen.all_distinct(place => place), fits(animal, seen)
-  claim could_have(animal, seen)
-}
-
-pub proof fn breaking_more_off_never_excludes(animal: Animal, seen: [Place], piece: [Place]) {
-  require seen.all_distinct(place => place), fits(animal, seen), is_piece_of(piece, seen)
-  claim fits(animal, piece)
-
-  could_have_any_piece(animal, seen, piece)
 }
