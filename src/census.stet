@@ -158,10 +158,10 @@ pub fn of(notes: [Note], animals: [Animal], max_tries: Int = usual_max_tries) ->
     }
   }
 
-  matches = notes.map(each => matching.possible_matches(animals, each))
-  proof each_reading_has_its_notes_matches(matches, notes, animals)
   one_side = repeats_on_one_side(notes)
   all_sides = repeats_on_all_sides(notes)
+  matches = notes.map(each => matching.possible_matches(animals, each))
+  proof each_reading_has_its_notes_matches(matches, notes, animals)
   start = lower_bound(one_side, all_sides, matches, proof_only(notes), proof_only(animals))
 
   holders = start.apart.flat_map(each => each.holders)
