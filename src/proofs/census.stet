@@ -124,6 +124,5 @@ proof fn the_strongest_are_apart(
     separate_repeats_are_apart(strongest, candidates, matches, notes, animals)
   } else {
     a_repeat_is_apart(strongest[0], notes, animals)
-    prove strongest.flat_map(each => each.holders) == strongest[0].holders
   }
 }

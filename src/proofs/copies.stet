@@ -33,8 +33,6 @@ proof fn no_place_needs_more(count: Int, one_side: [Repeat], notes: [Note]) {
     if place.side != :unknown {
       notes.count(each => each.covered_places().has(place)) <= count
     }
-  } by {
-    prove is_place_shown(place, one_side, notes)
   }
 }
 
