@@ -192,7 +192,7 @@ These are proved about the minimum, including the counting by species and the se
   - A fragment that matches nothing may go with an animal of any species.
   - An animal's two sides may differ in which teeth they have.
   - Its absent teeth are judged apart from its present ones.
-- The number of fragments that have the same tooth on the same known side is never more than the real number of animals. That assumes only that no two fragments of one animal take up the same place.
+- The traditional count, of the fragments that have one tooth on one known side, is never more than the real number of animals. That assumes only that no two fragments of one animal take up the same place.
 - The minimum is never less than the number of fragments that have the same tooth on the same known side.
 - In a dig of left fragments, adding one right copy each of any of them never takes the minimum above what was enough for the left ones alone.
 - Each tooth that's chosen for a line under the minimum is in every fragment chosen with it, as a tooth, a socket or an implied tooth, and never needs more animals than the minimum. Nor do the lines that add up, taken together.

@@ -108,6 +108,7 @@ fn lower_bound(
     return LowerBound { animals: species.animal_count(apart), apart }
   }
 
+  // One species may show most on one side, and another on all sides, so both kinds are candidates.
   with_unsided = species.strongest(one_side + all_sides, matches)
   proof the_strongest_need_animals(with_unsided, one_side + all_sides, matches, notes, animals)
   LowerBound { apart, animals: species.animal_count(with_unsided) }
@@ -151,6 +152,7 @@ pub fn of(notes: [Note], animals: [Animal], max_tries: Int = usual_max_tries) ->
     copies_in(notes, tooth) <= 2 * (result.most_repeated?.animals_needed() else 1)
   }
 
+  // That goes for its copies on one known side too.
   claim every place: Place {
     if place.side != :unknown {
       notes.count(each => each.covered_places().has(place))
