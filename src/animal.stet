@@ -167,7 +167,7 @@ fn check_list_agrees(formula: Formula, teeth: [Tooth]) {
 
   for jaw in Jaw.all {
     for kind in Kind.all {
-      listed = numbers_in(teeth, jaw, kind).size
+      listed = teeth.count(each => each.jaw == jaw and each.kind == kind)
       most = formula.count(jaw, kind).most
       if listed > 0 and listed != most {
         fail mistake(
